@@ -1,0 +1,72 @@
+// The events on their way from one node to another, and the marker that travels among them.
+//
+// Only one checkpoint is under way at a time, so a channel holds at most one marker. The marker
+// takes up no room, which lets it enter a channel that's full.
+
+// A batch is frozen so that a channel and a checkpoint can share it.
+pub type Batch<Event: Owned> = Frozen<List<Event>>
+
+// Where the marker of the current or next checkpoint is.
+pub type Marker =
+  | awaited       // It hasn't been sent.
+  | behind(Size)  // It's in the channel, behind this many batches.
+  | overdue       // It hasn't been sent, but the receiver has saved its state already.
+  | passed        // It has been sent, and the receiver has saved its state.
+
+pub type Channel<Event: Owned> {
+  pub readonly batches: Deque<Batch<Event>>,
+  pub readonly event_count: Size,
+  pub readonly marker: Marker = :awaited,
+  // What was sent before the marker, and isn't in the state that the receiver saved.
+  pub readonly overtaken: List<Batch<Event>> = [],
+}
+  claim if @marker is :behind(count) { count <= @batches.size }
+
+// Returns a channel that starts with the batches that a checkpoint saved for it.
+pub fn Channel.new(take backlog: List<Batch<Event>>) -> Channel<Event> {
+  event_count = backlog.sum(batch => batch.size)
+  Channel { batches: Deque.of(backlog), event_count }
+}
+
+// Returns whether the marker is at the front. What's behind it waits until the receiver has saved.
+pub fn Channel.is_at_marker(self) -> Bool { @marker is :behind(0) }
+
+pub fn Channel.push(edit self, take batch: Batch<Event>) {
+  if @marker is :overdue { @overtaken.push(batch) }
+  @event_count += batch.size
+  @batches.push_back(batch)
+}
+
+pub fn Channel.push_marker(edit self) {
+  require @marker is :awaited | :overdue
+
+  @marker = if @marker is :overdue { :passed } else { :behind(@batches.size) }
+}
+
+// Returns the oldest batch, unless the marker is in front of it.
+pub fn Channel.pop(edit self) -> Batch<Event>? {
+  if @is_at_marker() { return none }
+
+  batch = try @batches.pop_front()
+  if @marker is :behind(count) { @marker = :behind(count - 1) }
+  @event_count -= batch.size
+  batch
+}
+
+// Notes that the receiver is saving its state now. The marker overtakes any batches ahead of it,
+// which stay in the channel and go into the checkpoint as well.
+pub fn Channel.cut(edit self) {
+  require @marker is :awaited | :behind(_)
+
+  ahead = if @marker is :behind(count) { count } else { @batches.size }
+  @overtaken = List.filled_by(ahead, at => @batches[at])
+  @marker = if @marker is :awaited { :overdue } else { :passed }
+}
+
+// Returns all that the marker overtook, and makes ready for the next marker.
+pub fn Channel.take_overtaken(edit self) -> List<Batch<Event>> {
+  require @marker is :passed
+
+  @marker = :awaited
+  replace(edit @overtaken, [])
+}
