@@ -1,0 +1,97 @@
+// The description of a job: its sources, its stages and the channels between them.
+
+import ./emitter { Emitter, Positive, Reader, Routing }
+
+// What a source or a stage fails with. The job treats it as a crash, just as it does a panic.
+pub data Fault { reason: Text }
+
+// A source's answer to a read.
+pub type Supply<Event: Owned> =
+  // The next events.
+  | events(List<Event>)
+  // There are none yet, so ask again after this long. Checkpoints go on meanwhile.
+  | idle(Duration)
+  // There will never be any more.
+  | ended
+
+// A replayable sequence of events.
+pub trait Source: Owned {
+  type Event: Copy + Owned
+
+  // Returns up to `limit` events, starting with the one at `position`, which counts from 0. A
+  // position is read again after a crash, and has to give the same event each time.
+  concurrent read(self, position: Size, limit: Size) -> Supply<Self.Event> fails Fault
+}
+
+// A step of a job. The value is the stage's state, and a checkpoint saves a copy of it.
+pub trait Stage: Copy + Owned {
+  type Event: Copy + Owned
+  type Output: Copy + Owned
+
+  // Handles one event. A crash undoes what this did to the state and what it emitted, but nothing
+  // that it did to the outside world.
+  concurrent process(edit self, event: Self.Event, edit downstream: Emitter<Self.Event>) fails Fault
+
+  // Returns the output to release with a checkpoint. It's called just before the state is saved, so
+  // the state can record what has been handed over.
+  concurrent take_output(edit self) -> List<Self.Output> fails Fault
+}
+
+// The events of a source or a stage. Use it only with the pipeline that it came from.
+pub type Stream { first_node: Size, node_count: Size }
+
+pub type Role<In: Source, S: Stage> = source(In) | stage(S)
+
+// The far end of a channel.
+pub data Outlet { node: Size, input: Size }
+
+// A source, or one copy of a stage.
+pub data Node<In: Source, S: Stage> {
+  name: Text,
+  role: Role<In, S>,
+  // The node that feeds each input.
+  senders: List<Size> = [],
+  readers: List<Reader<S.Event>> = [],
+  // One for each copy of each reader.
+  outlets: List<Outlet> = [],
+}
+
+// A stage can only read streams that already exist, so a pipeline has no cycles.
+pub type Pipeline<In: Source, S: Stage> { internal nodes: List<Node<In, S>> }
+
+pub fn Pipeline.new() -> Pipeline<In, S> { Pipeline { nodes: [] } }
+
+pub fn Pipeline.add_source(edit self, name: Str, take source: In) -> Stream {
+  @nodes.push(Node { name, role: :source(source) })
+  Stream { first_node: @nodes.size - 1, node_count: 1 }
+}
+
+// Adds a stage that reads all of `inputs`. Each of its copies starts with the state `initial`, and
+// several are named as in "count[0]" and "count[1]".
+pub fn Pipeline.add_stage(
+  edit self,
+  name: Str,
+  inputs: [Stream],
+  initial: S,
+  copies: Positive = 1,
+  routing: Routing<S.Event> = :evenly,
+) -> ignorable Stream {
+  // With no input it would never get a marker, and with a repeated one it would count events twice.
+  require not inputs.is_empty()
+  require inputs.all(input => inputs.count(other => other == input) == 1)
+  require inputs.all(input => input.first_node + input.node_count <= @nodes.size)
+
+  senders =
+    inputs.flat_map(input => List.filled_by(input.node_count, at => Size(input.first_node + at)))
+  for sender in senders { @nodes[sender].readers.push(Reader { copies, routing }) }
+
+  stream = Stream { first_node: @nodes.size, node_count: copies }
+  for index in 0..copies {
+    node = @nodes.size
+    for input, sender in senders { @nodes[sender].outlets.push(Outlet { node, input }) }
+    copy_name = if copies == 1 { Text(name) } else { "{name}[{index}]" }
+    @nodes.push(Node { name: copy_name, role: :stage(copy initial), senders })
+  }
+
+  stream
+}

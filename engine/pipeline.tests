@@ -1,0 +1,26 @@
+type Nothing {}
+
+Nothing is Source {
+  fn read(self, _position: Size, _limit: Size) -> Supply<Int> { :ended }
+}
+
+Nothing is Stage {
+  fn process(edit self, _event: Int, edit _downstream: Emitter<Int>) {}
+  fn take_output(edit self) -> List<Int> { [] }
+}
+
+test "every copy of a stage has a channel from every copy of its inputs" {
+  var pipeline = Pipeline<Nothing, Nothing>.new()
+  orders = pipeline.add_source("orders", Nothing {})
+  late = pipeline.add_stage("late", [orders], Nothing {}, copies: 2)
+  pipeline.add_stage("count", [late, orders], Nothing {})
+
+  nodes = pipeline.nodes
+  expect nodes.map(node => node.name) == ["orders", "late[0]", "late[1]", "count"]
+  expect nodes[3].senders == [1, 2, 0]
+  expect nodes[0].readers.map(reader => reader.copies) == [2, 1]
+  expect nodes[0].outlets.map(outlet => outlet.node) == [1, 2, 3]
+  for index, node in nodes {
+    for outlet in node.outlets { expect nodes[outlet.node].senders[outlet.input] == index }
+  }
+}
