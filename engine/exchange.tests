@@ -1,0 +1,30 @@
+import cores
+
+test "two senders on other threads fill their channels, and are woken as they drain" {
+  receiver = Notify.new()
+  senders = List.filled_by(2, _ => Notify.new())
+  locked_inbox = LockedInbox<Int> { inbox: Inbox.new([[], []], 1s), capacity: 2, receiver, senders }
+  with Exchange = take locked_inbox {
+    simulate(only: [], () => cores.each(3, thread => {
+      if thread < 2 {
+        for event in 0..5 {
+          if not Exchange<Int>.send(0, thread, Frozen.of([event])) {
+            expect senders[thread].wait_until(() => Exchange<Int>.has_room(0, thread))
+          }
+        }
+      } else {
+        var counts = [0, 0]
+        while counts != [5, 5] {
+          receiver.watch(watch => {
+            if Exchange<Int>.next_step(0, true) is :process(input, batch) {
+              expect batch[0] == counts[input]
+              counts[input] += 1
+            } else {
+              expect watch.wait() is :woke
+            }
+          })
+        }
+      }
+    }))
+  }
+}
