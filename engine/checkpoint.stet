@@ -1,0 +1,41 @@
+// What a checkpoint holds.
+
+import ./channel { Batch }
+import ./inbox { Alignment }
+import ./pipeline { Stage }
+
+// The part of a checkpoint that one source, or one copy of a stage, saved.
+pub data Snapshot<S: Stage> {
+  name: Text,
+  // How many events it had read or processed.
+  position: Size,
+  // A source has none.
+  state: S?,
+  // Whether it's a source that may have more events.
+  is_live_source: Bool,
+  // For each input, the batches that were sent before the marker and aren't in the state.
+  overtaken: List<List<Batch<S.Event>>>,
+  alignment: Alignment,
+  // How long it stopped to save.
+  pause: Duration,
+}
+
+pub fn Snapshot.overtaken_count(self) -> Int {
+  @overtaken.sum(batches => batches.sum(batch => batch.size))
+}
+
+pub data Checkpoint<S: Stage> {
+  // Complete checkpoints are numbered from 1, with no gaps.
+  id: Size,
+  // One for each source and each copy of a stage, in the order that they were added.
+  snapshots: List<Frozen<Snapshot<S>>>,
+}
+
+pub fn Checkpoint.overtaken_count(self) -> Int {
+  @snapshots.sum(snapshot => snapshot.overtaken_count())
+}
+
+// Returns whether every source had ended, and all of their events had been processed.
+pub fn Checkpoint.is_final(self) -> Bool {
+  @snapshots.all(snapshot => not snapshot.is_live_source) and @overtaken_count() == 0
+}

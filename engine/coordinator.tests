@@ -1,0 +1,49 @@
+import ./emitter { Emitter }
+import ./inbox { Alignment }
+
+type Nothing {}
+
+Nothing is Stage {
+  fn process(edit self, _event: Int, edit _downstream: Emitter<Int>) {}
+  fn take_output(edit self) -> List<Int> { [] }
+}
+
+fn at(time: Duration) -> MonotonicTime { MonotonicTime.distant_past() + time }
+
+fn two_sources() -> Coordinator<Nothing> { Coordinator.new(2, 2, 1s, at(0s)) }
+
+fn report(position: Size) -> NodeReport<Nothing> {
+  snapshot = Snapshot<Nothing> {
+    name: "source",
+    position,
+    state: none,
+    is_live_source: true,
+    overtaken: [],
+    alignment: Alignment { time: 0s, did_overtake: false },
+    pause: 0s,
+  }
+
+  Report { part: Frozen.of(snapshot), output: [position] }
+}
+
+test "checkpoints start an interval apart, and never overlap" {
+  var coordinator = two_sources()
+  expect coordinator.next(at(400ms)) is :wait(first) and first == 600ms
+  expect coordinator.next(at(1s)) is :start_checkpoint
+
+  for node in 0..2 { coordinator.record(node, report(node + 5)) }
+  expect coordinator.next(at(1100ms)) is :release(done, output)
+    and done.id == 1
+    and output == [5, 6]
+  expect coordinator.next(at(1100ms)) is :wait(second) and second == 900ms
+  expect coordinator.next(at(2s)) is :start_checkpoint
+  expect coordinator.next(at(1h)) is :wait(third) and third == forever
+}
+
+test "a checkpoint starts at once when the last source has ended" {
+  var coordinator = two_sources()
+  coordinator.note_source_ended()
+  expect coordinator.next(at(0s)) is :wait(_)
+  coordinator.note_source_ended()
+  expect coordinator.next(at(0s)) is :start_checkpoint
+}
