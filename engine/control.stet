@@ -1,0 +1,28 @@
+// Shares the coordinator between threads.
+
+import tasks { Notify }
+
+import ./coordinator { Coordinator, Duty, NodeReport }
+import ./pipeline { Stage }
+
+pub port Control<S: Stage> {
+  record(node: Size, take report: NodeReport<S>)
+  note_source_ended()
+  next_duty() -> Duty<S>
+}
+
+pub locked type LockedCoordinator<S: Stage> { pub coordinator: Coordinator<S>, pub changed: Notify }
+
+pub LockedCoordinator<S> is Control<S> {
+  fn record(edit self, node: Size, take report: NodeReport<S>) {
+    @coordinator.record(node, report)
+    @changed.wake_all()
+  }
+
+  fn note_source_ended(edit self) {
+    @coordinator.note_source_ended()
+    @changed.wake_all()
+  }
+
+  fn next_duty(edit self) -> Duty<S> { @coordinator.next(Clock.monotonic()) }
+}

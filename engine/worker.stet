@@ -1,0 +1,172 @@
+// The loops that run a source and a stage. Each goes on until it's canceled.
+//
+// A cancel can cut a wait short inside the user's code, and leave an event half handled. So the
+// loops look for a cancel before every step, and never save after one.
+
+import tasks { Notify }
+
+import ./channel { Batch }
+import ./checkpoint { Snapshot }
+import ./control { Control }
+import ./emitter { Emitter, Positive }
+import ./exchange { Exchange }
+import ./inbox { Alignment, Step }
+import ./ledger { Report }
+import ./pipeline { Fault, Node, Outlet, Source, Stage }
+
+type Worker<S: Stage> {
+  index: Size,
+  name: Text,
+  position: Size,
+  emitter: Emitter<S.Event>,
+  outlets: List<Outlet>,
+  // The outlets that were full when they were last seen. Only this node adds to them, so the others
+  // still have room.
+  full_outlets: List<Outlet> = [],
+  // What has been saved, and waits for its overtaken batches.
+  unreported: Report<Snapshot<S>, S.Output>? = none,
+}
+
+// Runs the node with this index. `changed` is woken whenever it may have something new to do.
+pub fn run<S: Stage, In: Source of S.Event>(
+  node: Node<In, S>,
+  index: Size,
+  batch_size: Positive,
+  changed: Notify,
+) {
+  var worker = Worker<S> {
+    index,
+    name: node.name,
+    position: 0,
+    emitter: Emitter.new(node.readers, batch_size),
+    outlets: node.outlets,
+  }
+
+  match node.role {
+    :source(source) => worker.run_source(source, batch_size, changed)
+    :stage(initial) => worker.run_stage(copy initial, changed)
+  }
+}
+
+fn Worker.run_stage(edit self, take stage: S, changed: Notify) {
+  while tasks.yield_now() {
+    changed.watch(watch => {
+      match take @next_step() {
+        :process(_, batch) => {
+          for event in batch.value { stage.process(event, edit @emitter) }
+          @position += batch.size
+          @send_ready()
+        }
+        :save(alignment) => @save(alignment, false, () => {
+          output = stage.take_output()
+          (some(copy stage), output)
+        })
+        :report(overtaken) => @report(overtaken)
+        :wait(time) => {
+          @flush()
+          _ = watch.wait(time)
+        }
+      }
+    })
+  }
+}
+
+// A source's inbox has one channel, which brings only the coordinator's markers.
+fn Worker.run_source<S: Stage, In: Source of S.Event>(
+  edit self,
+  source: In,
+  batch_size: Positive,
+  changed: Notify,
+) {
+  var is_live = true, idle_until = MonotonicTime.distant_past()
+  while tasks.yield_now() {
+    changed.watch(watch => {
+      match take @next_step() {
+        :process(_, _) => panic("nothing sends events to a source")
+        :save(alignment) => @save(alignment, is_live, () => (none, []))
+        :report(overtaken) => @report(overtaken)
+        :wait(_) => {
+          delay = if is_live and @full_outlets.is_empty() {
+            idle_until - Clock.monotonic()
+          } else {
+            forever
+          }
+
+          if delay > 0s {
+            @flush()
+            _ = watch.wait(delay)
+            return
+          }
+
+          match source.read(@position, batch_size) {
+            :events(events) => @pass_on(events)
+            :idle(time) => idle_until = Clock.monotonic() + time
+            :ended => {
+              is_live = false
+              Control<S>.note_source_ended()
+            }
+          }
+        }
+      }
+    })
+  }
+}
+
+fn Worker.next_step(edit self) -> Step<S.Event> {
+  @full_outlets.retain(outlet => not Exchange<S.Event>.has_room(outlet.node, outlet.input))
+  Exchange<S.Event>.next_step(@index, @full_outlets.is_empty())
+}
+
+fn Worker.pass_on(edit self, take events: List<S.Event>) {
+  @position += events.size
+  for event in take events { @emitter.emit(event) }
+  @send_ready()
+}
+
+// Sends the marker on, and then keeps the state and the output that `capture` returns. The marker
+// goes first so that the nodes downstream don't wait for the copy.
+fn Worker.save(
+  edit self,
+  alignment: Alignment,
+  is_live_source: Bool,
+  capture: fn() -> (S?, List<S.Output>) fails Fault,
+) {
+  start = Clock.monotonic()
+
+  // All that the saved state has emitted has to be ahead of the marker.
+  @flush()
+  for outlet in @outlets { Exchange<S.Event>.send_marker(outlet.node, outlet.input) }
+
+  (state, output) = capture()
+  pause = Clock.monotonic() - start
+  part = Snapshot<S> {
+    name: @name,
+    position: @position,
+    state,
+    is_live_source,
+    overtaken: [],
+    alignment,
+    pause,
+  }
+
+  @unreported = Report { part, output }
+}
+
+fn Worker.report(edit self, take overtaken: List<List<Batch<S.Event>>>) {
+  var saved = @unreported.take() else panic("an inbox asks for a save before a report")
+  saved.part.overtaken = overtaken
+  Control<S>.record(@index, Report { part: Frozen.of(take saved.part), output: take saved.output })
+}
+
+fn Worker.flush(edit self) {
+  @emitter.flush()
+  @send_ready()
+}
+
+fn Worker.send_ready(edit self) {
+  for (index, batch) in @emitter.take_ready() {
+    outlet = @outlets[index]
+    has_room = Exchange<S.Event>.send(outlet.node, outlet.input, batch)
+    if not has_room { @full_outlets.push_unique(outlet) }
+  }
+}
