@@ -31,16 +31,22 @@ pub type Options = job.Options
 pub type Checkpoint<S: Stage> = checkpoint.Checkpoint<S>
 pub type Snapshot<S: Stage> = checkpoint.Snapshot<S>
 pub type Alignment = inbox.Alignment
+pub type Crash = job.Crash
 
 // Runs a pipeline until its sources have ended and all of its output has been released. This starts
 // threads, so call it from main's own task.
 //
 // `release` is called once for each complete checkpoint, in order, with the output that the stages
 // handed over for it. If it fails, so does the run.
+//
+// `should_recover` is called after each crash, while nothing is running, so it may sleep to back
+// off. If it returns true, every source and stage goes back to the last complete checkpoint.
+// Otherwise the run fails with the crash.
 pub fn run<S: Stage, In: Source of S.Event, E: Copy>(
   pipeline: Pipeline<In, S>,
   options: Options = Options {},
   release: concurrent fn(Checkpoint<S>, [S.Output]) fails E,
-) fails E | Fault | tasks.CancelReason uses tasks, Clock {
-  job.run(pipeline, options, release)
+  should_recover: fn(Crash) -> Bool,
+) fails E | Crash | tasks.CancelReason uses tasks, Clock {
+  job.run(pipeline, options, release, should_recover)
 }

@@ -2,13 +2,17 @@
 
 import tasks { Notify }
 
-import ./coordinator { Coordinator, Duty, NodeReport }
+import ./checkpoint { Checkpoint }
+import ./coordinator { Coordinator, Duty, NodeCrash, NodeReport }
 import ./pipeline { Stage }
 
 pub port Control<S: Stage> {
   record(node: Size, take report: NodeReport<S>)
   note_source_ended()
+  note_crash(take crash: NodeCrash)
   next_duty() -> Duty<S>
+  last_checkpoint() -> Checkpoint<S>?
+  restart()
 }
 
 pub locked type LockedCoordinator<S: Stage> { pub coordinator: Coordinator<S>, pub changed: Notify }
@@ -24,5 +28,14 @@ pub LockedCoordinator<S> is Control<S> {
     @changed.wake_all()
   }
 
+  fn note_crash(edit self, take crash: NodeCrash) {
+    @coordinator.note_crash(crash)
+    @changed.wake_all()
+  }
+
   fn next_duty(edit self) -> Duty<S> { @coordinator.next(Clock.monotonic()) }
+
+  fn last_checkpoint(self) -> Checkpoint<S>? { @coordinator.last_checkpoint() }
+
+  fn restart(edit self) { @coordinator.restart(Clock.monotonic()) }
 }

@@ -8,11 +8,15 @@ import ./pipeline { Stage }
 
 pub type NodeReport<S: Stage> = Report<Frozen<Snapshot<S>>, S.Output>
 
+pub data NodeCrash { node: Size, reason: Text }
+
 // What the coordinator's thread has to do next.
 pub type Duty<S: Stage> =
   // Give each source a marker.
   | start_checkpoint
   | release(Checkpoint<S>, List<S.Output>)
+  // Stop every node, so that all can go back to the last complete checkpoint.
+  | stop(NodeCrash)
   // Ask again when something has changed, or else after this long.
   | wait(Duration)
 
@@ -23,6 +27,7 @@ pub type Coordinator<S: Stage> {
   ended_source_count: Size = 0,
   next_start: MonotonicTime,
   is_under_way: Bool = false,
+  first_crash: NodeCrash? = none,
 }
 
 pub fn Coordinator.new(
@@ -42,7 +47,22 @@ pub fn Coordinator.record(edit self, node: Size, take report: NodeReport<S>) {
 
 pub fn Coordinator.note_source_ended(edit self) { @ended_source_count += 1 }
 
+pub fn Coordinator.note_crash(edit self, take crash: NodeCrash) {
+  if @first_crash is none { @first_crash = crash }
+}
+
+// Forgets all that has happened since the last complete checkpoint. No node may be running.
+pub fn Coordinator.restart(edit self, now: MonotonicTime) {
+  @ledger.abandon()
+  @ended_source_count = 0
+  @next_start = now + @interval
+  @is_under_way = false
+  @first_crash = none
+}
+
 pub fn Coordinator.next(edit self, now: MonotonicTime) -> Duty<S> {
+  if @first_crash is some(crash) { return :stop(crash) }
+
   if @is_under_way {
     output = @ledger.complete() else return :wait(forever)
     @is_under_way = false
@@ -57,6 +77,6 @@ pub fn Coordinator.next(edit self, now: MonotonicTime) -> Duty<S> {
   :start_checkpoint
 }
 
-fn Coordinator.last_checkpoint(self) -> Checkpoint<S>? {
+pub fn Coordinator.last_checkpoint(self) -> Checkpoint<S>? {
   Checkpoint { id: @ledger.last_id, snapshots: try @ledger.restorable }
 }

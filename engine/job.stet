@@ -1,15 +1,17 @@
-// Runs a pipeline on threads, with one more thread for the coordinator.
+// Runs a pipeline on threads, with one more thread for the coordinator, and recovers from crashes.
 
 import cores
+import runtime
 import tasks { Notify }
 
-import ./checkpoint { Checkpoint }
+import ./channel { Batch }
+import ./checkpoint { Checkpoint, Snapshot }
 import ./control { Control, LockedCoordinator }
-import ./coordinator { Coordinator }
+import ./coordinator { Coordinator, NodeCrash }
 import ./emitter { Positive }
 import ./exchange { Exchange, LockedInbox }
 import ./inbox { Inbox }
-import ./pipeline { Node, Pipeline, Source, Stage }
+import ./pipeline { Fault, Node, Pipeline, Source, Stage }
 import ./worker
 
 pub data Options {
@@ -25,12 +27,33 @@ pub data Options {
   max_threads: Positive = cores.most_threads,
 } where interval > 0s and alignment_limit >= 0s and max_threads <= cores.most_threads
 
-// The coordinator's thread fails with this, since a failure is what cancels the other threads.
+// A source or a stage has panicked or failed, and all the others have been stopped.
+pub data Crash {
+  name: Text,
+  reason: Text,
+  // The checkpoint that a recovery goes back to, or 0 for the beginning.
+  checkpoint_id: Size,
+  // How many times it has crashed since a checkpoint last found it further on, including this time.
+  // An event that always crashes its stage makes this grow without end.
+  streak: Int,
+}
+
+Crash is Shown {
+  fn text(self) -> Text { "{@name} crashed: {@reason}" }
+}
+
+type Streak { position: Size = 0, count: Int = 0 }
+
+// The coordinator's thread fails with this or a NodeCrash, since a failure is what cancels the
+// other threads. No other thread fails, so a crash never interrupts a release.
 data Finished {}
 
 type Job<In: Source, S: Stage> {
   nodes: [Node<In, S>],
   options: Options,
+  // The checkpoint that the nodes start from.
+  restored: Checkpoint<S>? = none,
+  streaks: List<Streak>,
   // These wake the coordinator's thread, and each node.
   coordinator_changed: Notify,
   node_changed: List<Notify>,
@@ -40,13 +63,15 @@ pub fn run<S: Stage, In: Source of S.Event, E: Copy>(
   pipeline: Pipeline<In, S>,
   options: Options,
   release: concurrent fn(Checkpoint<S>, [S.Output]) fails E,
+  should_recover: fn(Crash) -> Bool,
 ) {
   require not pipeline.nodes.is_empty()
 
   nodes = pipeline.nodes
-  job = Job<In, S> {
+  var job = Job<In, S> {
     nodes,
     options,
+    streaks: List.filled(nodes.size, Streak {}),
     coordinator_changed: Notify.new(),
     node_changed: nodes.map(_ => Notify.new()),
   }
@@ -54,24 +79,76 @@ pub fn run<S: Stage, In: Source of S.Event, E: Copy>(
   source_count = nodes.count(node => node.role is :source(_))
   coordinator = Coordinator<S>.new(nodes.size, source_count, options.interval, Clock.monotonic())
   with Control = LockedCoordinator<S> { coordinator, changed: job.coordinator_changed } {
-    run_threads(job, release) catch Finished(_) {}
+    while run_until_crash(job, release) is some(node_crash) {
+      job.restored = Control<S>.last_checkpoint()
+      crash = job.count_crash(node_crash)
+      if not should_recover(crash) { fail crash }
+      Control<S>.restart()
+    }
   }
 }
 
-fn run_threads<S: Stage, In: Source of S.Event, E: Copy>(
+// Runs the nodes from the restored checkpoint, and returns none if they finish. Each call has new
+// channels, so nothing that was in flight at a crash can reach the nodes after it.
+fn run_until_crash<S: Stage, In: Source of S.Event, E: Copy>(
   job: Job<In, S>,
   release: concurrent fn(Checkpoint<S>, [S.Output]) fails E,
-) {
+) -> NodeCrash? {
   thread_count = min(job.nodes.size, job.options.max_threads)
   with Exchange = List.filled_by(job.nodes.size, index => job.new_inbox(index)) {
     cores.each(thread_count + 1, thread => {
       if thread == thread_count { job.coordinate(release) }
 
       tasks.each_index((job.nodes.size - thread).ceil_div(thread_count), turn => {
-        index = turn * thread_count + thread
-        worker.run(job.nodes[index], index, job.options.batch_size, job.node_changed[index])
+        run_node(job, turn * thread_count + thread)
       })
-    })
+    }) catch ending {
+      match ending {
+        Finished(_) => return none
+        NodeCrash(crash) => return crash
+        else => fail ending
+      }
+    }
+  }
+
+  panic("the coordinator's thread ends only by failing")
+}
+
+fn run_node<S: Stage, In: Source of S.Event>(job: Job<In, S>, index: Size) {
+  tasks.isolated(() => {
+    changed = job.node_changed[index]
+    worker.run(job.nodes[index], index, job.snapshot(index), job.options.batch_size, changed)
+  }) catch problem {
+    // A source or a stage may well fail because its wait was canceled, and that's no crash.
+    if tasks.is_canceled() { return }
+
+    reason = match problem {
+      Fault(fault) => fault.reason
+      tasks.StopReport(report) => describe(report)
+    }
+
+    Control<S>.note_crash(NodeCrash { node: index, reason })
+  }
+}
+
+fn describe(report: tasks.StopReport) -> Text {
+  if runtime.last_stop() is some(stop) and not stop.message.is_empty() { return stop.message }
+  "{report}"
+}
+
+fn Job.snapshot(self, index: Size) -> Frozen<Snapshot<S>>? { (try @restored).snapshots[index] }
+
+fn Job.count_crash(edit self, crash: NodeCrash) -> Crash {
+  position = @snapshot(crash.node)?.position else 0
+  edit streak = @streaks[crash.node]
+  if streak.position != position { streak = Streak { position } }
+  streak.count += 1
+
+  Crash {
+    name: @nodes[crash.node].name,
+    reason: crash.reason,
+    checkpoint_id: @restored?.id else 0,
+    streak: streak.count,
   }
 }
 
@@ -82,8 +159,9 @@ fn Job.new_inbox(self, index: Size) -> LockedInbox<S.Event> {
     :stage(_) => node.senders.map(sender => @node_changed[sender])
   }
 
+  backlogs = @snapshot(index)?.overtaken else senders.map(_ => List<Batch<S.Event>>())
   LockedInbox {
-    inbox: Inbox.new(List.filled(senders.size, []), @options.alignment_limit),
+    inbox: Inbox.new(backlogs, @options.alignment_limit),
     capacity: @options.channel_capacity,
     receiver: @node_changed[index],
     senders,
@@ -104,6 +182,7 @@ fn Job.coordinate<In: Source, S: Stage, E>(
           release(checkpoint, output)
           if checkpoint.is_final() { fail Finished {} }
         }
+        :stop(crash) => fail crash
         :wait(time) => _ = watch.wait(time)
       }
     })

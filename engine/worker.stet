@@ -27,24 +27,34 @@ type Worker<S: Stage> {
   unreported: Report<Snapshot<S>, S.Output>? = none,
 }
 
-// Runs the node with this index. `changed` is woken whenever it may have something new to do.
+// Runs the node with this index, from its snapshot if it has one. `changed` is woken whenever it
+// may have something new to do.
 pub fn run<S: Stage, In: Source of S.Event>(
   node: Node<In, S>,
   index: Size,
+  restored: Frozen<Snapshot<S>>?,
   batch_size: Positive,
   changed: Notify,
 ) {
   var worker = Worker<S> {
     index,
     name: node.name,
-    position: 0,
+    position: restored?.position else 0,
     emitter: Emitter.new(node.readers, batch_size),
     outlets: node.outlets,
   }
 
   match node.role {
     :source(source) => worker.run_source(source, batch_size, changed)
-    :stage(initial) => worker.run_stage(copy initial, changed)
+    :stage(initial) => {
+      stage = if restored is some(snapshot) {
+        copy (snapshot.state else panic("a stage saves its state"))
+      } else {
+        copy initial
+      }
+
+      worker.run_stage(stage, changed)
+    }
   }
 }
 

@@ -2,13 +2,32 @@
 
 import tasks
 
-import barriers { Checkpoint, Emitter, Options, Pipeline, Source, Stage, Supply }
+import barriers { Checkpoint, Emitter, Fault, Options, Pipeline, Source, Stage, Supply }
+
+// Counts the calls of all sources and stages, and says which of them crash.
+pub locked port Crashes = CrashPlan { next_crash, calls_so_far }
+
+pub data CrashPlan { calls: List<Int> = [], call_count: Int = 0 }
+
+fn CrashPlan.next_crash(edit self) -> Int? {
+  @call_count += 1
+  if @calls.has(@call_count) { @call_count } else { none }
+}
+
+fn CrashPlan.calls_so_far(self) -> Int { @call_count }
+
+fn crash_if_due() {
+  call = Crashes.next_crash() else return
+  if call % 2 == 0 { panic("planned panic") }
+  fail Fault { reason: "planned fault" }
+}
 
 // The numbers from `first` up to `end`.
 pub data Numbers { first: Int, end: Int, delay: Duration = 0s }
 
 pub Numbers is Source {
   fn read(self, position: Size, limit: Size) -> Supply<Int> {
+    crash_if_due()
     next = @first + position
     if next == @end { return :ended }
     if @delay > 0s { _ = tasks.sleep(@delay) }
@@ -20,6 +39,7 @@ pub Numbers is Source {
 pub data Probe {
   collects: Bool = false,
   delay: Duration = 0s,
+  poison: Int? = none,
   seen: List<Int> = [],
   handed_over: Size = 0,
 }
@@ -30,10 +50,13 @@ pub Probe is Stage {
     if @delay > 0s and tasks.sleep(@delay) is not :woke { return }
     if @collects { @seen.push(event) }
     downstream.emit(event)
+    if event == @poison { fail Fault { reason: "poison" } }
+    crash_if_due()
   }
 
   fn take_output(edit self) -> List<Int> {
     from = replace(edit @handed_over, @seen.size)
+    crash_if_due()
     copy @seen[from..]
   }
 }

@@ -1,0 +1,140 @@
+import sim
+import tasks
+
+import barriers { Crash, Options, Pipeline }
+
+import ./helpers {
+  CrashPlan, Crashes, Numbers, Probe, ReleaseLog, Releases, expect_exactly_once, numbers, released,
+  small, two_paths,
+}
+
+with Releases = ReleaseLog {}, Crashes = CrashPlan {}
+
+// Runs a pipeline that crashes at these calls, and returns the crashes that it recovered from.
+fn run_with_crashes(
+  pipeline: Pipeline<Numbers, Probe>,
+  options: Options,
+  calls: [Int],
+) -> List<Crash> {
+  sim.allow_panics(calls.count(call => call % 2 == 0))
+  var crashes = List<Crash>()
+  with Crashes = CrashPlan { calls } {
+    barriers.run(pipeline, options, Releases.add, crash => {
+      expect crash.checkpoint_id == Releases.all().size
+      crashes.push(crash)
+      true
+    })
+  }
+
+  crashes
+}
+
+test "each event counts once, whichever call crashes" {
+  sim.set_max_delay(0ms)
+  options = Options { ..small, alignment_limit: each(0s, 5ms, forever) }
+  with Releases = ReleaseLog {} {
+    barriers.run(two_paths(12, 7ms, 4ms), options, Releases.add, _ => false)
+  }
+
+  call = each(1..=Crashes.calls_so_far())
+  crashes = run_with_crashes(two_paths(12, 7ms, 4ms), options, [call])
+  expect crashes.size == 1
+  expect crashes[0].reason == if call % 2 == 0 { "planned panic" } else { "planned fault" }
+  expect_exactly_once(12, options)
+}
+
+test "each event counts once after several crashes, in whatever order the threads run" {
+  sim.set_max_delay(1ms)
+  _ = simulate(() => run_with_crashes(two_paths(12, 1ms, 6ms), small, [20, 45, 46, 70, 75]))
+  expect_exactly_once(12, small)
+}
+
+type Few = Int where 1 <= it <= 6
+type Millis = Int where 0 <= it <= 9
+type Gap = Int where 1 <= it <= 60
+type Gaps = List<Gap> where it.size <= 8
+
+data Scenario {
+  interval: Few,
+  alignment_limit: Millis?,
+  channel_capacity: Few,
+  batch_size: Few,
+  max_threads: Few,
+  relay_delay: Millis,
+  collect_delay: Millis,
+  calls_between_crashes: Gaps,
+}
+
+test "each event counts once, with any options, speeds and crashes" (scenario: Scenario) {
+  options = Options {
+    interval: scenario.interval * 5ms,
+    alignment_limit: scenario.alignment_limit.map(Duration.from_ms) else forever,
+    channel_capacity: scenario.channel_capacity,
+    batch_size: scenario.batch_size,
+    max_threads: scenario.max_threads,
+  }
+
+  gaps = scenario.calls_between_crashes
+  pipeline = two_paths(20, scenario.relay_delay * 1ms, scenario.collect_delay * 1ms)
+  _ = run_with_crashes(pipeline, options, List.filled_by(gaps.size, at => gaps[..at + 1].sum(Int)))
+  expect_exactly_once(20, options)
+}
+
+test "overtaken events are restored, in their order" {
+  sim.set_max_delay(0ms)
+  var pipeline = Pipeline<Numbers, Probe>.new()
+  source = pipeline.add_source("source", Numbers { first: 0, end: 30 })
+  pipeline.add_stage("slow", [source], Probe { collects: true, delay: 4ms })
+
+  [crash] = run_with_crashes(pipeline, small, [25]) else panic("one call crashes")
+  expect Releases.all()[crash.checkpoint_id - 1].checkpoint.overtaken_count() > 0
+  expect released() == numbers(0, 30)
+}
+
+test "a crash doesn't interrupt a release" with Crashes = CrashPlan { calls: [41] } {
+  sim.set_max_delay(0ms)
+  var pipeline = Pipeline<Numbers, Probe>.new()
+  source = pipeline.add_source("source", Numbers { first: 0, end: 40, delay: 3ms })
+  pipeline.add_stage("collect", [source], Probe { collects: true })
+
+  // The crash comes after about 40 ms, during the first release.
+  var restored_ids = List<Int>()
+  barriers.run(
+    pipeline,
+    small,
+    (checkpoint, output) => {
+      expect tasks.sleep(1s) is :woke
+      Releases.add(checkpoint, output)
+    },
+    crash => {
+      restored_ids.push(crash.checkpoint_id)
+      true
+    },
+  )
+  expect restored_ids == [1]
+  expect released() == numbers(0, 40)
+}
+
+test "a streak starts again once the stage has got further" {
+  sim.set_max_delay(0ms)
+  var pipeline = Pipeline<Numbers, Probe>.new()
+  _ = pipeline.add_source("source", Numbers { first: 0, end: 100, delay: 3ms })
+  expect run_with_crashes(pipeline, small, [1, 2, 3, 40]).map(crash => crash.streak) == [1, 2, 3, 1]
+}
+
+test "a caller can give up on an event that always crashes its stage" {
+  var pipeline = Pipeline<Numbers, Probe>.new()
+  source = pipeline.add_source("source", Numbers { first: 0, end: 30 })
+  pipeline.add_stage("fussy", [source], Probe { collects: true, delay: 4ms, poison: 20 })
+
+  // Checkpoints are so frequent that some complete between the crashes.
+  options = Options { ..small, interval: 1us, alignment_limit: 0s }
+  expect barriers.run(pipeline, options, Releases.add, crash => crash.streak < 3) fails Crash {
+    name: "fussy",
+    reason: "poison",
+    streak: 3,
+    ..,
+  }
+
+  expect released().size <= 20 and released() == numbers(0, released().size)
+}
