@@ -1,5 +1,6 @@
 // Sorts the events that a node emits into a batch for each of its output channels.
 
+import hint
 import ./channel { Batch }
 
 // Multiplying by this spreads keys such as 0, 8, 16 over the high bits.
@@ -42,11 +43,8 @@ internal fn Emitter.new(readers: [Reader<Event>], batch_size: Positive) -> Emitt
 }
 
 // Passes an event to every stage that reads this one. If none does, the event goes nowhere.
-pub fn Emitter.emit(edit self, take event: Event) {
-  if @routes.is_empty() { return }
-
-  for route in 1..@routes.size { @add(route, copy event) }
-  @add(0, event)
+pub inline fn Emitter.emit(edit self, take event: Event) {
+  if @routes.size == 1 { @add(0, event) } else { @add_to_all(event) }
 }
 
 // Finishes the batches that aren't full yet.
@@ -61,14 +59,23 @@ internal fn Emitter.flush(edit self) {
 
 internal fn Emitter.take_ready(edit self) -> List<(Size, Batch<Event>)> { replace(edit @ready, []) }
 
-fn Emitter.add(edit self, route: Size, take event: Event) {
+fn Emitter.add_to_all(edit self, event: Event) {
+  hint.no_inline()
+  for route in 0..@routes.size { @add(route, copy event) }
+}
+
+inline fn Emitter.add(edit self, route: Size, take event: Event) {
   outlet = @routes[route].outlet_for(event)
-  @filling[outlet].push(event)
-  if @filling[outlet].size == @batch_size { @finish_batch(route, outlet) }
+  edit batch = @filling[outlet]
+  batch.push(event)
+  if batch.size == @batch_size { @finish_batch(route, outlet) }
 }
 
 fn Emitter.finish_batch(edit self, route: Size, outlet: Size) {
-  @ready.push((outlet, Frozen.of(replace(edit @filling[outlet], []))))
+  hint.no_inline()
+  events = replace(edit @filling[outlet], [])
+  @filling[outlet].reserve(events.size)
+  @ready.push((outlet, Frozen.of(events)))
   @routes[route].turn = (@routes[route].turn + 1) % @routes[route].reader.copies
 }
 

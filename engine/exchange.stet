@@ -1,5 +1,8 @@
 // Carries batches and markers between threads. Each inbox has a lock of its own, which is taken
 // once for a batch, and never while a source or a stage runs.
+//
+// A wake may be a system call, so it's made after the lock has been released. If a node crashes
+// between the two, the lost wake does no harm, because every node is then stopped.
 
 import tasks { Notify }
 
@@ -7,14 +10,34 @@ import ./channel { Batch }
 import ./emitter { Positive }
 import ./inbox { Inbox, Step }
 
+// Returns whether the channel has room for more. A full channel still takes the batch, so that a
+// sender is never stuck in the middle of a step, where it couldn't save its state.
+pub fn send<Event: Copy + Owned>(node: Size, input: Size, take batch: Batch<Event>) -> Bool {
+  wake(Exchange<Event>.send(node, input, batch))
+}
+
+pub fn send_marker<Event: Copy + Owned>(node: Size, input: Size) {
+  Exchange<Event>.send_marker(node, input).wake_all()
+}
+
+pub fn next_step<Event: Copy + Owned>(node: Size, has_room: Bool) -> Step<Event> {
+  wake(Exchange<Event>.next_step(node, has_room))
+}
+
+// An operation's result, and the node that may have been waiting for it.
+pub data Waking<T: Owned> { value: T, waiter: Notify? }
+
+fn wake<T: Owned>(take waking: Waking<T>) -> T {
+  if waking.waiter is some(waiter) { waiter.wake_all() }
+  take waking.value
+}
+
 // Provide this with a list that has a LockedInbox for each node.
 pub port Exchange<Event: Copy + Owned> {
-  // Returns whether the channel has room for more. A full channel still takes the batch, so that a
-  // sender is never stuck in the middle of a step, where it couldn't save its state.
-  send(node: Int, input: Size, take batch: Batch<Event>) -> Bool
-  send_marker(node: Int, input: Size)
+  send(node: Int, input: Size, take batch: Batch<Event>) -> Waking<Bool>
+  send_marker(node: Int, input: Size) -> Notify
   has_room(node: Int, input: Size) -> Bool
-  next_step(node: Int, has_room: Bool) -> Step<Event>
+  next_step(node: Int, has_room: Bool) -> Waking<Step<Event>>
 }
 
 pub locked type LockedInbox<Event: Copy + Owned> {
@@ -24,32 +47,37 @@ pub locked type LockedInbox<Event: Copy + Owned> {
   // These wake the inbox's own node, and the sender of each input.
   pub receiver: Notify,
   pub senders: List<Notify>,
+  // Whether the node is waiting for a batch, and hasn't been woken for one yet.
+  pub is_starved: Bool = false,
 }
 
 pub LockedInbox<Event> is Exchange<Event> {
-  fn send(edit self, _node: Int, input: Size, take batch: Batch<Event>) -> Bool {
+  fn send(edit self, _node: Int, input: Size, take batch: Batch<Event>) -> Waking<Bool> {
     @inbox.push(input, batch)
-    @receiver.wake_all()
-    @inbox.channels[input].event_count < @capacity
+    waiter = if replace(edit @is_starved, false) { some(@receiver) } else { none }
+    Waking { value: @inbox.channels[input].event_count < @capacity, waiter }
   }
 
   // The clock is read under the lock, so a wait for the lock never counts as alignment.
-  fn send_marker(edit self, _node: Int, input: Size) {
+  fn send_marker(edit self, _node: Int, input: Size) -> Notify {
     @inbox.push_marker(input, Clock.monotonic())
-    @receiver.wake_all()
+    @receiver
   }
 
   fn has_room(self, _node: Int, input: Size) -> Bool {
     @inbox.channels[input].event_count < @capacity
   }
 
-  fn next_step(edit self, _node: Int, has_room: Bool) -> Step<Event> {
+  fn next_step(edit self, _node: Int, has_room: Bool) -> Waking<Step<Event>> {
     step = @inbox.next(Clock.monotonic(), has_room)
+    @is_starved = has_room and step is :wait(_)
+
+    var waiter: Notify? = none
     if step is :process(input, batch) {
       left = @inbox.channels[input].event_count
-      if left < @capacity <= left + batch.size { @senders[input].wake_all() }
+      if left < @capacity <= left + batch.size { waiter = @senders[input] }
     }
 
-    step
+    Waking { value: step, waiter }
   }
 }

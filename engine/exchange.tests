@@ -8,7 +8,7 @@ test "two senders on other threads fill their channels, and are woken as they dr
     simulate(only: [], () => cores.each(3, thread => {
       if thread < 2 {
         for event in 0..5 {
-          if not Exchange<Int>.send(0, thread, Frozen.of([event])) {
+          if not send<Int>(0, thread, Frozen.of([event])) {
             expect senders[thread].wait_until(() => Exchange<Int>.has_room(0, thread))
           }
         }
@@ -16,7 +16,7 @@ test "two senders on other threads fill their channels, and are woken as they dr
         var counts = [0, 0]
         while counts != [5, 5] {
           receiver.watch(watch => {
-            if Exchange<Int>.next_step(0, true) is :process(input, batch) {
+            if next_step<Int>(0, true) is :process(input, batch) {
               expect batch[0] == counts[input]
               counts[input] += 1
             } else {

@@ -176,7 +176,7 @@ fn Job.coordinate<In: Source, S: Stage, E>(
     @coordinator_changed.watch(watch => {
       match Control<S>.next_duty() {
         :start_checkpoint => for index, node in @nodes {
-          if node.role is :source(_) { Exchange<S.Event>.send_marker(index, 0) }
+          if node.role is :source(_) { exchange.send_marker<S.Event>(index, 0) }
         }
         :release(checkpoint, output) => {
           release(checkpoint, output)

@@ -124,7 +124,7 @@ fn Worker.run_source<S: Stage, In: Source of S.Event>(
 
 fn Worker.next_step(edit self) -> Step<S.Event> {
   @full_outlets.retain(outlet => not Exchange<S.Event>.has_room(outlet.node, outlet.input))
-  Exchange<S.Event>.next_step(@index, @full_outlets.is_empty())
+  exchange.next_step<S.Event>(@index, @full_outlets.is_empty())
 }
 
 fn Worker.pass_on(edit self, take events: List<S.Event>) {
@@ -145,7 +145,7 @@ fn Worker.save(
 
   // All that the saved state has emitted has to be ahead of the marker.
   @flush()
-  for outlet in @outlets { Exchange<S.Event>.send_marker(outlet.node, outlet.input) }
+  for outlet in @outlets { exchange.send_marker<S.Event>(outlet.node, outlet.input) }
 
   (state, output) = capture()
   pause = Clock.monotonic() - start
@@ -176,7 +176,7 @@ fn Worker.flush(edit self) {
 fn Worker.send_ready(edit self) {
   for (index, batch) in @emitter.take_ready() {
     outlet = @outlets[index]
-    has_room = Exchange<S.Event>.send(outlet.node, outlet.input, batch)
+    has_room = exchange.send(outlet.node, outlet.input, batch)
     if not has_room { @full_outlets.push_unique(outlet) }
   }
 }
