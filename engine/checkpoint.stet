@@ -10,7 +10,7 @@ pub data Snapshot<S: Stage> {
   // How many events it had read or processed.
   position: Size,
   // A source has none.
-  state: S?,
+  state: Frozen<S>?,
   // Whether it's a source that may have more events.
   is_live_source: Bool,
   // For each input, the batches that were sent before the marker and aren't in the state.

@@ -48,7 +48,7 @@ pub fn run<S: Stage, In: Source of S.Event>(
     :source(source) => worker.run_source(source, batch_size, changed)
     :stage(initial) => {
       stage = if restored is some(snapshot) {
-        copy (snapshot.state else panic("a stage saves its state"))
+        copy (snapshot.state else panic("a stage saves its state")).value
       } else {
         copy initial
       }
@@ -69,7 +69,7 @@ fn Worker.run_stage(edit self, take stage: S, changed: Notify) {
         }
         :save(alignment) => @save(alignment, false, () => {
           output = stage.take_output()
-          (some(copy stage), output)
+          (some(Frozen.of(copy stage)), output)
         })
         :report(overtaken) => @report(overtaken)
         :wait(time) => {
@@ -139,7 +139,7 @@ fn Worker.save(
   edit self,
   alignment: Alignment,
   is_live_source: Bool,
-  capture: fn() -> (S?, List<S.Output>) fails Fault,
+  capture: fn() -> (Frozen<S>?, List<S.Output>) fails Fault,
 ) {
   start = Clock.monotonic()
 
