@@ -28,10 +28,18 @@ pub fn Channel.new(take backlog: List<Batch<Event>>) -> Channel<Event> {
   Channel { batches: Deque.of(backlog), event_count }
 }
 
+spec fn Channel.queued(self) -> [Batch<Event>] { @batches.items() }
+
 // Returns whether the marker is at the front. What's behind it waits until the receiver has saved.
 pub fn Channel.is_at_marker(self) -> Bool { @marker is :behind(0) }
 
 pub fn Channel.push(edit self, take batch: Batch<Event>) {
+  claim identical(@queued(), (old self).queued() + [old batch]) and @marker == old @marker
+  claim identical(
+    @overtaken,
+    if @marker is :overdue { old @overtaken + [old batch] } else { old @overtaken },
+  )
+
   if @marker is :overdue { @overtaken.push(batch) }
   @event_count += batch.size
   @batches.push_back(batch)
@@ -39,12 +47,35 @@ pub fn Channel.push(edit self, take batch: Batch<Event>) {
 
 pub fn Channel.push_marker(edit self) {
   require @marker is :awaited | :overdue
+  claim if old @marker is :awaited {
+    @marker is :behind(count) and count == @batches.size
+  } else {
+    @marker is :passed
+  }
+
+  claim identical(@queued(), (old self).queued()) and identical(@overtaken, old @overtaken)
 
   @marker = if @marker is :overdue { :passed } else { :behind(@batches.size) }
 }
 
 // Returns the oldest batch, unless the marker is in front of it.
 pub fn Channel.pop(edit self) -> Batch<Event>? {
+  claim (result is none) == (old @batches.size == 0 or old @marker is :behind(0))
+  claim if result is some(first) {
+    identical([first] + @queued(), (old self).queued())
+  } else {
+    identical(@queued(), (old self).queued())
+  }
+
+  // The marker keeps its place among the batches.
+  claim if old @marker is :behind(before) {
+    @marker is :behind(after) and @batches.size - after == old @batches.size - before
+  } else {
+    @marker == old @marker
+  }
+
+  claim identical(@overtaken, old @overtaken)
+
   if @is_at_marker() { return none }
 
   batch = try @batches.pop_front()
@@ -57,6 +88,12 @@ pub fn Channel.pop(edit self) -> Batch<Event>? {
 // which stay in the channel and go into the checkpoint as well.
 pub fn Channel.cut(edit self) {
   require @marker is :awaited | :behind(_)
+  claim identical(@queued(), (old self).queued())
+  claim if old @marker is :behind(count) {
+    identical(@overtaken, @queued()[..count]) and @marker is :passed
+  } else {
+    identical(@overtaken, @queued()) and @marker is :overdue
+  }
 
   ahead = if @marker is :behind(count) { count } else { @batches.size }
   @overtaken = List.filled_by(ahead, at => @batches[at])

@@ -46,6 +46,9 @@ pub fn Inbox.new(backlogs: [List<Batch<Event>>], alignment_limit: Duration) -> I
 pub fn Inbox.push(edit self, input: Size, take batch: Batch<Event>) { @channels[input].push(batch) }
 
 pub fn Inbox.push_marker(edit self, input: Size, now: MonotonicTime) {
+  // Alignment is timed from the first marker.
+  claim @phase == if old @phase is :flowing { Phase.aligning(now) } else { old @phase }
+
   @channels[input].push_marker()
   if @phase is :flowing { @phase = :aligning(now) }
 }
@@ -53,6 +56,17 @@ pub fn Inbox.push_marker(edit self, input: Size, now: MonotonicTime) {
 // Returns the node's next step, which it has to take before it asks again. A node with no room
 // downstream gets no batches, but still takes part in checkpoints.
 pub fn Inbox.next(edit self, now: MonotonicTime, has_room: Bool) -> Step<Event> {
+  spec was_aligned = every each in old @channels { each.marker is :behind(0) }
+  spec is_late = old @phase is :aligning(start) and now - start > old @alignment_limit
+
+  claim (result is :save(_)) == (is_late or (old @phase is :aligning(_) and was_aligned))
+  claim if result is :save(alignment) { alignment.did_overtake == not was_aligned }
+
+  // A node that saves within its limit puts no events in the checkpoint, and has none to wait for.
+  claim if result is :save(_) and not is_late {
+    every each in @channels { each.overtaken.is_empty() and each.marker is :passed }
+  }
+
   var patience = forever
   match @phase {
     :flowing => {}
