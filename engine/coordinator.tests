@@ -47,3 +47,16 @@ test "a checkpoint starts at once when the last source has ended" {
   coordinator.note_source_ended()
   expect coordinator.next(at(0s)) is :start_checkpoint
 }
+
+test "the first crash stops the job, and a restart forgets it and the ended sources" {
+  var coordinator = two_sources()
+  for _ in 0..2 { coordinator.note_source_ended() }
+  for node in [1, 0] {
+    coordinator.note_crash(NodeCrash { node, reason: "planned" })
+  }
+
+  expect coordinator.next(at(0s)) is :stop(crash) and crash.node == 1
+
+  coordinator.restart(at(5s))
+  expect coordinator.next(at(5s)) is :wait(time) and time == 1s
+}
