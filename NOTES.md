@@ -4,10 +4,13 @@
 - **When does alignment begin?** SPEC.md doesn't say. Here it begins when a checkpoint's first
   marker enters one of the stage's channels, even behind a backlog. If it began when the stage read
   that marker, a stage with one input could never overtake.
+- **Does each stage need a limit of its own?** Here each stage times its own alignment, against one
+  limit for the job. With mixed limits, a stage that overtakes between two that don't can deadlock
+  paths that split and join, because the channels are bounded.
 - **Must the counts survive the whole process?** SPEC.md speaks only of failed stages, so the
   package keeps its checkpoints in memory, and touches no disk.
 - **How small is small?** SPEC.md gives no figure for pauses or checkpoints. Rule 6 is the reading
-  taken here.
+  taken here. A state is saved whole, so a pause grows with it.
 
 ## Rules that must always hold
 1. No order is counted twice, and none is missed, however often stages crash.
@@ -15,5 +18,19 @@
 3. Nobody sees output before its checkpoint is complete.
 4. An incomplete checkpoint is never restored.
 5. A stage lets markers overtake only after its alignment has taken longer than its limit.
-6. A stage pauses only to copy its own state, and a checkpoint holds only the states and what was in
-   the bounded channels. Neither grows with the length of the stream.
+6. A checkpoint holds a stage up for no more than its alignment limit and the copying of its own
+   state. It saves only the states, and events that were already in flight in the bounded channels.
+
+## Other rules
+- One checkpoint is under way at a time, and the next doesn't start until `release` has returned.
+- `release` is called for every complete checkpoint, even one with no output. Output is in the order
+  that the stages were added.
+- Once every source has ended, checkpoints follow each other without a wait, and the run ends at the
+  first that overtook nothing.
+- Events keep their order within a channel. The order between channels may differ after a recovery.
+- A full channel still takes all that one batch gave rise to, and a recovery puts back all that was
+  overtaken, so a channel can exceed its capacity.
+- A stage whose markers are all at the front counts as aligned, even if its limit has passed.
+- When several stages crash together, `should_recover` hears of only the first.
+- After a recovery, the next checkpoint starts a whole interval later.
+- A failure of `release`, or a cancel, ends the run with no recovery. A panic there ends the program.
