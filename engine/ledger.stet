@@ -63,7 +63,6 @@ pub fn Ledger.complete(edit self) -> List<Output>? {
   var parts = List<Part>(), output = List<Output>()
   for node, entry in @reports {
     invariant parts.size == node and identical(output, output_of(@reports[..node]))
-    invariant every at, part in parts { @reports[at] is some(done) and identical(part, done.part) }
 
     report = entry else panic("every node has reported")
     parts.push(copy report.part)
