@@ -1,6 +1,5 @@
 // Sorts the events that a node emits into a batch for each of its output channels.
 
-import hint
 import ./channel { Batch }
 
 // Multiplying by this spreads keys such as 0, 8, 16 over the high bits.
@@ -60,7 +59,6 @@ internal fn Emitter.flush(edit self) {
 internal fn Emitter.take_ready(edit self) -> List<(Size, Batch<Event>)> { replace(edit @ready, []) }
 
 fn Emitter.add_to_all(edit self, event: Event) {
-  hint.no_inline()
   for route in 0..@routes.size { @add(route, copy event) }
 }
 
@@ -72,7 +70,6 @@ inline fn Emitter.add(edit self, route: Size, take event: Event) {
 }
 
 fn Emitter.finish_batch(edit self, route: Size, outlet: Size) {
-  hint.no_inline()
   events = replace(edit @filling[outlet], [])
   @filling[outlet].reserve(events.size)
   @ready.push((outlet, Frozen.of(events)))
