@@ -76,10 +76,12 @@ pub fn Pipeline.add_stage(
   copies: Positive = 1,
   routing: Routing<S.Event> = :evenly,
 ) -> ignorable Stream {
-  // With no input it would never get a marker, and with a repeated one it would count events twice.
-  require not inputs.is_empty()
-  require inputs.all(input => inputs.count(other => other == input) == 1)
-  require inputs.all(input => input.first_node + input.node_count <= @nodes.size)
+  if inputs.is_empty() { panic("a stage with no inputs would never get a marker") }
+  for at, input in inputs {
+    if inputs[..at].has(input) {
+      panic("a stage that read a stream twice would count it twice")
+    }
+  }
 
   senders =
     inputs.flat_map(input => List.filled_by(input.node_count, at => Size(input.first_node + at)))
