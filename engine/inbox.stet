@@ -67,6 +67,11 @@ pub fn Inbox.next(edit self, now: MonotonicTime, has_room: Bool) -> Step<Event> 
     every each in @channels { each.overtaken.is_empty() and each.marker is :passed }
   }
 
+  // Asking for a step never starts an alignment, or changes its timing.
+  claim if @phase is :aligning(_) { @phase == old @phase }
+  claim if old @phase is :aligning(_) and result is not :save(_) { @phase == old @phase }
+  claim @alignment_limit == old @alignment_limit
+
   var patience = forever
   match @phase {
     :flowing => {}
