@@ -18,8 +18,8 @@
 3. Nobody sees output before its checkpoint is complete.
 4. An incomplete checkpoint is never restored.
 5. A stage lets markers overtake only after its alignment has taken longer than its limit.
-6. A checkpoint holds a stage up for no more than its alignment limit and the copying of its own
-   state. It saves only the states, and events that were already in flight in the bounded channels.
+6. Pauses and checkpoints stay small. A stage aligns for at most its limit and one batch, and then
+   stops only to save its own state. A checkpoint holds only states and events that were in flight.
 
 ## Other rules
 - One checkpoint is under way at a time, and the next doesn't start until `release` has returned.
