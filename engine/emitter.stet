@@ -1,4 +1,6 @@
 // Sorts the events that a node emits into a batch for each of its output channels.
+//
+// Emitting only appends to a list. The sorting comes afterward, in a tight loop for each reader.
 
 import ./channel { Batch }
 
@@ -17,70 +19,122 @@ pub type Routing<Event: Owned> =
 // A stage that reads a node's events.
 pub data Reader<Event: Owned> { copies: Positive, routing: Routing<Event> }
 
-// A reader's copies have consecutive outlets.
-type Route<Event: Owned> { reader: Reader<Event>, first_outlet: Size, turn: Size = 0 }
+// Finished batches with their outlets. Each outlet's oldest is first.
+type Ready<Event: Owned> = List<(Size, Batch<Event>)>
 
 // Takes the events that a stage passes on.
 pub type Emitter<Event: Copy + Owned> {
+  unsorted: List<Event> = [],
   routes: List<Route<Event>>,
-  batch_size: Positive,
-  // The unfinished batch of each outlet.
-  filling: List<List<Event>>,
-  // Finished batches with their outlets, oldest first.
-  ready: List<(Size, Batch<Event>)> = [],
+  ready: Ready<Event> = [],
 }
 
 // Returns an emitter with an outlet for each copy of each reader, in that order.
 internal fn Emitter.new(readers: [Reader<Event>], batch_size: Positive) -> Emitter<Event> {
-  var routes = List<Route<Event>>(), outlet_count: Size = 0
+  var routes = List<Route<Event>>(), first_outlet: Size = 0
   for reader in readers {
-    routes.push(Route { reader, first_outlet: outlet_count })
-    outlet_count += reader.copies
+    filling = List.filled_by(reader.copies, _ => List<Event>())
+    batcher = Batcher { batch_size, first_outlet, filling }
+    routes.push(Route { routing: reader.routing, batcher })
+    first_outlet += reader.copies
   }
 
-  Emitter { routes, batch_size, filling: List.filled_by(outlet_count, _ => List<Event>()) }
+  Emitter { routes }
 }
 
 // Passes an event to every stage that reads this one. If none does, the event goes nowhere.
-pub inline fn Emitter.emit(edit self, take event: Event) {
-  if @routes.size == 1 { @add(0, event) } else { @add_to_all(event) }
+pub inline fn Emitter.emit(edit self, take event: Event) { @unsorted.push(event) }
+
+// Does the same as emitting each event.
+internal fn Emitter.emit_all(edit self, take events: List<Event>) {
+  @sort()
+  @add_to_routes(events)
 }
 
 // Finishes the batches that aren't full yet.
 internal fn Emitter.flush(edit self) {
-  for route in 0..@routes.size {
-    first = @routes[route].first_outlet
-    for outlet in first..first + @routes[route].reader.copies {
-      if not @filling[outlet].is_empty() { @finish_batch(route, outlet) }
+  @sort()
+  for edit route in @routes { route.batcher.flush(edit @ready) }
+}
+
+internal fn Emitter.take_ready(edit self) -> Ready<Event> {
+  @sort()
+  replace(edit @ready, [])
+}
+
+fn Emitter.sort(edit self) {
+  count = @unsorted.size
+  if count == 0 { return }
+
+  @add_to_routes(@unsorted.take())
+
+  // The next batch will probably give rise to about as many.
+  @unsorted.reserve(count + count / 4)
+}
+
+// The last reader gets the events themselves, and the others get copies.
+fn Emitter.add_to_routes(edit self, take events: List<Event>) {
+  last = Size.of(@routes.size - 1) else return
+  for edit route in @routes[..last] { route.add(copy events, edit @ready) }
+  @routes[last].add(events, edit @ready)
+}
+
+// The way to one reader.
+type Route<Event: Copy + Owned> { routing: Routing<Event>, batcher: Batcher<Event> }
+
+fn Route.add(edit self, take events: List<Event>, edit ready: Ready<Event>) {
+  match @routing {
+    :evenly => @batcher.add_evenly(events, edit ready)
+    :by_key(key_of) => for event in take events {
+      @batcher.push(copy_for_key(key_of(event), @batcher.filling.size), event, edit ready)
     }
   }
 }
 
-internal fn Emitter.take_ready(edit self) -> List<(Size, Batch<Event>)> { replace(edit @ready, []) }
-
-fn Emitter.add_to_all(edit self, event: Event) {
-  for route in 0..@routes.size { @add(route, copy event) }
+// Fills batches for the copies of one reader, which have consecutive outlets.
+type Batcher<Event: Copy + Owned> {
+  batch_size: Positive,
+  first_outlet: Size,
+  // The unfinished batch of each copy.
+  filling: List<List<Event>>,
+  turn: Size = 0,
 }
 
-inline fn Emitter.add(edit self, route: Size, take event: Event) {
-  outlet = @routes[route].outlet_for(event)
-  edit batch = @filling[outlet]
-  batch.push(event)
-  if batch.size == @batch_size { @finish_batch(route, outlet) }
-}
-
-fn Emitter.finish_batch(edit self, route: Size, outlet: Size) {
-  events = replace(edit @filling[outlet], [])
-  @filling[outlet].reserve(events.size)
-  @ready.push((outlet, Frozen.of(events)))
-  @routes[route].turn = (@routes[route].turn + 1) % @routes[route].reader.copies
-}
-
-fn Route.outlet_for(self, event: Event) -> Size {
-  @first_outlet + match @reader.routing {
-    :evenly => @turn
-    :by_key(key_of) => copy_for_key(key_of(event), @reader.copies)
+fn Batcher.add_evenly(edit self, take events: List<Event>, edit ready: Ready<Event>) {
+  room = @batch_size - @filling[@turn].size
+  count = events.size
+  if count > room {
+    for event in take events { @push(@turn, event, edit ready) }
+  } else if count == @batch_size {
+    // What a source has read usually becomes a batch just as it is.
+    @add_batch(@turn, events, edit ready)
+  } else {
+    @filling[@turn].append(events)
+    if count == room { @finish_batch(@turn, edit ready) }
   }
+}
+
+inline fn Batcher.push(edit self, index: Size, take event: Event, edit ready: Ready<Event>) {
+  edit batch = @filling[index]
+  batch.push(event)
+  if batch.size == @batch_size { @finish_batch(index, edit ready) }
+}
+
+fn Batcher.flush(edit self, edit ready: Ready<Event>) {
+  for index in 0..@filling.size {
+    if not @filling[index].is_empty() { @finish_batch(index, edit ready) }
+  }
+}
+
+fn Batcher.finish_batch(edit self, index: Size, edit ready: Ready<Event>) {
+  events = @filling[index].take()
+  @filling[index].reserve(events.size)
+  @add_batch(index, events, edit ready)
+}
+
+fn Batcher.add_batch(edit self, index: Size, take events: List<Event>, edit ready: Ready<Event>) {
+  ready.push((@first_outlet + index, Frozen.of(events)))
+  @turn = (@turn + 1) % @filling.size
 }
 
 fn copy_for_key(key: Int, copies: Positive) -> Size {

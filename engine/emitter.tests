@@ -38,3 +38,98 @@ test "keys with a common factor are spread over the copies" {
   shares = List.filled_by(400, at => copy_for_key(at * stride, 4))
   for index in 0..4 { expect shares.count(share => share == index) >= 80 }
 }
+
+// The plain version sorts each event as it's emitted.
+type PlainEmitter {
+  routes: List<PlainRoute>,
+  batch_size: Positive,
+  filling: List<List<Int>>,
+  ready: List<(Int, List<Int>)> = [],
+}
+
+type PlainRoute { reader: Reader<Int>, first_outlet: Size, turn: Size = 0 }
+
+fn PlainEmitter.new(readers: [Reader<Int>], batch_size: Positive) -> PlainEmitter {
+  var routes = List<PlainRoute>(), outlet_count: Size = 0
+  for reader in readers {
+    routes.push(PlainRoute { reader, first_outlet: outlet_count })
+    outlet_count += reader.copies
+  }
+
+  PlainEmitter { routes, batch_size, filling: List.filled_by(outlet_count, _ => List<Int>()) }
+}
+
+fn PlainEmitter.emit(edit self, event: Int) {
+  for index in 0..@routes.size {
+    route = @routes[index]
+    outlet = route.first_outlet + match route.reader.routing {
+      :evenly => route.turn
+      :by_key(key_of) => copy_for_key(key_of(event), route.reader.copies)
+    }
+
+    @filling[outlet].push(event)
+    if @filling[outlet].size == @batch_size { @finish_batch(index, outlet) }
+  }
+}
+
+fn PlainEmitter.flush(edit self) {
+  for route in 0..@routes.size {
+    first = @routes[route].first_outlet
+    for outlet in first..first + @routes[route].reader.copies {
+      if not @filling[outlet].is_empty() { @finish_batch(route, outlet) }
+    }
+  }
+}
+
+fn PlainEmitter.finish_batch(edit self, route: Size, outlet: Size) {
+  @ready.push((outlet, @filling[outlet].take()))
+  @routes[route].turn = (@routes[route].turn + 1) % @routes[route].reader.copies
+}
+
+type Few = Int where 1 <= it <= 5
+type Call = emit(Int) | emit_all(List<Int>) | flush | take_ready
+
+fn expect_same_batches(readers: [Reader<Int>], batch_size: Positive, calls: [Call]) {
+  var fast = Emitter<Int>.new(readers, batch_size), plain = PlainEmitter.new(readers, batch_size)
+  for call in calls + [Call.flush, Call.take_ready] {
+    match call {
+      :emit(event) => {
+        fast.emit(event)
+        plain.emit(event)
+      }
+      :emit_all(events) => {
+        fast.emit_all(events)
+        for event in events { plain.emit(event) }
+      }
+      :flush => {
+        fast.flush()
+        plain.flush()
+      }
+      // The sort is stable, so this compares the order within each outlet.
+      :take_ready => expect sent(edit fast).sorted_by(each => each.0)
+        == plain.ready.take().sorted_by(each => each.0)
+    }
+  }
+}
+
+test "any calls give the plain version's batches" (
+  shapes: List<(Few, Bool)>,
+  batch_size: Few,
+  calls: List<Call>,
+) {
+  readers = shapes.map(((copies, is_keyed)) => Reader<Int> {
+    copies,
+    routing: if is_keyed { :by_key(tens) } else { :evenly },
+  })
+
+  expect_same_batches(readers, batch_size, calls)
+}
+
+test "reads of the usual size, and others, give the plain version's batches" {
+  sizes = [1024, 1024, 205, 819, 0, 1023, 1024, 1, 5000]
+  expect_same_batches(
+    [Reader { copies: 2, routing: :evenly }, Reader { copies: 2, routing: :by_key(tens) }],
+    1024,
+    sizes.map(size => Call.emit_all(List.filled_by(size, at => at * size))),
+  )
+}

@@ -129,7 +129,7 @@ fn Worker.next_step(edit self) -> Step<S.Event> {
 
 fn Worker.pass_on(edit self, take events: List<S.Event>) {
   @position += events.size
-  for event in take events { @emitter.emit(event) }
+  @emitter.emit_all(events)
   @send_ready()
 }
 
