@@ -10,6 +10,7 @@ import ./control { Control, LockedCoordinator }
 import ./coordinator { Coordinator, NodeCrash }
 import ./emitter { Positive }
 import ./exchange { Exchange, LockedInbox }
+import ./freezer { Freezer, SharedFreezer }
 import ./inbox { Inbox }
 import ./pipeline { Fault, Node, Pipeline, Source, Stage }
 import ./worker
@@ -99,9 +100,11 @@ fn run_until_crash<S: Stage, In: Source of S.Event, E: Copy>(
     cores.each(thread_count + 1, thread => {
       if thread == thread_count { job.coordinate(release) }
 
-      tasks.each_index((job.nodes.size - thread).ceil_div(thread_count), turn => {
-        run_node(job, turn * thread_count + thread)
-      })
+      with Freezer = SharedFreezer<S>.new() {
+        tasks.each_index((job.nodes.size - thread).ceil_div(thread_count), turn => {
+          run_node(job, turn * thread_count + thread)
+        })
+      }
     }) catch ending {
       match ending {
         Finished(_) => return none

@@ -10,6 +10,7 @@ import ./checkpoint { Snapshot }
 import ./control { Control }
 import ./emitter { Emitter, Positive }
 import ./exchange { Exchange }
+import ./freezer { Freezer }
 import ./inbox { Alignment, Step }
 import ./ledger { Report }
 import ./pipeline { Fault, Node, Outlet, Source, Stage }
@@ -69,7 +70,7 @@ fn Worker.run_stage(edit self, take stage: S, changed: Notify) {
         }
         :save(alignment) => @save(alignment, false, () => {
           output = stage.take_output()
-          (some(Frozen.of(copy stage)), output)
+          (some(Freezer<S>.freeze(stage)), output)
         })
         :report(overtaken) => @report(overtaken)
         :wait(time) => {
