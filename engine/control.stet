@@ -2,7 +2,7 @@
 
 import tasks { Notify }
 
-import ./checkpoint { Checkpoint }
+import ./checkpoint { Checkpoint, Snapshot }
 import ./coordinator { Coordinator, Duty, NodeCrash, NodeReport }
 import ./pipeline { Stage }
 
@@ -13,6 +13,12 @@ pub port Control<S: Stage> {
   next_duty() -> Duty<S>
   last_checkpoint() -> Checkpoint<S>?
   restart()
+}
+
+// Returns a node's part of the last complete checkpoint. Don't hold on to it, or its state stays in
+// memory after the next checkpoint has replaced it.
+pub fn last_snapshot<S: Stage>(node: Size) -> Frozen<Snapshot<S>>? {
+  (try Control<S>.last_checkpoint()).snapshots[node]
 }
 
 pub locked type LockedCoordinator<S: Stage> { pub coordinator: Coordinator<S>, pub changed: Notify }

@@ -5,7 +5,7 @@ import runtime
 import tasks { Notify }
 
 import ./channel { Batch }
-import ./checkpoint { Checkpoint, Snapshot }
+import ./checkpoint { Checkpoint }
 import ./control { Control, LockedCoordinator }
 import ./coordinator { Coordinator, NodeCrash }
 import ./emitter { Positive }
@@ -52,8 +52,6 @@ data Finished {}
 type Job<In: Source, S: Stage> {
   nodes: [Node<In, S>],
   options: Options,
-  // The checkpoint that the nodes start from.
-  restored: Checkpoint<S>? = none,
   streaks: List<Streak>,
   // These wake the coordinator's thread, and each node.
   coordinator_changed: Notify,
@@ -81,7 +79,6 @@ pub fn run<S: Stage, In: Source of S.Event, E: Copy>(
   coordinator = Coordinator<S>.new(nodes.size, source_count, options.interval, Clock.monotonic())
   with Control = LockedCoordinator<S> { coordinator, changed: job.coordinator_changed } {
     while run_until_crash(job, release) is some(node_crash) {
-      job.restored = Control<S>.last_checkpoint()
       crash = job.count_crash(node_crash)
       if not should_recover(crash) { fail crash }
       Control<S>.restart()
@@ -89,8 +86,8 @@ pub fn run<S: Stage, In: Source of S.Event, E: Copy>(
   }
 }
 
-// Runs the nodes from the restored checkpoint, and returns none if they finish. Each call has new
-// channels, so nothing that was in flight at a crash can reach the nodes after it.
+// Runs the nodes from the last complete checkpoint, and returns none if they finish. Each call has
+// new channels, so nothing that was in flight at a crash can reach the nodes after it.
 fn run_until_crash<S: Stage, In: Source of S.Event, E: Copy>(
   job: Job<In, S>,
   release: concurrent fn(Checkpoint<S>, [S.Output]) fails E,
@@ -119,8 +116,7 @@ fn run_until_crash<S: Stage, In: Source of S.Event, E: Copy>(
 
 fn run_node<S: Stage, In: Source of S.Event>(job: Job<In, S>, index: Size) {
   tasks.isolated(() => {
-    changed = job.node_changed[index]
-    worker.run(job.nodes[index], index, job.snapshot(index), job.options.batch_size, changed)
+    worker.run(job.nodes[index], index, job.options.batch_size, job.node_changed[index])
   }) catch problem {
     // A source or a stage may well fail because its wait was canceled, and that's no crash.
     if tasks.is_canceled() { return }
@@ -139,10 +135,8 @@ fn describe(report: tasks.StopReport) -> Text {
   "{report}"
 }
 
-fn Job.snapshot(self, index: Size) -> Frozen<Snapshot<S>>? { (try @restored).snapshots[index] }
-
 fn Job.count_crash(edit self, crash: NodeCrash) -> Crash {
-  position = @snapshot(crash.node)?.position else 0
+  position = control.last_snapshot<S>(crash.node)?.position else 0
   edit streak = @streaks[crash.node]
   if streak.position != position { streak = Streak { position } }
   streak.count += 1
@@ -150,7 +144,7 @@ fn Job.count_crash(edit self, crash: NodeCrash) -> Crash {
   Crash {
     name: @nodes[crash.node].name,
     reason: crash.reason,
-    checkpoint_id: @restored?.id else 0,
+    checkpoint_id: Control<S>.last_checkpoint()?.id else 0,
     streak: streak.count,
   }
 }
@@ -162,7 +156,8 @@ fn Job.new_inbox(self, index: Size) -> LockedInbox<S.Event> {
     :stage(_) => node.senders.map(sender => @node_changed[sender])
   }
 
-  backlogs = @snapshot(index)?.overtaken else senders.map(_ => List<Batch<S.Event>>())
+  backlogs =
+    control.last_snapshot<S>(index)?.overtaken else senders.map(_ => List<Batch<S.Event>>())
   LockedInbox {
     inbox: Inbox.new(backlogs, @options.alignment_limit),
     capacity: @options.channel_capacity,

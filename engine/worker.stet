@@ -28,19 +28,19 @@ type Worker<S: Stage> {
   unreported: Report<Snapshot<S>, S.Output>? = none,
 }
 
-// Runs the node with this index, from its snapshot if it has one. `changed` is woken whenever it
+// Runs the node with this index from the last complete checkpoint. That's the same one for every
+// node, since no other can complete until all have started. `changed` is woken whenever the node
 // may have something new to do.
 pub fn run<S: Stage, In: Source of S.Event>(
   node: Node<In, S>,
   index: Size,
-  restored: Frozen<Snapshot<S>>?,
   batch_size: Positive,
   changed: Notify,
 ) {
   var worker = Worker<S> {
     index,
     name: node.name,
-    position: restored?.position else 0,
+    position: control.last_snapshot<S>(index)?.position else 0,
     emitter: Emitter.new(node.readers, batch_size),
     outlets: node.outlets,
   }
@@ -48,7 +48,7 @@ pub fn run<S: Stage, In: Source of S.Event>(
   match node.role {
     :source(source) => worker.run_source(source, batch_size, changed)
     :stage(initial) => {
-      stage = if restored is some(snapshot) {
+      stage = if control.last_snapshot<S>(index) is some(snapshot) {
         copy (snapshot.state else panic("a stage saves its state")).value
       } else {
         copy initial
