@@ -7,7 +7,7 @@
 import tasks { Notify }
 
 import ./channel { Batch }
-import ./emitter { Positive }
+import ./flow { Flow }
 import ./inbox { Inbox, Step }
 
 // Returns whether the channel has room for more. A full channel still takes the batch, so that a
@@ -42,20 +42,18 @@ pub port Exchange<Event: Copy + Owned> {
 
 pub locked type LockedInbox<Event: Copy + Owned> {
   pub inbox: Inbox<Event>,
-  // A channel is full once it holds this many events.
-  pub capacity: Positive,
+  pub flow: Flow,
   // These wake the inbox's own node, and the sender of each input.
   pub receiver: Notify,
   pub senders: List<Notify>,
-  // Whether the node is waiting for a batch, and hasn't been woken for one yet.
-  pub is_starved: Bool = false,
 }
 
 pub LockedInbox<Event> is Exchange<Event> {
   fn send(edit self, _node: Int, input: Size, take batch: Batch<Event>) -> Waking<Bool> {
     @inbox.push(input, batch)
-    waiter = if replace(edit @is_starved, false) { some(@receiver) } else { none }
-    Waking { value: @inbox.channels[input].event_count < @capacity, waiter }
+    should_wake = @flow.note_sent(input, @inbox.channels[input].event_count)
+    waiter = if should_wake { some(@receiver) } else { none }
+    Waking { value: @flow.has_room(input), waiter }
   }
 
   // The clock is read under the lock, so a wait for the lock never counts as alignment.
@@ -64,18 +62,14 @@ pub LockedInbox<Event> is Exchange<Event> {
     @receiver
   }
 
-  fn has_room(self, _node: Int, input: Size) -> Bool {
-    @inbox.channels[input].event_count < @capacity
-  }
+  fn has_room(self, _node: Int, input: Size) -> Bool { @flow.has_room(input) }
 
   fn next_step(edit self, _node: Int, has_room: Bool) -> Waking<Step<Event>> {
-    step = @inbox.next(Clock.monotonic(), has_room)
-    @is_starved = has_room and step is :wait(_)
-
-    var waiter: Notify? = none
-    if step is :process(input, batch) {
-      left = @inbox.channels[input].event_count
-      if left < @capacity <= left + batch.size { waiter = @senders[input] }
+    var step = @inbox.next(Clock.monotonic(), has_room), waiter: Notify? = none
+    if step is :process(input, _) {
+      if @flow.note_taken(input, @inbox.channels[input].event_count) { waiter = @senders[input] }
+    } else if has_room and step is :wait(time) {
+      step = :wait(min(time, @flow.note_starved()))
     }
 
     Waking { value: step, waiter }

@@ -3,7 +3,8 @@ import cores
 test "two senders on other threads fill their channels, and are woken as they drain" {
   receiver = Notify.new()
   senders = List.filled_by(2, _ => Notify.new())
-  locked_inbox = LockedInbox<Int> { inbox: Inbox.new([[], []], 1s), capacity: 2, receiver, senders }
+  flow = Flow.new(2, 2, 1s)
+  locked_inbox = LockedInbox<Int> { inbox: Inbox.new([[], []], 1s), flow, receiver, senders }
   with Exchange = take locked_inbox {
     simulate(only: [], () => cores.each(3, thread => {
       if thread < 2 {
@@ -16,11 +17,16 @@ test "two senders on other threads fill their channels, and are woken as they dr
         var counts = [0, 0]
         while counts != [5, 5] {
           receiver.watch(watch => {
-            if next_step<Int>(0, true) is :process(input, batch) {
-              expect batch[0] == counts[input]
-              counts[input] += 1
-            } else {
-              expect watch.wait() is :woke
+            match next_step<Int>(0, true) {
+              :process(input, batch) => {
+                expect batch[0] == counts[input]
+                counts[input] += 1
+              }
+              :wait(time) => {
+                end = watch.wait(time)
+                expect end is :woke or (end is :timed_out and time == 2ms)
+              }
+              :save(_) | :report(_) => panic("no marker was sent")
             }
           })
         }

@@ -10,6 +10,7 @@ import ./control { Control, LockedCoordinator }
 import ./coordinator { Coordinator, NodeCrash }
 import ./emitter { Positive }
 import ./exchange { Exchange, LockedInbox }
+import ./flow { Flow }
 import ./freezer { Freezer, SharedFreezer }
 import ./inbox { Inbox }
 import ./pipeline { Fault, Node, Pipeline, Source, Stage }
@@ -160,7 +161,7 @@ fn Job.new_inbox(self, index: Size) -> LockedInbox<S.Event> {
     control.last_snapshot<S>(index)?.overtaken else senders.map(_ => List<Batch<S.Event>>())
   LockedInbox {
     inbox: Inbox.new(backlogs, @options.alignment_limit),
-    capacity: @options.channel_capacity,
+    flow: Flow.new(senders.size, @options.channel_capacity, @options.alignment_limit),
     receiver: @node_changed[index],
     senders,
   }

@@ -33,7 +33,10 @@ fn run_backlogged(alignment_limit: Duration) {
 
 test "within its limit, a stage works through its backlog and saves no events" {
   run_backlogged(each(200ms, forever))
-  expect Releases.all()[0].checkpoint.snapshots[1].alignment.time >= 98ms
+
+  // The source stopped at 102 events, and the stage has done 20 when the first marker comes.
+  expect Releases.all()[0].checkpoint.snapshots[0].position == 102
+  expect Releases.all()[0].checkpoint.snapshots[1].alignment.time == 82ms
   for release in Releases.all() {
     expect not release.checkpoint.snapshots[1].alignment.did_overtake
     expect release.checkpoint.overtaken_count() == 0
