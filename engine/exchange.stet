@@ -65,8 +65,10 @@ pub LockedInbox<Event> is Exchange<Event> {
   fn has_room(self, _node: Int, input: Size) -> Bool { @flow.has_room(input) }
 
   fn next_step(edit self, _node: Int, has_room: Bool) -> Waking<Step<Event>> {
-    var step = @inbox.next(Clock.monotonic(), has_room), waiter: Notify? = none
-    if step is :process(input, _) {
+    now = Clock.monotonic()
+    var step = @inbox.next(now, has_room), waiter: Notify? = none
+    if step is :process(input, batch) {
+      @flow.resize(batch.size, now)
       if @flow.note_taken(input, @inbox.channels[input].event_count) { waiter = @senders[input] }
     } else if has_room and step is :wait(time) {
       step = :wait(min(time, @flow.note_starved()))

@@ -4,6 +4,13 @@
 
 import ./emitter { Positive }
 
+// With this capacity, a channel holds about as many events as pass through it in `longest_period`,
+// up to this many. A fast stream then outlasts a thread's wait for a core, and a slow one still has
+// only a short backlog to align or to save.
+pub const automatic_capacity = 60 * 1024
+const least_automatic_capacity = 4096
+
+const longest_period = 5ms
 const longest_doze = 2ms
 
 // What the inbox's node is doing.
@@ -17,18 +24,41 @@ type Activity =
   // It will look again without being woken.
   | awake
 
+// Counts the events that a node takes in each period.
+type Meter { period: Duration, start: MonotonicTime, count: Size = 0 }
+
+// Once a period has gone by, returns how many events a period has at the latest rate.
+fn Meter.add(edit self, count: Size, now: MonotonicTime) -> Int? {
+  @count += count
+  elapsed = now - @start
+  if elapsed <= @period { return none }
+
+  @start = now
+  replace(edit @count, 0) * @period.micros() / elapsed.micros()
+}
+
 pub type Flow {
   // A channel is full from when it holds this many events until it's down to half of that.
   capacity: Positive,
+  // A capacity that isn't automatic has none.
+  meter: Meter?,
   is_full: List<Bool>,
   doze: Duration,
   activity: Activity = :awake,
 }
 
 pub fn Flow.new(input_count: Size, capacity: Positive, alignment_limit: Duration) -> Flow {
-  // What gathers during a doze is ahead of the next marker, so it has to be well within the limit.
+  // What gathers in a channel is ahead of the next marker, so both are well within the limit.
+  period = min(longest_period, alignment_limit / 2)
   doze = min(longest_doze, alignment_limit / 5)
-  Flow { capacity, is_full: List.filled(input_count, false), doze }
+
+  var flow = Flow { capacity, meter: none, is_full: List.filled(input_count, false), doze }
+  if capacity == automatic_capacity {
+    flow.capacity = least_automatic_capacity
+    flow.meter = Meter { period, start: MonotonicTime.distant_past() }
+  }
+
+  flow
 }
 
 pub fn Flow.has_room(self, input: Size) -> Bool { not @is_full[input] }
@@ -47,6 +77,13 @@ pub fn Flow.note_sent(edit self, input: Size, queued: Size) -> Bool {
 pub fn Flow.note_taken(edit self, input: Size, queued: Size) -> Bool {
   @activity = :working
   queued <= @capacity / 2 and replace(edit @is_full[input], false)
+}
+
+// Fits an automatic capacity to the node's speed, given that it has just taken `count` events.
+pub fn Flow.resize(edit self, count: Size, now: MonotonicTime) {
+  edit meter = @meter else return
+  per_period = meter.add(count, now) else return
+  @capacity = (per_period / @is_full.size).clamp(least_automatic_capacity, automatic_capacity)
 }
 
 // Notes that the node wants a batch, and there's none. Returns the longest that it may wait.

@@ -31,3 +31,34 @@ test "a short alignment limit shortens the doze, or rules it out" {
   _ = flow.note_taken(0, 0)
   expect flow.note_starved() == wait
 }
+
+fn at(time: Duration) -> MonotonicTime { MonotonicTime.distant_past() + time }
+
+// Has the node take `count` events in each millisecond from `first` up to `end`.
+fn Flow.take_steadily(edit self, count: Size, first: Int, end: Int) {
+  for tick in first..end { @resize(count, at(tick * 1ms)) }
+}
+
+test "an automatic capacity follows the node's speed, up and down, within its bounds" {
+  var flow = Flow.new(2, automatic_capacity, 10ms)
+  expect flow.capacity == 4096
+
+  for turn, (count, capacity) in [(10_000, 25_000), (1_000_000, 61_440), (100, 4096)] {
+    flow.take_steadily(count, turn * 20, turn * 20 + 20)
+    expect flow.capacity == capacity
+  }
+}
+
+test "an automatic capacity leaves time to align" {
+  (limit, capacity) = each((0s, 4096), (2ms, 10_000), (forever, 50_000))
+  var flow = Flow.new(1, automatic_capacity, limit)
+  flow.take_steadily(10_000, 0, 20)
+  expect flow.capacity == capacity
+}
+
+test "any other capacity stays as it is" {
+  capacity = each(1, 4096, 1_000_000)
+  var flow = Flow.new(1, capacity, 10ms)
+  flow.take_steadily(each(1, 10_000_000), 0, 20)
+  expect flow.capacity == capacity
+}

@@ -21,8 +21,9 @@ pub data Options {
   interval: Duration = 100ms,
   // How long a stage aligns before its markers overtake. With `forever`, they never do.
   alignment_limit: Duration = 10ms,
-  // A sender stops once one of its channels holds this many events.
-  channel_capacity: Positive = 4096,
+  // A sender stops once one of its channels holds this many events. With the default, it stops
+  // sooner unless events are passing quickly, and for a slow stage at 4096.
+  channel_capacity: Positive = flow.automatic_capacity,
   // The most events that travel together. A stage looks for markers only between batches.
   batch_size: Positive = 1024,
   // Each source and each copy of a stage has a thread of its own, unless they outnumber this.

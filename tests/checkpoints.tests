@@ -52,6 +52,21 @@ test "past its limit, a stage saves within one batch, and saves no more than its
   }
 }
 
+test "by default, the channels that lead to a slow stage stay short" {
+  sim.set_max_delay(0ms)
+  var pipeline = Pipeline<Numbers, Probe>.new()
+  source = pipeline.add_source("source", Numbers { first: 0, end: 20_000 })
+  relay = pipeline.add_stage("relay", [source], Probe {})
+  pipeline.add_stage("slow", [relay], Probe { collects: true, delay: 20us })
+
+  barriers.run(pipeline, Options { interval: 20ms }, Releases.add, _ => false)
+  expect released() == numbers(0, 20_000)
+  expect Releases.all()[0].checkpoint.overtaken_count() > 0
+  for release in Releases.all() {
+    expect release.checkpoint.snapshots.all(snapshot => snapshot.overtaken_count() <= 4096 + 1024)
+  }
+}
+
 test "paths that split and join again don't deadlock" {
   sim.set_max_delay(1ms)
   var pipeline = Pipeline<Numbers, Probe>.new()
