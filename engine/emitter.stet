@@ -72,11 +72,12 @@ fn Emitter.sort(edit self) {
   @unsorted.reserve(count + count / 4)
 }
 
-// The last reader gets the events themselves, and the others get copies.
 fn Emitter.add_to_routes(edit self, take events: List<Event>) {
-  last = Size.of(@routes.size - 1) else return
-  for edit route in @routes[..last] { route.add(copy events, edit @ready) }
-  @routes[last].add(events, edit @ready)
+  if @routes.size == 1 {
+    @routes[0].add(events, edit @ready)
+  } else {
+    for edit route in @routes { route.add_copies(events, edit @ready) }
+  }
 }
 
 // The way to one reader.
@@ -86,6 +87,16 @@ fn Route.add(edit self, take events: List<Event>, edit ready: Ready<Event>) {
   match @routing {
     :evenly => @batcher.add_evenly(events, edit ready)
     :by_key(key_of) => for event in take events {
+      @batcher.push(copy_for_key(key_of(event), @batcher.filling.size), event, edit ready)
+    }
+  }
+}
+
+// Does the same as `add`, for events that other readers need too.
+fn Route.add_copies(edit self, events: [Event], edit ready: Ready<Event>) {
+  match @routing {
+    :evenly => @batcher.add_evenly(copy events, edit ready)
+    :by_key(key_of) => for event in events {
       @batcher.push(copy_for_key(key_of(event), @batcher.filling.size), event, edit ready)
     }
   }

@@ -15,6 +15,9 @@ import ./inbox { Alignment, Step }
 import ./ledger { Report }
 import ./pipeline { Fault, Node, Outlet, Source, Stage }
 
+// A batch is still in the cache of the core that made it, so it's fetched this many events ahead.
+const prefetch_distance = 64
+
 type Worker<S: Stage> {
   index: Size,
   name: Text,
@@ -64,7 +67,7 @@ fn Worker.run_stage(edit self, take stage: S, changed: Notify) {
     changed.watch(watch => {
       match take @next_step() {
         :process(_, batch) => {
-          for event in batch.value { stage.process(event, edit @emitter) }
+          process_all(edit stage, batch.value, edit @emitter)
           @position += batch.size
           @send_ready()
         }
@@ -79,6 +82,13 @@ fn Worker.run_stage(edit self, take stage: S, changed: Notify) {
         }
       }
     })
+  }
+}
+
+fn process_all<S: Stage>(edit stage: S, events: [S.Event], edit emitter: Emitter<S.Event>) {
+  for at, event in events {
+    events.prefetch(at + prefetch_distance)
+    stage.process(event, edit emitter)
   }
 }
 
