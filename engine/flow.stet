@@ -4,7 +4,7 @@
 
 import ./emitter { Positive }
 
-// With this capacity, a channel holds about as many events as pass through it in `longest_period`,
+// With this capacity, a channel holds about as many events as pass through it in a period or two,
 // up to this many. A fast stream then outlasts a thread's wait for a core, and a slow one still has
 // only a short backlog to align or to save.
 pub const automatic_capacity = 60 * 1024
@@ -45,6 +45,8 @@ pub type Flow {
   is_full: List<Bool>,
   doze: Duration,
   activity: Activity = :awake,
+  // Whether the node has run out of batches in the meter's current period.
+  has_run_out: Bool = false,
 }
 
 pub fn Flow.new(input_count: Size, capacity: Positive, alignment_limit: Duration) -> Flow {
@@ -83,11 +85,17 @@ pub fn Flow.note_taken(edit self, input: Size, queued: Size) -> Bool {
 pub fn Flow.resize(edit self, count: Size, now: MonotonicTime) {
   edit meter = @meter else return
   per_period = meter.add(count, now) else return
-  @capacity = (per_period / @is_full.size).clamp(least_automatic_capacity, automatic_capacity)
+
+  // A node that keeps up seldom has full channels to align behind, so it can have longer ones. They
+  // shrink slowly, or each short stall would make the next one likelier.
+  periods = if replace(edit @has_run_out, false) { 2 } else { 1 }
+  wanted = max(periods * per_period / @is_full.size, @capacity - @capacity / 8)
+  @capacity = wanted.clamp(least_automatic_capacity, automatic_capacity)
 }
 
 // Notes that the node wants a batch, and there's none. Returns the longest that it may wait.
 pub fn Flow.note_starved(edit self) -> Duration {
+  @has_run_out = true
   @activity = if @activity is :working and @doze > 0s { :dozing } else { :asleep }
   if @activity is :dozing { @doze } else { forever }
 }

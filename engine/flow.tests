@@ -44,9 +44,20 @@ test "an automatic capacity follows the node's speed, up and down, within its bo
   expect flow.capacity == 4096
 
   for turn, (count, capacity) in [(10_000, 25_000), (1_000_000, 61_440), (100, 4096)] {
-    flow.take_steadily(count, turn * 20, turn * 20 + 20)
+    flow.take_steadily(count, turn * 200, turn * 200 + 200)
     expect flow.capacity == capacity
   }
+}
+
+test "an automatic capacity is doubled for a node that keeps up, and outlasts a stall" {
+  var flow = Flow.new(1, automatic_capacity, 10ms)
+  flow.resize(1, at(1s))
+  _ = flow.note_starved()
+  flow.resize(16_000, at(1010ms))
+  expect flow.capacity == 16_000
+
+  flow.resize(1, at(1020ms))
+  expect flow.capacity == 14_000
 }
 
 test "an automatic capacity leaves time to align" {

@@ -18,6 +18,10 @@ import ./pipeline { Fault, Node, Outlet, Source, Stage }
 // A batch is still in the cache of the core that made it, so it's fetched this many events ahead.
 const prefetch_distance = 64
 
+// A stage that often runs out for a moment keeps its unfinished batches for up to this long, since
+// sending them each time would make many small ones.
+const longest_hold = 5ms
+
 type Worker<S: Stage> {
   index: Size,
   name: Text,
@@ -63,6 +67,7 @@ pub fn run<S: Stage, In: Source of S.Event>(
 }
 
 fn Worker.run_stage(edit self, take stage: S, changed: Notify) {
+  var flush_by = MonotonicTime.distant_past()
   while tasks.yield_now() {
     changed.watch(watch => {
       match take @next_step() {
@@ -77,7 +82,12 @@ fn Worker.run_stage(edit self, take stage: S, changed: Notify) {
         })
         :report(overtaken) => @report(overtaken)
         :wait(time) => {
-          @flush()
+          now = Clock.monotonic()
+          if time > flush_by - now {
+            @flush()
+            flush_by = now + longest_hold
+          }
+
           _ = watch.wait(time)
         }
       }

@@ -103,6 +103,24 @@ test "checkpoints go on while one source has ended and another is idle" {
   expect Releases.all().map(release => release.output.size) == [1, 0, 0, 0, 1]
 }
 
+test "a lone event travels on without waiting for a marker" {
+  sim.set_max_delay(0ms)
+  var pipeline = Pipeline<Quiet, Probe>.new()
+
+  // The second event comes while the stages doze, or hold back their batches, after the first.
+  start = Clock.monotonic()
+  sources = [0ms, each(1..8) * 1ms, 60ms].map(time => pipeline.add_source("source", Quiet {
+    until: start + time,
+  }))
+
+  relay = pipeline.add_stage("relay", sources, Probe {})
+  pipeline.add_stage("collect", [relay], Probe { collects: true, delay: 1ms })
+
+  barriers.run(pipeline, Options { interval: 50ms }, Releases.add, _ => false)
+  expect Releases.all()[0].output == [7, 7]
+  expect Releases.all()[0].checkpoint.snapshots[4].alignment.time == 0s
+}
+
 test "the last output doesn't wait for the interval, even if there are no events" {
   count = each(0, 12)
   options = Options { ..small, interval: forever }
