@@ -112,16 +112,26 @@ type Batcher<Event: Copy + Owned> {
 }
 
 fn Batcher.add_evenly(edit self, take events: List<Event>, edit ready: Ready<Event>) {
+  // The list is cut from its end, so that each event is moved only once.
   room = @batch_size - @filling[@turn].size
-  count = events.size
-  if count > room {
-    for event in take events { @push(@turn, event, edit ready) }
-  } else if count == @batch_size {
+  var later_parts = List<List<Event>>()
+  while events.size > room {
+    last_size = (events.size - room - 1) % @batch_size + 1
+    later_parts.push(events.split_off(events.size - last_size))
+  }
+
+  @add_part(events, edit ready)
+  while later_parts.pop() is some(part) { @add_part(part, edit ready) }
+}
+
+// Adds events that fit in the batch of the copy whose turn it is.
+fn Batcher.add_part(edit self, take events: List<Event>, edit ready: Ready<Event>) {
+  if events.size == @batch_size {
     // What a source has read usually becomes a batch just as it is.
     @add_batch(@turn, events, edit ready)
   } else {
     @filling[@turn].append(events)
-    if count == room { @finish_batch(@turn, edit ready) }
+    if @filling[@turn].size == @batch_size { @finish_batch(@turn, edit ready) }
   }
 }
 
