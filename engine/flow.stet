@@ -50,7 +50,7 @@ pub type Flow {
 }
 
 pub fn Flow.new(input_count: Size, capacity: Positive, alignment_limit: Duration) -> Flow {
-  // What gathers in a channel is ahead of the next marker, so both are well within the limit.
+  // What gathers in a channel is ahead of the next marker, so a short limit shortens both.
   period = min(longest_period, alignment_limit / 2)
   doze = min(longest_doze, alignment_limit / 5)
 
@@ -67,6 +67,13 @@ pub fn Flow.has_room(self, input: Size) -> Bool { not @is_full[input] }
 
 // Notes that a batch has brought a channel up to `queued` events. Returns whether to wake the node.
 pub fn Flow.note_sent(edit self, input: Size, queued: Size) -> Bool {
+  require input < @is_full.size
+  claim @has_room(input) == ((old self).has_room(input) and queued < @capacity)
+
+  // A node is never left asleep with a batch, or dozing with a channel that has just filled.
+  claim if old @activity is :asleep { result }
+  claim if old @activity is :dozing and queued >= @capacity { result }
+
   if queued >= @capacity { @is_full[input] = true }
 
   should_wake = @activity is :asleep or (@activity is :dozing and queued > @capacity / 2)
@@ -77,6 +84,12 @@ pub fn Flow.note_sent(edit self, input: Size, queued: Size) -> Bool {
 // Notes that the node has taken a batch, and left `queued` events. Returns whether to wake the
 // channel's sender.
 pub fn Flow.note_taken(edit self, input: Size, queued: Size) -> Bool {
+  require input < @is_full.size
+
+  // A sender is never left waiting for a channel that's empty, or that has room again.
+  claim if queued == 0 { @has_room(input) }
+  claim result == (@has_room(input) and not (old self).has_room(input))
+
   @activity = :working
   queued <= @capacity / 2 and replace(edit @is_full[input], false)
 }
