@@ -1,5 +1,6 @@
 // Times a live count of late orders by zone and by customer, with the default options. Pass `calm`
-// for a run with no crash, `crashing` for one with five, or nothing for both.
+// for a run with no crash, `crashing` for one with five, or nothing for both. `plain` prints the
+// answer that they should give.
 
 import random
 
@@ -66,13 +67,22 @@ fn crash_once(number: Int) {
   if number > 0 and Results.is_first_try(number) { panic("a planned crash") }
 }
 
+// A checksum is the sum of the late orders' zones or customers.
+data Answer { late_count: Int = 0, zone_checksum: Int = 0, customer_checksum: Int = 0 }
+
+Answer is Shown {
+  fn text(self) -> Text {
+    "{@late_count.with_commas()} late, checksums {@zone_checksum} and {@customer_checksum}"
+  }
+}
+
 locked port Results = Record { is_first_try, note, text }
 
-type Record { tried: Set<Int> = Set(), pauses: List<Duration> = [], answer: Text = "" }
+type Record { tried: Set<Int> = Set(), pauses: List<Duration> = [], answer: Answer = Answer {} }
 
 fn Record.is_first_try(edit self, number: Int) -> Bool { @tried.add(number) }
 
-fn Record.note(edit self, pause: Duration, answer: Text) {
+fn Record.note(edit self, pause: Duration, answer: Answer) {
   @pauses.push(pause)
   @answer = answer
 }
@@ -83,23 +93,32 @@ fn Record.text(self) -> Text {
   "longest pause {longest}, median {pauses[pauses.size / 2]}, {@tried.size} crashes\n  {@answer}"
 }
 
-// The checksums let two builds be compared.
 fn release(checkpoint: Checkpoint<Step>, zones: [ZoneCount]) {
-  var customer_checksum = 0
+  var answer = Answer {}
   if checkpoint.is_final() {
     for snapshot in checkpoint.snapshots {
       if snapshot.state is :by_customer(counts) {
-        for customer, count in counts { customer_checksum += customer * count }
+        for customer, count in counts { answer.customer_checksum += customer * count }
       }
     }
   }
 
-  late_count = zones.sum(each => each.count)
-  zone_checksum = zones.sum(each => each.zone * each.count)
-  Results.note(
-    checkpoint.snapshots.map(snapshot => snapshot.pause).max() else 0s,
-    "{late_count.with_commas()} late, checksums {zone_checksum} and {customer_checksum}",
-  )
+  answer.late_count = zones.sum(each => each.count)
+  answer.zone_checksum = zones.sum(each => each.zone * each.count)
+  Results.note(checkpoint.snapshots.map(snapshot => snapshot.pause).max() else 0s, answer)
+}
+
+fn count_plainly() -> Answer {
+  var answer = Answer {}
+  for number in 0..feed_count * orders_per_feed {
+    order = made_up_order(number)
+    if not order.is_late() { continue }
+    answer.late_count += 1
+    answer.zone_checksum += order.zone
+    answer.customer_checksum += order.customer
+  }
+
+  answer
 }
 
 fn zone_of(order: Order) -> Int { order.zone }
@@ -123,4 +142,5 @@ fn main() {
   args = Env.args()
   if args.is_empty() or args[0] == "calm" { measure("calm", false) }
   if args.is_empty() or args[0] == "crashing" { measure("crashing", true) }
+  if not args.is_empty() and args[0] == "plain" { Console.print("  {count_plainly()}") }
 }
