@@ -10,7 +10,10 @@
 - **Must the counts survive the whole process?** SPEC.md speaks only of failed stages, so the
   package keeps its checkpoints in memory, and touches no disk.
 - **How small is small?** SPEC.md gives no figure for pauses or checkpoints. Rule 6 is the reading
-  taken here. A state is saved whole, so a pause grows with it.
+  taken here. A state is saved whole, so a pause grows with it. By default, a channel to a slow
+  stage holds 4096 events, and one to a fast stage up to 61,440, because short channels leave cores
+  idle. So if a fast stage suddenly turns slow, checkpoints save that longer backlog until it has
+  drained. `channel_capacity: 4096` rules that out.
 
 ## Rules that must always hold
 1. No order is counted twice, and none is missed, however often stages crash.
@@ -30,6 +33,10 @@
 - Events keep their order within a channel. The order between channels may differ after a recovery.
 - A full channel still takes all that one batch gave rise to, and a recovery puts back all that was
   overtaken, so a channel can exceed its capacity.
+- An automatic capacity is measured over 5 ms, or half the alignment limit if that's less. It starts
+  again from 4096 after a recovery.
+- So that events travel in bulk, a stage that has just run out of them may leave new ones for about
+  2 ms, and keep what it has emitted for 5 ms. A marker ends both waits.
 - A stage whose markers are all at the front counts as aligned, even if its limit has passed.
 - When several stages crash together, `should_recover` hears of only the first.
 - After a recovery, the next checkpoint starts a whole interval later.
