@@ -1,4 +1,7 @@
 import cores
+import sim
+
+import ./flow as flows
 
 test "two senders on other threads fill their channels, and are woken as they drain" {
   receiver = Notify.new()
@@ -32,5 +35,31 @@ test "two senders on other threads fill their channels, and are woken as they dr
         }
       }
     }))
+  }
+}
+
+test "an automatic capacity holds 5 ms of what the node has been taking" {
+  sim.set_max_delay(0ms)
+  flow = Flow.new(1, flows.automatic_capacity, 10ms)
+  receiver = Notify.new()
+  with Exchange = LockedInbox<Int> {
+    inbox: Inbox.new([[]], 10ms),
+    flow,
+    receiver,
+    senders: [receiver],
+  } {
+    (per_millisecond, capacity) = each((1, 5000), (3, 15_000), (10, 50_000))
+    batch = Frozen.of(List.filled(1000, 0))
+    for _ in 0..20 {
+      _ = tasks.sleep(1ms)
+      for _ in 0..per_millisecond {
+        _ = send<Int>(0, 0, batch)
+        expect next_step<Int>(0, true) is :process(_, _)
+      }
+    }
+
+    var queued = batch.size
+    while send<Int>(0, 0, batch) { queued += batch.size }
+    expect queued == capacity
   }
 }

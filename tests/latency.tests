@@ -1,0 +1,47 @@
+import sim
+
+import barriers { Emitter, Options, Pipeline, Source, Stage, Supply }
+
+// Has an event each millisecond, which is the time when it's due.
+type Trickle { start: MonotonicTime }
+
+Trickle is Source {
+  fn read(self, position: Size, _limit: Size) -> Supply<MonotonicTime> {
+    if position == 200 { return :ended }
+    due = @start + position * 1ms
+    now = Clock.monotonic()
+    if now < due { :idle(due - now) } else { :events([due]) }
+  }
+}
+
+// Passes its events on, and gives the age of each as output.
+type Stopwatch { ages: List<Duration> = [] }
+
+Stopwatch is Stage {
+  fn process(edit self, due: MonotonicTime, edit downstream: Emitter<MonotonicTime>) {
+    @ages.push(Clock.monotonic() - due)
+    downstream.emit(due)
+  }
+
+  fn take_output(edit self) -> List<Duration> { @ages.take() }
+}
+
+// A trickle never lets a stage fall asleep, and with no checkpoints nothing else hurries it.
+test "a trickle waits at most 2 ms for a stage, and is then held for at most 5 ms" {
+  sim.set_max_delay(0ms)
+  var pipeline = Pipeline<Trickle, Stopwatch>.new()
+  trickle = pipeline.add_source("trickle", Trickle { start: Clock.monotonic() })
+  first = pipeline.add_stage("first", [trickle], Stopwatch {})
+  pipeline.add_stage("second", [first], Stopwatch {})
+
+  barriers.run(
+    pipeline,
+    Options { interval: forever },
+    (_, ages) => {
+      expect ages.size == 400
+      expect ages[..200].all(age => age <= 2ms)
+      for at in 0..200 { expect ages[200 + at] - ages[at] <= 5ms + 2ms }
+    },
+    _ => false,
+  )
+}
