@@ -7,6 +7,9 @@
 - **Does each stage need a limit of its own?** Here each stage times its own alignment, against one
   limit for the job. With mixed limits, a stage that overtakes between two that don't can deadlock
   paths that split and join, because the channels are bounded.
+- **May stages that share a thread wait for each other's saves?** A copy can't be interrupted, so
+  here they do, and that wait counts as alignment. For them, the "one batch" of rule 6 is whichever
+  one their thread is handling. By default, only a job of over 255 nodes shares threads.
 - **Must the counts survive the whole process?** SPEC.md speaks only of failed stages, so the
   package keeps its checkpoints in memory, and touches no disk.
 - **How small is small?** SPEC.md gives no figure for pauses or checkpoints. Rule 6 is the reading
@@ -37,6 +40,7 @@
   again from 4096 after a recovery.
 - So that events travel in bulk, a stage that has just run out of them may leave new ones for about
   2 ms, and keep what it has emitted for 5 ms. A marker ends both waits.
+- A thread starts no batch while one of its stages is past its limit and able to save.
 - A stage whose markers are all at the front counts as aligned, even if its limit has passed.
 - When several stages crash together, `should_recover` hears of only the first.
 - After a recovery, the next checkpoint starts a whole interval later.

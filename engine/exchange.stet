@@ -38,6 +38,11 @@ pub port Exchange<Event: Copy + Owned> {
   send_marker(node: Int, input: Size) -> Notify
   has_room(node: Int, input: Size) -> Bool
   next_step(node: Int, has_room: Bool) -> Waking<Step<Event>>
+
+  // These are for the nodes that share a thread.
+  deadline(node: Int, now: MonotonicTime) -> MonotonicTime
+  is_busy(node: Int) -> Bool
+  set_busy(node: Int, is_busy: Bool)
 }
 
 pub locked type LockedInbox<Event: Copy + Owned> {
@@ -46,6 +51,8 @@ pub locked type LockedInbox<Event: Copy + Owned> {
   // These wake the inbox's own node, and the sender of each input.
   pub receiver: Notify,
   pub senders: List<Notify>,
+  // Whether a node that shares its thread is in the middle of a batch.
+  pub is_in_batch: Bool = false,
 }
 
 pub LockedInbox<Event> is Exchange<Event> {
@@ -72,8 +79,17 @@ pub LockedInbox<Event> is Exchange<Event> {
       if @flow.note_taken(input, @inbox.channels[input].event_count) { waiter = @senders[input] }
     } else if has_room and step is :wait(time) {
       step = :wait(min(time, @flow.note_starved()))
+    } else if step is :save(_) {
+      // The other nodes on its thread may be waiting for this.
+      waiter = @receiver
     }
 
     Waking { value: step, waiter }
   }
+
+  fn deadline(self, _node: Int, now: MonotonicTime) -> MonotonicTime { @inbox.deadline(now) }
+
+  fn is_busy(self, _node: Int) -> Bool { @is_in_batch }
+
+  fn set_busy(edit self, _node: Int, is_busy: Bool) { @is_in_batch = is_busy }
 }

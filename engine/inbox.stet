@@ -53,6 +53,12 @@ pub fn Inbox.push_marker(edit self, input: Size, now: MonotonicTime) {
   if @phase is :flowing { @phase = :aligning(now) }
 }
 
+// Returns when the alignment limit runs out. If the node isn't aligning, that's the earliest that
+// it could.
+pub fn Inbox.deadline(self, now: MonotonicTime) -> MonotonicTime {
+  (if @phase is :aligning(since) { since } else { now }) + @alignment_limit
+}
+
 // Returns the node's next step, which it has to take before it asks again. A node with no room
 // downstream gets no batches, but still takes part in checkpoints.
 pub fn Inbox.next(edit self, now: MonotonicTime, has_room: Bool) -> Step<Event> {

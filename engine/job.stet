@@ -13,6 +13,7 @@ import ./exchange { Exchange, LockedInbox }
 import ./flow { Flow }
 import ./freezer { Freezer, SharedFreezer }
 import ./inbox { Inbox }
+import ./neighbors { Neighbor }
 import ./pipeline { Fault, Node, Pipeline, Source, Stage }
 import ./worker
 
@@ -99,10 +100,11 @@ fn run_until_crash<S: Stage, In: Source of S.Event, E: Copy>(
     cores.each(thread_count + 1, thread => {
       if thread == thread_count { job.coordinate(release) }
 
+      node_count = (job.nodes.size - thread).ceil_div(thread_count)
+      indexes = List.filled_by(node_count, turn => Size(turn * thread_count + thread))
+      neighbors = job.neighbors_among(indexes)
       with Freezer = SharedFreezer<S>.new() {
-        tasks.each_index((job.nodes.size - thread).ceil_div(thread_count), turn => {
-          run_node(job, turn * thread_count + thread)
-        })
+        tasks.each_index(node_count, turn => run_node(job, indexes[turn], neighbors))
       }
     }) catch ending {
       match ending {
@@ -116,9 +118,17 @@ fn run_until_crash<S: Stage, In: Source of S.Event, E: Copy>(
   panic("the coordinator's thread ends only by failing")
 }
 
-fn run_node<S: Stage, In: Source of S.Event>(job: Job<In, S>, index: Size) {
+// Returns the stages among one thread's nodes, unless it has only one node.
+fn Job.neighbors_among(self, indexes: [Size]) -> List<Neighbor> {
+  if indexes.size == 1 { return [] }
+
+  stages = indexes.filter(index => @nodes[index].role is :stage(_))
+  stages.map(node => Neighbor { node, changed: @node_changed[node] })
+}
+
+fn run_node<S: Stage, In: Source of S.Event>(job: Job<In, S>, index: Size, neighbors: [Neighbor]) {
   tasks.isolated(() => {
-    worker.run(job.nodes[index], index, job.options.batch_size, job.node_changed[index])
+    worker.run(job.nodes[index], index, job.options.batch_size, job.node_changed[index], neighbors)
   }) catch problem {
     // A source or a stage may well fail because its wait was canceled, and that's no crash.
     if tasks.is_canceled() { return }

@@ -13,6 +13,7 @@ import ./exchange { Exchange }
 import ./freezer { Freezer }
 import ./inbox { Alignment, Step }
 import ./ledger { Report }
+import ./neighbors { Neighbor, Neighbors }
 import ./pipeline { Fault, Node, Outlet, Source, Stage }
 
 // A batch is still in the cache of the core that made it, so it's fetched this many events ahead.
@@ -27,6 +28,7 @@ type Worker<S: Stage> {
   name: Text,
   position: Size,
   emitter: Emitter<S.Event>,
+  neighbors: Neighbors<S.Event>,
   outlets: List<Outlet>,
   // The outlets that were full when they were last seen. Only this node adds to them, so the others
   // still have room.
@@ -37,18 +39,20 @@ type Worker<S: Stage> {
 
 // Runs the node with this index from the last complete checkpoint. That's the same one for every
 // node, since no other can complete until all have started. `changed` is woken whenever the node
-// may have something new to do.
+// may have something new to do. If it shares its thread, `neighbors` has the stages there.
 pub fn run<S: Stage, In: Source of S.Event>(
   node: Node<In, S>,
   index: Size,
   batch_size: Positive,
   changed: Notify,
+  take neighbors: List<Neighbor>,
 ) {
   var worker = Worker<S> {
     index,
     name: node.name,
     position: control.last_snapshot<S>(index)?.position else 0,
     emitter: Emitter.new(node.readers, batch_size),
+    neighbors: Neighbors.new(index, neighbors),
     outlets: node.outlets,
   }
 
@@ -68,11 +72,11 @@ pub fn run<S: Stage, In: Source of S.Event>(
 
 fn Worker.run_stage(edit self, take stage: S, changed: Notify) {
   var flush_by = MonotonicTime.distant_past()
-  while tasks.yield_now() {
+  while @wait_for_turn() {
     changed.watch(watch => {
       match take @next_step() {
         :process(_, batch) => {
-          process_all(edit stage, batch.value, edit @emitter)
+          @neighbors.while_busy(() => process_all(edit stage, batch.value, edit @emitter))
           @position += batch.size
           @send_ready()
         }
@@ -110,7 +114,7 @@ fn Worker.run_source<S: Stage, In: Source of S.Event>(
   changed: Notify,
 ) {
   var is_live = true, idle_until = MonotonicTime.distant_past()
-  while tasks.yield_now() {
+  while @wait_for_turn() {
     changed.watch(watch => {
       match take @next_step() {
         :process(_, _) => panic("nothing sends events to a source")
@@ -142,6 +146,9 @@ fn Worker.run_source<S: Stage, In: Source of S.Event>(
     })
   }
 }
+
+// Returns false if the node has been canceled.
+fn Worker.wait_for_turn(edit self) -> Bool { tasks.yield_now() and @neighbors.give_way() }
 
 fn Worker.next_step(edit self) -> Step<S.Event> {
   @full_outlets.retain(outlet => not Exchange<S.Event>.has_room(outlet.node, outlet.input))

@@ -19,6 +19,13 @@ test "every checkpoint is consistent, in whatever order the threads run" {
   expect_exactly_once(12, options)
 }
 
+test "every checkpoint is consistent when the nodes share threads" {
+  sim.set_max_delay(1ms)
+  options = Options { ..small, interval: 10ms, alignment_limit: 1ms, max_threads: 2 }
+  simulate(() => barriers.run(two_paths(6, 7ms, 4ms), options, Releases.add, _ => true))
+  expect_exactly_once(6, options)
+}
+
 // The stage takes 100 ms to work through a full channel.
 fn run_backlogged(alignment_limit: Duration) {
   sim.set_max_delay(0ms)

@@ -48,3 +48,76 @@ test "each stage pauses for its own save, and none waits for the one before it" 
     _ => false,
   )
 }
+
+type Numbers { count: Int }
+
+Numbers is Source {
+  fn read(self, position: Size, limit: Size) -> Supply<Int> {
+    if position == @count { return :ended }
+    :events(List.filled_by(min(limit, @count - position), at => position + at))
+  }
+}
+
+// Passes its events on, and takes this long for each. Only one that computes keeps its thread.
+type Load = computes(Duration) | waits(Duration)
+
+Load is Stage {
+  fn process(edit self, event: Int, edit downstream: Emitter<Int>) {
+    match self {
+      :computes(time) => sim.block_core(time)
+      :waits(time) => _ = tasks.sleep(time)
+    }
+
+    downstream.emit(event)
+  }
+
+  fn take_output(edit self) -> List<Int> { [] }
+}
+
+// Runs layers of stages on one thread, each with this many copies, which take 1 ms for an event.
+fn expect_short_alignment(layers: [Int], batch_size: Int, alignment_limit: Duration) {
+  sim.set_max_delay(0ms)
+  var pipeline = Pipeline<Numbers, Load>.new()
+  var stream = pipeline.add_source("numbers", Numbers { count: 40 * batch_size })
+  for copies in layers {
+    stream = pipeline.add_stage("busy", [stream], :computes(1ms), copies)
+  }
+
+  barriers.run(
+    pipeline,
+    Options { interval: 20ms, alignment_limit, batch_size, max_threads: 1 },
+    (checkpoint, _) => for snapshot in checkpoint.snapshots[1..] {
+      expect snapshot.alignment.time <= alignment_limit + batch_size * 1ms
+    },
+    _ => false,
+  )
+}
+
+test "copies that share a thread align for at most their limit and one batch, in any order" {
+  simulate(only: [], () => expect_short_alignment([4], 13, 10ms))
+}
+
+type Few = Int where 1 <= it <= 5
+type Layers = List<Few> where it.size <= 3
+
+test "any stages that share a thread align for at most their limit and one batch" (
+  layers: Layers,
+  batch_size: Few,
+  limit: Few?,
+) {
+  expect_short_alignment(layers, batch_size, (limit else 0) * 2ms)
+}
+
+test "a stage that's late because it's waiting in a batch doesn't hold up its thread" {
+  sim.set_max_delay(0ms)
+  var pipeline = Pipeline<Numbers, Load>.new()
+  one = pipeline.add_source("one", Numbers { count: 1 })
+  many = pipeline.add_source("many", Numbers { count: 900 })
+  pipeline.add_stage("stuck", [one], :waits(1s))
+  pipeline.add_stage("lively", [many], :waits(1ms))
+
+  start = Clock.monotonic()
+  options = Options { batch_size: 1, channel_capacity: 8, max_threads: 1 }
+  barriers.run(pipeline, options, (_, _) => {}, _ => false)
+  expect Clock.monotonic() - start == 1s
+}
