@@ -43,5 +43,6 @@
 - A thread starts no batch while one of its stages is past its limit and able to save.
 - A stage whose markers are all at the front counts as aligned, even if its limit has passed.
 - When several stages crash together, `should_recover` hears of only the first.
-- After a recovery, the next checkpoint starts a whole interval later.
+- After a recovery, the next checkpoint starts a whole interval later. None starts until every stage
+  has copied its state in.
 - A failure of `release`, or a cancel, ends the run with no recovery. A panic there ends the program.

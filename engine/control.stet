@@ -8,6 +8,7 @@ import ./pipeline { Stage }
 
 pub port Control<S: Stage> {
   record(node: Size, take report: NodeReport<S>)
+  note_node_started()
   note_source_ended()
   note_crash(take crash: NodeCrash)
   next_duty() -> Duty<S>
@@ -26,6 +27,11 @@ pub locked type LockedCoordinator<S: Stage> { pub coordinator: Coordinator<S>, p
 pub LockedCoordinator<S> is Control<S> {
   fn record(edit self, node: Size, take report: NodeReport<S>) {
     @coordinator.record(node, report)
+    @changed.wake_all()
+  }
+
+  fn note_node_started(edit self) {
+    @coordinator.note_node_started()
     @changed.wake_all()
   }
 

@@ -24,6 +24,7 @@ pub type Coordinator<S: Stage> {
   ledger: Ledger<Frozen<Snapshot<S>>, S.Output>,
   source_count: Size,
   interval: Duration,
+  started_node_count: Size = 0,
   ended_source_count: Size = 0,
   next_start: MonotonicTime,
   is_under_way: Bool = false,
@@ -45,6 +46,8 @@ pub fn Coordinator.record(edit self, node: Size, take report: NodeReport<S>) {
   @ledger.record(node, report)
 }
 
+pub fn Coordinator.note_node_started(edit self) { @started_node_count += 1 }
+
 pub fn Coordinator.note_source_ended(edit self) { @ended_source_count += 1 }
 
 pub fn Coordinator.note_crash(edit self, take crash: NodeCrash) {
@@ -54,6 +57,7 @@ pub fn Coordinator.note_crash(edit self, take crash: NodeCrash) {
 // Forgets all that has happened since the last complete checkpoint. No node may be running.
 pub fn Coordinator.restart(edit self, now: MonotonicTime) {
   @ledger.abandon()
+  @started_node_count = 0
   @ended_source_count = 0
   @next_start = now + @interval
   @is_under_way = false
@@ -68,6 +72,9 @@ pub fn Coordinator.next(edit self, now: MonotonicTime) -> Duty<S> {
     @is_under_way = false
     return :release(@last_checkpoint() else panic("one has just been completed"), output)
   }
+
+  // A stage that's still copying its state back would overrun its alignment limit.
+  if @started_node_count < @ledger.reports.size { return :wait(forever) }
 
   // Once the sources have ended, waiting would only hold back the last of the output.
   if now < @next_start and @ended_source_count < @source_count { return :wait(@next_start - now) }

@@ -10,7 +10,11 @@ Nothing is Stage {
 
 fn at(time: Duration) -> MonotonicTime { MonotonicTime.distant_past() + time }
 
-fn two_sources() -> Coordinator<Nothing> { Coordinator.new(2, 2, 1s, at(0s)) }
+fn two_sources() -> Coordinator<Nothing> {
+  var coordinator = Coordinator<Nothing>.new(2, 2, 1s, at(0s))
+  for _ in 0..2 { coordinator.note_node_started() }
+  coordinator
+}
 
 fn report(position: Size) -> NodeReport<Nothing> {
   snapshot = Snapshot<Nothing> {
@@ -48,6 +52,17 @@ test "a checkpoint starts at once when the last source has ended" {
   expect coordinator.next(at(0s)) is :start_checkpoint
 }
 
+test "no checkpoint starts until every node has its state back" {
+  var coordinator = two_sources()
+  coordinator.restart(at(0s))
+  for _ in 0..2 {
+    expect coordinator.next(at(1h)) is :wait(time) and time == forever
+    coordinator.note_node_started()
+  }
+
+  expect coordinator.next(at(1h)) is :start_checkpoint
+}
+
 test "the first crash stops the job, and a restart forgets it and the ended sources" {
   var coordinator = two_sources()
   for _ in 0..2 { coordinator.note_source_ended() }
@@ -58,5 +73,6 @@ test "the first crash stops the job, and a restart forgets it and the ended sour
   expect coordinator.next(at(0s)) is :stop(crash) and crash.node == 1
 
   coordinator.restart(at(5s))
+  for _ in 0..2 { coordinator.note_node_started() }
   expect coordinator.next(at(5s)) is :wait(time) and time == 1s
 }

@@ -71,6 +71,8 @@ pub fn run<S: Stage, In: Source of S.Event>(
 }
 
 fn Worker.run_stage(edit self, take stage: S, changed: Notify) {
+  Control<S>.note_node_started()
+
   var flush_by = MonotonicTime.distant_past()
   while @wait_for_turn() {
     changed.watch(watch => {
@@ -113,6 +115,8 @@ fn Worker.run_source<S: Stage, In: Source of S.Event>(
   batch_size: Positive,
   changed: Notify,
 ) {
+  Control<S>.note_node_started()
+
   var is_live = true, idle_until = MonotonicTime.distant_past()
   while @wait_for_turn() {
     changed.watch(watch => {

@@ -46,7 +46,8 @@ test "a stage sends its events and its marker before it copies its state, and ti
     outlets: [Outlet { node: 1, input: 0 }],
   }
 
-  coordinator = Coordinator<Relay>.new(1, 0, 1s, Clock.monotonic())
+  var coordinator = Coordinator<Relay>.new(1, 0, 1s, Clock.monotonic())
+  coordinator.note_node_started()
   with Exchange = List.filled_by(2, _ => new_inbox()),
       Control = LockedCoordinator<Relay> { coordinator, changed: Notify.new() },
       Freezer = SlowFreezer {} {
