@@ -7,6 +7,7 @@
 import tasks { Notify }
 
 import ./channel { Batch }
+import ./emitter { Positive }
 import ./flow { Flow }
 import ./inbox { Inbox, Step }
 
@@ -46,13 +47,31 @@ pub port Exchange<Event: Copy + Owned> {
 }
 
 pub locked type LockedInbox<Event: Copy + Owned> {
-  pub inbox: Inbox<Event>,
-  pub flow: Flow,
+  inbox: Inbox<Event>,
+  flow: Flow,
   // These wake the inbox's own node, and the sender of each input.
-  pub receiver: Notify,
-  pub senders: List<Notify>,
+  receiver: Notify,
+  senders: List<Notify>,
   // Whether a node that shares its thread is in the middle of a batch.
-  pub is_in_batch: Bool = false,
+  is_in_batch: Bool = false,
+}
+
+// Returns an inbox with a channel for each sender, which starts with that sender's backlog.
+pub fn LockedInbox.new(
+  backlogs: [List<Batch<Event>>],
+  capacity: Positive,
+  alignment_limit: Duration,
+  receiver: Notify,
+  take senders: List<Notify>,
+) -> LockedInbox<Event> {
+  require backlogs.size == senders.size
+
+  // A backlog takes up room, or a channel could grow at each recovery.
+  inbox = Inbox.new(backlogs, alignment_limit)
+  var flow = Flow.new(senders.size, capacity, alignment_limit)
+  for input, channel in inbox.channels { _ = flow.note_sent(input, channel.event_count) }
+
+  LockedInbox { inbox, flow, receiver, senders }
 }
 
 pub LockedInbox<Event> is Exchange<Event> {

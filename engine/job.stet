@@ -10,9 +10,8 @@ import ./control { Control, LockedCoordinator }
 import ./coordinator { Coordinator, NodeCrash }
 import ./emitter { Positive }
 import ./exchange { Exchange, LockedInbox }
-import ./flow { Flow }
+import ./flow
 import ./freezer { Freezer, SharedFreezer }
-import ./inbox { Inbox }
 import ./neighbors { Neighbor }
 import ./pipeline { Fault, Node, Pipeline, Source, Stage }
 import ./worker
@@ -170,12 +169,13 @@ fn Job.new_inbox(self, index: Size) -> LockedInbox<S.Event> {
 
   backlogs =
     control.last_snapshot<S>(index)?.overtaken else senders.map(_ => List<Batch<S.Event>>())
-  LockedInbox {
-    inbox: Inbox.new(backlogs, @options.alignment_limit),
-    flow: Flow.new(senders.size, @options.channel_capacity, @options.alignment_limit),
-    receiver: @node_changed[index],
+  LockedInbox.new(
+    backlogs,
+    @options.channel_capacity,
+    @options.alignment_limit,
+    @node_changed[index],
     senders,
-  }
+  )
 }
 
 fn Job.coordinate<In: Source, S: Stage, E>(

@@ -30,9 +30,9 @@ type Worker<S: Stage> {
   emitter: Emitter<S.Event>,
   neighbors: Neighbors<S.Event>,
   outlets: List<Outlet>,
-  // The outlets that were full when they were last seen. Only this node adds to them, so the others
-  // still have room.
-  full_outlets: List<Outlet> = [],
+  // The outlets that haven't been seen to have room. Only this node adds to them, so the others
+  // still have it.
+  full_outlets: List<Outlet>,
   // What has been saved, and waits for its overtaken batches.
   unreported: Report<Snapshot<S>, S.Output>? = none,
 }
@@ -54,6 +54,7 @@ pub fn run<S: Stage, In: Source of S.Event>(
     emitter: Emitter.new(node.readers, batch_size),
     neighbors: Neighbors.new(index, neighbors),
     outlets: node.outlets,
+    full_outlets: node.outlets,
   }
 
   match node.role {

@@ -3,9 +3,7 @@ import sim
 import ./control { LockedCoordinator }
 import ./coordinator { Coordinator }
 import ./exchange { LockedInbox }
-import ./flow { Flow }
-import ./inbox { Inbox }
-import ./pipeline { Pipeline, Supply }
+import ./pipeline { Supply }
 
 type Relay {}
 
@@ -28,14 +26,7 @@ SlowFreezer is Freezer<Relay> {
   }
 }
 
-fn new_inbox() -> LockedInbox<Int> {
-  LockedInbox {
-    inbox: Inbox.new([[]], 1s),
-    flow: Flow.new(1, 8, 1s),
-    receiver: Notify.new(),
-    senders: [Notify.new()],
-  }
-}
+fn new_inbox() -> LockedInbox<Int> { LockedInbox.new([[]], 8, 1s, Notify.new(), [Notify.new()]) }
 
 test "a stage sends its events and its marker before it copies its state, and times the copy" {
   sim.set_max_delay(0ms)

@@ -75,6 +75,13 @@ fn ReleaseLog.all(self) -> List<Release> { @releases }
 
 pub fn released() -> List<Int> { Releases.all().flat_map(release => release.output) }
 
+// Returns the most events that any released checkpoint saved for one channel.
+pub fn most_saved_in_a_channel() -> Int {
+  snapshots = Releases.all().flat_map(release => release.checkpoint.snapshots)
+  channels = snapshots.flat_map(snapshot => snapshot.overtaken)
+  channels.map(batches => batches.sum(batch => batch.size)).max() else 0
+}
+
 pub fn numbers(first: Int, end: Int) -> List<Int> { List.filled_by(end - first, at => first + at) }
 
 pub const small = Options {
