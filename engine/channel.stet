@@ -16,6 +16,9 @@ pub type Marker =
 pub type Channel<Event: Owned> {
   pub readonly batches: Deque<Batch<Event>>,
   pub readonly event_count: Size,
+  // How many events the channel held at the last save, and has been sent since. It's only kept up
+  // while the marker is overdue.
+  overdue_count: Size = 0,
   pub readonly marker: Marker = :awaited,
   // What was sent before the marker, and isn't in the state that the receiver saved.
   pub readonly overtaken: List<Batch<Event>> = [],
@@ -33,6 +36,12 @@ spec fn Channel.queued(self) -> [Batch<Event>] { @batches.items() }
 // Returns whether the marker is at the front. What's behind it waits until the receiver has saved.
 pub fn Channel.is_at_marker(self) -> Bool { @marker is :behind(0) }
 
+// Returns how many events count against the channel's capacity. While the marker is overdue, those
+// that have been handled still count, since the checkpoint has to save them.
+pub fn Channel.load(self) -> Size {
+  if @marker is :overdue { @overdue_count } else { @event_count }
+}
+
 pub fn Channel.push(edit self, take batch: Batch<Event>) {
   claim identical(@queued(), (old self).queued() + [old batch]) and @marker == old @marker
   claim identical(
@@ -40,7 +49,11 @@ pub fn Channel.push(edit self, take batch: Batch<Event>) {
     if @marker is :overdue { old @overtaken + [old batch] } else { old @overtaken },
   )
 
-  if @marker is :overdue { @overtaken.push(batch) }
+  if @marker is :overdue {
+    @overtaken.push(batch)
+    @overdue_count += batch.size
+  }
+
   @event_count += batch.size
   @batches.push_back(batch)
 }
@@ -97,6 +110,7 @@ pub fn Channel.cut(edit self) {
 
   ahead = if @marker is :behind(count) { count } else { @batches.size }
   @overtaken = List.filled_by(ahead, at => @batches[at])
+  @overdue_count = @event_count
   @marker = if @marker is :awaited { :overdue } else { :passed }
 }
 

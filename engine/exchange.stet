@@ -69,7 +69,7 @@ pub fn LockedInbox.new(
   // A backlog takes up room, or a channel could grow at each recovery.
   inbox = Inbox.new(backlogs, alignment_limit)
   var flow = Flow.new(senders.size, capacity, alignment_limit)
-  for input, channel in inbox.channels { _ = flow.note_sent(input, channel.event_count) }
+  for input, channel in inbox.channels { _ = flow.note_sent(input, channel.load()) }
 
   LockedInbox { inbox, flow, receiver, senders }
 }
@@ -77,7 +77,7 @@ pub fn LockedInbox.new(
 pub LockedInbox<Event> is Exchange<Event> {
   fn send(edit self, _node: Int, input: Size, take batch: Batch<Event>) -> Waking<Bool> {
     @inbox.push(input, batch)
-    should_wake = @flow.note_sent(input, @inbox.channels[input].event_count)
+    should_wake = @flow.note_sent(input, @inbox.channels[input].load())
     waiter = if should_wake { some(@receiver) } else { none }
     Waking { value: @flow.has_room(input), waiter }
   }
@@ -85,6 +85,9 @@ pub LockedInbox<Event> is Exchange<Event> {
   // The clock is read under the lock, so a wait for the lock never counts as alignment.
   fn send_marker(edit self, _node: Int, input: Size) -> Notify {
     @inbox.push_marker(input, Clock.monotonic())
+
+    // An overdue marker makes room. Only the caller could be waiting for that, so nobody is woken.
+    _ = @flow.note_drained(input, @inbox.channels[input].load())
     @receiver
   }
 
@@ -95,7 +98,7 @@ pub LockedInbox<Event> is Exchange<Event> {
     var step = @inbox.next(now, has_room), waiter: Notify? = none
     if step is :process(input, batch) {
       @flow.resize(batch.size, now)
-      if @flow.note_taken(input, @inbox.channels[input].event_count) { waiter = @senders[input] }
+      if @flow.note_taken(input, @inbox.channels[input].load()) { waiter = @senders[input] }
     } else if has_room and step is :wait(time) {
       step = :wait(min(time, @flow.note_starved()))
     } else if step is :save(_) {

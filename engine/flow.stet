@@ -85,12 +85,21 @@ pub fn Flow.note_sent(edit self, input: Size, queued: Size) -> Bool {
 // channel's sender.
 pub fn Flow.note_taken(edit self, input: Size, queued: Size) -> Bool {
   require input < @is_full.size
+  claim if queued == 0 { @has_room(input) }
+  claim result == (@has_room(input) and not (old self).has_room(input))
+
+  @activity = :working
+  @note_drained(input, queued)
+}
+
+// Notes that a channel is down to `queued` events. Returns whether that has made room in it.
+pub fn Flow.note_drained(edit self, input: Size, queued: Size) -> Bool {
+  require input < @is_full.size
 
   // A sender is never left waiting for a channel that's empty, or that has room again.
   claim if queued == 0 { @has_room(input) }
   claim result == (@has_room(input) and not (old self).has_room(input))
 
-  @activity = :working
   queued <= @capacity / 2 and replace(edit @is_full[input], false)
 }
 

@@ -39,6 +39,8 @@ pub Numbers is Source {
 pub data Probe {
   collects: Bool = false,
   delay: Duration = 0s,
+  // How many times it emits each event.
+  repeats: Int = 1,
   poison: Int? = none,
   seen: List<Int> = [],
   handed_over: Size = 0,
@@ -49,7 +51,7 @@ pub Probe is Stage {
     // Like careless code, this loses its event if it's canceled.
     if @delay > 0s and tasks.sleep(@delay) is not :woke { return }
     if @collects { @seen.push(event) }
-    downstream.emit(event)
+    for _ in 0..@repeats { downstream.emit(event) }
     if event == @poison { fail Fault { reason: "poison" } }
     crash_if_due()
   }
@@ -111,6 +113,8 @@ pub fn two_paths(
 
 // Checks the rules of NOTES.md against every checkpoint that a run of `two_paths` has released.
 pub fn expect_consistent(options: Options) {
+  expect most_saved_in_a_channel() < options.channel_capacity + 2 * options.batch_size
+
   var output = List<Int>()
   for index, release in Releases.all() {
     snapshots = release.checkpoint.snapshots

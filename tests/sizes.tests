@@ -29,3 +29,19 @@ test "channels don't grow from one recovery to the next" {
   expect released().sorted() == numbers(0, 300)
   expect most_saved_in_a_channel() == options.channel_capacity
 }
+
+test "what arrives ahead of an overdue marker is limited by the channel's capacity" {
+  sim.set_max_delay(0ms)
+  var pipeline = Pipeline<Numbers, Probe>.new()
+  empty = pipeline.add_source("empty", Numbers { first: 0, end: 0 })
+  source = pipeline.add_source("source", Numbers { first: 0, end: 200 })
+  relay = pipeline.add_stage("relay", [source], Probe {})
+  repeat = pipeline.add_stage("repeat", [relay], Probe { delay: 1ms, repeats: 5 })
+  pipeline.add_stage("collect", [empty, repeat], Probe { collects: true })
+
+  // The collector overtakes along with the relay, and the repeater aligns for 20 ms after that.
+  options = Options { interval: 10ms, alignment_limit: 20ms, channel_capacity: 50, batch_size: 1 }
+  barriers.run(pipeline, options, Releases.add, _ => false)
+  expect released() == List.filled_by(1000, at => at / 5)
+  expect most_saved_in_a_channel() == 50
+}
