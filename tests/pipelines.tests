@@ -1,0 +1,78 @@
+// Runs pipelines of generated shapes, with crashes.
+
+import sim
+
+import barriers { Options, Pipeline, Routing, Stream }
+
+import ./helpers {
+  CrashPlan, Crashes, Numbers, Probe, ReleaseLog, Releases, most_saved_in_a_channel, numbers,
+}
+
+with Releases = ReleaseLog {}, Crashes = CrashPlan {}
+
+type Few = Int where 1 <= it <= 3
+type Millis = Int where 0 <= it <= 4
+type Gap = Int where 1 <= it <= 40
+type Gaps = List<Gap> where it.size <= 5
+
+// A stage reads the streams that are this far back, which may be the same one.
+data Shape { back: (Few, Few), copies: Few, is_keyed: Bool, doubles: Bool, delay: Millis }
+type Shapes = List<Shape> where it.size <= 4
+
+data Settings { interval: Few, limit: Millis?, capacity: Few, batch_size: Few, max_threads: Few? }
+
+fn itself(event: Int) -> Int { event }
+
+test "in any pipeline, each stage handles just its inputs' events, and checkpoints are bounded" (
+  shapes: Shapes,
+  settings: Settings,
+  gaps: Gaps,
+) {
+  var pipeline = Pipeline<Numbers, Probe>.new()
+
+  // These have the events that each stream carries, and each stage's copies and their events.
+  var streams = List<(Stream, List<Int>)>(), stages = List<(Int, List<Int>)>()
+  for first in [0, 100, 200] {
+    source = pipeline.add_source("source", Numbers { first, end: first + 6, delay: first * 10us })
+    streams.push((source, numbers(first, first + 6)))
+  }
+
+  for shape in shapes {
+    inputs = Set.of([shape.back.0, shape.back.1]).map(back => streams[streams.size - back])
+    probe = Probe {
+      collects: true,
+      delay: shape.delay * 1ms,
+      repeats: if shape.doubles { 2 } else { 1 },
+    }
+
+    routing: Routing<Int> = if shape.is_keyed { :by_key(itself) } else { :evenly }
+    stream = pipeline.add_stage("stage", inputs.map(input => input.0), probe, shape.copies, routing)
+    events = inputs.flat_map(input => input.1)
+    stages.push((shape.copies, events))
+    streams.push((stream, if shape.doubles { events + events } else { events }))
+  }
+
+  options = Options {
+    interval: settings.interval * 4ms,
+    alignment_limit: settings.limit.map(Duration.from_ms) else forever,
+    channel_capacity: settings.capacity,
+    batch_size: settings.batch_size,
+    max_threads: settings.max_threads else 255,
+  }
+
+  sim.allow_panics(gaps.size)
+  with Crashes = CrashPlan { calls: List.filled_by(gaps.size, at => gaps[..at + 1].sum(Int)) } {
+    barriers.run(pipeline, options, Releases.add, crash => crash.reason.starts_with("planned"))
+  }
+
+  releases = Releases.all()
+  var rest = copy releases[releases.size - 1].checkpoint.snapshots[3..]
+  for (copies, events) in reverse stages {
+    states = rest.split_off(rest.size - copies).filter_map(snapshot => snapshot.state)
+    expect states.flat_map(probe => probe.seen).sorted() == events.sorted()
+  }
+
+  output = releases.flat_map(release => release.output)
+  expect output.sorted() == stages.flat_map(stage => stage.1).sorted()
+  expect most_saved_in_a_channel() < options.channel_capacity + 3 * options.batch_size
+}
