@@ -26,6 +26,9 @@
 5. A stage lets markers overtake only after its alignment has taken longer than its limit.
 6. Pauses and checkpoints stay small. A stage aligns for at most its limit and one batch, and then
    stops only to save its own state. A checkpoint holds only states and events that were in flight.
+   For each channel, it saves fewer events than the channel's capacity, plus one batch, plus what
+   one batch gave rise to. With the default options, and stages that emit at most one event for
+   each, that's under 63,488 a channel, whatever the stream does and however often it crashes.
 
 ## Other rules
 - One checkpoint is under way at a time, and the next doesn't start until `release` has returned.
@@ -34,8 +37,8 @@
 - Once every source has ended, checkpoints follow each other without a wait, and the run ends at the
   first that overtook nothing.
 - Events keep their order within a channel. The order between channels may differ after a recovery.
-- A full channel still takes all that one batch gave rise to, and a recovery puts back all that was
-  overtaken, so a channel can exceed its capacity.
+- A channel can exceed its capacity by the margin in rule 6. Events that a recovery puts back take up
+  room. So do handled ones that a checkpoint has to save, until their overdue marker is sent.
 - An automatic capacity is measured over 5 ms, or half the alignment limit if that's less. It starts
   again from 4096 after a recovery.
 - So that events travel in bulk, a stage that has just run out of them may leave new ones for about

@@ -1,8 +1,9 @@
 // Checks how many events a checkpoint saves.
 
 import sim
+import tasks
 
-import barriers { Options, Pipeline }
+import barriers { Emitter, Options, Pipeline, Stage }
 
 import ./helpers {
   CrashPlan, Crashes, Numbers, Probe, ReleaseLog, Releases, most_saved_in_a_channel, numbers,
@@ -44,4 +45,41 @@ test "what arrives ahead of an overdue marker is limited by the channel's capaci
   barriers.run(pipeline, options, Releases.add, _ => false)
   expect released() == List.filled_by(1000, at => at / 5)
   expect most_saved_in_a_channel() == 50
+}
+
+// Takes 1 ms for each 20,000 events up to `slow_from`, and then for each 500.
+type Tiring = relay | tiring(Int)
+
+Tiring is Stage {
+  fn process(edit self, event: Int, edit downstream: Emitter<Int>) {
+    :tiring(slow_from) = self else return downstream.emit(event)
+    if event % (if event < slow_from { 20_000 } else { 500 }) == 0 { _ = tasks.sleep(1ms) }
+  }
+
+  fn take_output(edit self) -> List<Int> { [] }
+}
+
+test "by default, a stage that turns slow saves a bounded backlog, which is soon short again" {
+  sim.set_max_delay(0ms)
+  var pipeline = Pipeline<Numbers, Tiring>.new()
+  source = pipeline.add_source("source", Numbers { first: 0, end: 700_000 })
+  relay = pipeline.add_stage("relay", [source], :relay)
+  pipeline.add_stage("tiring", [relay], :tiring(400_000))
+
+  // The second limit is too short to align behind even a short channel, and its channels grow only
+  // to 2 ms of the fast stream.
+  (alignment_limit, backlog) = each((10ms, 61_440), (4ms, 40_960))
+  barriers.run(
+    pipeline,
+    Options { interval: 20ms, alignment_limit },
+    (checkpoint, _) => {
+      saved = checkpoint.snapshots.map(snapshot => snapshot.overtaken_count())
+      has_drained = checkpoint.snapshots[2].position > 400_000 + 2 * 61_440 + 4096
+      expect saved.all(count => count <= if has_drained { 4096 } else { 61_440 })
+
+      // This shows that the stream was fast enough to make the channels grow.
+      if checkpoint.id == 2 { expect saved[1] == backlog }
+    },
+    _ => false,
+  )
 }
