@@ -22,16 +22,47 @@ pub type Channel<Event: Owned> {
   pub readonly marker: Marker = :awaited,
   // What was sent before the marker, and isn't in the state that the receiver saved.
   pub readonly overtaken: List<Batch<Event>> = [],
+
+  // Every batch that has gone in, and every one that has come out.
+  pub readonly sent: ProofOnly<List<Batch<Event>>>,
+  pub readonly taken: ProofOnly<List<Batch<Event>>> = proof_only([]),
+  // What `sent` was at the last marker, and what `taken` was at the last save.
+  pub readonly sent_before_marker: ProofOnly<List<Batch<Event>>> = proof_only([]),
+  pub readonly taken_before_save: ProofOnly<List<Batch<Event>>> = proof_only([]),
 }
-  claim if @marker is :behind(count) { count <= @batches.size }
+  // Batches come out once each, in the order that they went in.
+  claim identical(@sent, @taken + @batches.items())
+
+  // Each batch that's sent before a marker is in the saved state or is overtaken, and never both.
+  claim match @marker {
+    :awaited => @overtaken.is_empty()
+    :behind(count) => @overtaken.is_empty()
+      and count <= @batches.size
+      and identical(@sent_before_marker, @taken + @batches.items()[..count])
+    :overdue => identical(@sent, @taken_before_save + @overtaken)
+    :passed => identical(@sent_before_marker, @taken_before_save + @overtaken)
+  }
+
+  claim @event_count == count_events(@batches.items())
+  claim if @marker is :overdue { @overdue_count == count_events(@overtaken) }
+  claim if @marker is :overdue { @event_count <= @overdue_count }
+
+pub spec fn count_events<Event: Owned>(batches: [Batch<Event>]) -> Int {
+  batches.sum(batch => batch.size)
+}
 
 // Returns a channel that starts with the batches that a checkpoint saved for it.
 pub fn Channel.new(take backlog: List<Batch<Event>>) -> Channel<Event> {
+  claim identical(result.queued(), backlog) and identical(result.sent, backlog)
+  claim result.marker is :awaited
+
   event_count = backlog.sum(batch => batch.size)
-  Channel { batches: Deque.of(backlog), event_count }
+  Channel { sent: proof_only(backlog), batches: Deque.of(backlog), event_count }
 }
 
-spec fn Channel.queued(self) -> [Batch<Event>] { @batches.items() }
+pub spec fn Channel.queued(self) -> [Batch<Event>] { @batches.items() }
+
+pub spec fn Channel.is_held_up(self) -> Bool { @batches.size == 0 or @marker is :behind(0) }
 
 // Returns whether the marker is at the front. What's behind it waits until the receiver has saved.
 pub fn Channel.is_at_marker(self) -> Bool { @marker is :behind(0) }
@@ -39,6 +70,9 @@ pub fn Channel.is_at_marker(self) -> Bool { @marker is :behind(0) }
 // Returns how many events count against the channel's capacity. While the marker is overdue, those
 // that have been handled still count, since the checkpoint has to save them.
 pub fn Channel.load(self) -> Size {
+  claim result == count_events(if @marker is :overdue { @overtaken } else { @queued() })
+  claim result >= count_events(@queued())
+
   if @marker is :overdue { @overdue_count } else { @event_count }
 }
 
@@ -54,6 +88,7 @@ pub fn Channel.push(edit self, take batch: Batch<Event>) {
     @overdue_count += batch.size
   }
 
+  @sent = proof_only(@sent + [batch])
   @event_count += batch.size
   @batches.push_back(batch)
 }
@@ -67,7 +102,9 @@ pub fn Channel.push_marker(edit self) {
   }
 
   claim identical(@queued(), (old self).queued()) and identical(@overtaken, old @overtaken)
+  claim identical(@sent_before_marker, old @sent)
 
+  @sent_before_marker = proof_only(@sent)
   @marker = if @marker is :overdue { :passed } else { :behind(@batches.size) }
 }
 
@@ -94,6 +131,7 @@ pub fn Channel.pop(edit self) -> Batch<Event>? {
   batch = try @batches.pop_front()
   if @marker is :behind(count) { @marker = :behind(count - 1) }
   @event_count -= batch.size
+  @taken = proof_only(@taken + [batch])
   batch
 }
 
@@ -108,6 +146,9 @@ pub fn Channel.cut(edit self) {
     identical(@overtaken, @queued()) and @marker is :overdue
   }
 
+  claim identical(@taken_before_save, old @taken)
+
+  @taken_before_save = proof_only(@taken)
   ahead = if @marker is :behind(count) { count } else { @batches.size }
   @overtaken = List.filled_by(ahead, at => @batches[at])
   @overdue_count = @event_count
@@ -117,6 +158,9 @@ pub fn Channel.cut(edit self) {
 // Returns all that the marker overtook, and makes ready for the next marker.
 pub fn Channel.take_overtaken(edit self) -> List<Batch<Event>> {
   require @marker is :passed
+  claim identical(result, old @overtaken)
+  claim identical(@taken_before_save + result, @sent_before_marker)
+  claim @marker is :awaited and identical(@queued(), (old self).queued())
 
   @marker = :awaited
   replace(edit @overtaken, [])

@@ -37,15 +37,49 @@ pub type Inbox<Event: Owned> {
   // The input to try first, so that a busy one can't starve the others.
   turn: Size = 0,
 }
+  claim every each in @channels {
+    match @phase {
+      :flowing => each.marker is :awaited
+      :aligning(_) => each.marker is :awaited | :behind(_)
+      :saved => each.marker is :overdue | :passed
+    }
+  }
+
+// Whether a channel has neither been sent a batch nor given one out.
+spec fn has_same_batches<Event: Owned>(now: Channel<Event>, before: Channel<Event>) -> Bool {
+  identical(now.sent, before.sent) and identical(now.taken, before.taken)
+}
 
 // Returns an inbox with a channel for each backlog.
 pub fn Inbox.new(backlogs: [List<Batch<Event>>], alignment_limit: Duration) -> Inbox<Event> {
+  claim result.channels.size == backlogs.size
+  claim every input, each in result.channels { identical(each.queued(), backlogs[input]) }
+  claim result.phase is :flowing and result.alignment_limit == alignment_limit
+
   Inbox { channels: backlogs.map(backlog => Channel.new(backlog)), alignment_limit }
 }
 
-pub fn Inbox.push(edit self, input: Size, take batch: Batch<Event>) { @channels[input].push(batch) }
+pub fn Inbox.push(edit self, input: Size, take batch: Batch<Event>) {
+  require input < @channels.size
+  claim @keeps_others(old self, input)
+  claim identical(@channels[input].sent, (old @channels)[input].sent + [batch])
+  claim identical(@channels[input].taken, (old @channels)[input].taken)
+  claim @phase == old @phase
+
+  @channels[input].push(batch)
+}
+
+spec fn Inbox.keeps_others(self, before: Inbox<Event>, input: Size) -> Bool {
+  @channels.size == before.channels.size
+    and every at, each in @channels { at == input or identical(each, before.channels[at]) }
+}
 
 pub fn Inbox.push_marker(edit self, input: Size, now: MonotonicTime) {
+  require input < @channels.size
+  claim @keeps_others(old self, input)
+  claim has_same_batches(@channels[input], (old @channels)[input])
+  claim identical(@channels[input].sent_before_marker, @channels[input].sent)
+
   // Alignment is timed from the first marker.
   claim @phase == if old @phase is :flowing { Phase.aligning(now) } else { old @phase }
 
@@ -56,6 +90,10 @@ pub fn Inbox.push_marker(edit self, input: Size, now: MonotonicTime) {
 // Returns when the alignment limit runs out. If the node isn't aligning, that's the earliest that
 // it could.
 pub fn Inbox.deadline(self, now: MonotonicTime) -> MonotonicTime {
+  claim if @alignment_limit >= 0s {
+    (now > result) == (@phase is :aligning(start) and now - start > @alignment_limit)
+  }
+
   (if @phase is :aligning(since) { since } else { now }) + @alignment_limit
 }
 
@@ -72,6 +110,53 @@ pub fn Inbox.next(edit self, now: MonotonicTime, has_room: Bool) -> Step<Event> 
   claim if result is :save(_) and not is_late {
     every each in @channels { each.overtaken.is_empty() and each.marker is :passed }
   }
+
+  // The alignment is reported as it was, and a wait ends as soon as the limit has passed.
+  claim if old @phase is :aligning(start) {
+    (if result is :save(alignment) { alignment.time == now - start })
+      and (if result is :wait(time) { now - start + time <= @alignment_limit + 1us })
+  }
+
+  // A batch leaves a channel only to be processed, and a node with no room gets none.
+  claim @channels.size == old @channels.size
+  claim if result is :process(input, _) { has_room and input < @channels.size }
+  claim every at, each in @channels {
+    before = (old @channels)[at]
+    if result is :process(input, batch) and input == at {
+      identical(each.sent, before.sent) and identical(each.taken, before.taken + [batch])
+    } else {
+      has_same_batches(each, before)
+    }
+  }
+
+  // A node with room waits only if no channel can give it a batch.
+  claim if has_room and result is :wait(_) {
+    every each in @channels { each.is_held_up() }
+  }
+
+  // A state holds what was processed before the save. The report has all the rest of what was sent
+  // before the markers, in order, and nothing else.
+  claim every at, each in @channels {
+    before = (old @channels)[at]
+    identical(each.sent_before_marker, before.sent_before_marker)
+  }
+
+  claim every at, each in @channels {
+    saved = if result is :save(_) { each.taken } else { (old @channels)[at].taken_before_save }
+    identical(each.taken_before_save, saved)
+  }
+
+  claim if result is :report(overtaken) {
+    overtaken.size == @channels.size and every at, each in @channels {
+      identical(each.taken_before_save + overtaken[at], each.sent_before_marker)
+    }
+  }
+
+  // Each save is followed by one report, as soon as every marker has been sent.
+  claim (result is :report(_))
+    == (old @phase is :saved and every each in old @channels { each.marker is :passed })
+  claim (@phase is :saved)
+    == (result is :save(_) or (old @phase is :saved and result is not :report(_)))
 
   // Asking for a step never starts an alignment, or changes its timing.
   claim if @phase is :aligning(_) { @phase == old @phase }
@@ -92,23 +177,49 @@ pub fn Inbox.next(edit self, now: MonotonicTime, has_room: Bool) -> Step<Event> 
 
       patience = @alignment_limit - time + 1us
     }
-    :saved => if @channels.all(each => each.marker is :passed) {
-      @phase = :flowing
-      return :report(@take_overtaken())
-    }
+    :saved => if @channels.all(each => each.marker is :passed) { return :report(@take_overtaken()) }
   }
 
   if has_room and @pop() is some((input, batch)) { :process(input, batch) } else { :wait(patience) }
 }
 
 fn Inbox.take_overtaken(edit self) -> List<List<Batch<Event>>> {
+  claim result.size == old @channels.size
+  claim every at, each in old @channels { identical(result[at], each.overtaken) }
+
   var overtaken = List<List<Batch<Event>>>()
   for edit each in @channels { overtaken.push(each.take_overtaken()) }
+  @phase = :flowing
   overtaken
 }
 
 fn Inbox.pop(edit self) -> (Size, Batch<Event>)? {
+  claim if result is none {
+    every each in @channels { each.is_held_up() }
+  }
+
+  claim @channels.size == old @channels.size
+  claim if result is some((input, _)) { input < @channels.size }
+  claim every at, each in @channels {
+    before = (old @channels)[at]
+    identical(each.sent, before.sent)
+      and identical(each.sent_before_marker, before.sent_before_marker)
+      and identical(each.taken_before_save, before.taken_before_save)
+      and identical(
+        each.taken,
+        if result is some((input, batch)) and input == at {
+          before.taken + [batch]
+        } else {
+          before.taken
+        },
+      )
+  }
+
   for offset in 0..@channels.size {
+    invariant every at, each in @channels {
+      if (at - @turn).floor_mod(@channels.size) < offset { each.is_held_up() }
+    }
+
     input = (@turn + offset) % @channels.size
     if @channels[input].pop() is some(batch) {
       @turn = input + 1
