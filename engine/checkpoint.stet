@@ -37,5 +37,12 @@ pub fn Checkpoint.overtaken_count(self) -> Int {
 
 // Returns whether every source had ended, and all of their events had been processed.
 pub fn Checkpoint.is_final(self) -> Bool {
+  // A run never ends with an event that's still to be read, or that's only saved.
+  claim result == every snapshot in @snapshots {
+    not snapshot.is_live_source and every batches in snapshot.overtaken {
+      every batch in batches { batch.size == 0 }
+    }
+  }
+
   @snapshots.all(snapshot => not snapshot.is_live_source) and @overtaken_count() == 0
 }

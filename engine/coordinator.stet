@@ -30,6 +30,24 @@ pub type Coordinator<S: Stage> {
   is_under_way: Bool = false,
   first_crash: NodeCrash? = none,
 }
+  // No report is left over from one checkpoint, or from before a crash, for the next to use.
+  claim @is_under_way or @ledger.has_no_reports()
+
+  // Only `next` changes what a recovery goes back to, or starts a checkpoint.
+  claim every method except [next] {
+    @restores_as(old self) and (old @is_under_way or not @is_under_way)
+  }
+
+  // Reports and crashes are forgotten only by a release or a restart.
+  claim every method except [next, record, restart] { identical(@ledger, old @ledger) }
+  claim every method except [restart] {
+    if old @first_crash is not none { @first_crash == old @first_crash }
+  }
+
+spec fn Coordinator.restores_as(self, before: Coordinator<S>) -> Bool {
+  identical(@ledger.restorable, before.ledger.restorable)
+    and @ledger.last_id == before.ledger.last_id
+}
 
 pub fn Coordinator.new(
   node_count: Positive,
@@ -37,11 +55,18 @@ pub fn Coordinator.new(
   interval: Duration,
   now: MonotonicTime,
 ) -> Coordinator<S> {
+  claim result.ledger.restorable is none and result.ledger.last_id == 0
+  claim result.ledger.reports.size == node_count and not result.is_under_way
+
   Coordinator { ledger: Ledger.new(node_count), source_count, interval, next_start: now + interval }
 }
 
 pub fn Coordinator.record(edit self, node: Size, take report: NodeReport<S>) {
   require @is_under_way
+  claim @ledger.reports.size == old @ledger.reports.size
+  claim every at, entry in @ledger.reports {
+    identical(entry, if at == node { some(report) } else { (old @ledger.reports)[at] })
+  }
 
   @ledger.record(node, report)
 }
@@ -51,11 +76,16 @@ pub fn Coordinator.note_node_started(edit self) { @started_node_count += 1 }
 pub fn Coordinator.note_source_ended(edit self) { @ended_source_count += 1 }
 
 pub fn Coordinator.note_crash(edit self, take crash: NodeCrash) {
+  claim @first_crash is not none
+
   if @first_crash is none { @first_crash = crash }
 }
 
 // Forgets all that has happened since the last complete checkpoint. No node may be running.
 pub fn Coordinator.restart(edit self, now: MonotonicTime) {
+  claim @ledger.has_no_reports() and not @is_under_way and @first_crash is none
+  claim @started_node_count == 0 and @ended_source_count == 0
+
   @ledger.abandon()
   @started_node_count = 0
   @ended_source_count = 0
@@ -65,6 +95,36 @@ pub fn Coordinator.restart(edit self, now: MonotonicTime) {
 }
 
 pub fn Coordinator.next(edit self, now: MonotonicTime) -> Duty<S> {
+  spec reports = old @ledger.reports
+  spec has_crashed = old @first_crash is not none
+
+  // After a crash, nothing is started or released.
+  claim (result is :stop(_)) == has_crashed
+  claim (result is :release(_, _))
+    == (not has_crashed and every report in reports { report is not none })
+
+  // A release has the next number, each node's part, and all of their output. From then on it's
+  // what a recovery restores, and none of it is left to be released again.
+  claim if result is :release(checkpoint, output) {
+    checkpoint.id == old @ledger.last_id + 1
+      and identical(output, ledger.output_of(reports))
+      and checkpoint.snapshots.size == reports.size
+      and (every node, snapshot in checkpoint.snapshots {
+        reports[node] is some(report) and identical(snapshot, report.part)
+      })
+      and identical(@last_checkpoint(), some(checkpoint))
+      and @ledger.has_no_reports()
+  } else {
+    identical(@ledger, old @ledger)
+  }
+
+  // One checkpoint is under way at a time, and the next starts as soon as it's due.
+  spec is_due = now >= old @next_start or old @ended_source_count >= old @source_count
+  spec are_all_running = not has_crashed and old @started_node_count >= reports.size
+  claim (result is :start_checkpoint) == (is_due and are_all_running and not old @is_under_way)
+  claim @is_under_way
+    == (result is :start_checkpoint or (old @is_under_way and result is not :release(_, _)))
+
   if @first_crash is some(crash) { return :stop(crash) }
 
   if @is_under_way {
@@ -85,5 +145,8 @@ pub fn Coordinator.next(edit self, now: MonotonicTime) -> Duty<S> {
 }
 
 pub fn Coordinator.last_checkpoint(self) -> Checkpoint<S>? {
+  claim identical(result?.snapshots, @ledger.restorable)
+  claim if result is some(checkpoint) { checkpoint.id == @ledger.last_id }
+
   Checkpoint { id: @ledger.last_id, snapshots: try @ledger.restorable }
 }

@@ -83,7 +83,9 @@ pub fn Ledger.abandon(edit self) {
   @reports = List.filled(@reports.size, none)
 }
 
-spec fn output_of<Part: Owned, Output: Copy + Owned>(reports: [Report<Part, Output>?]) -> [Output] {
+pub spec fn output_of<Part: Owned, Output: Copy + Owned>(
+  reports: [Report<Part, Output>?],
+) -> [Output] {
   if reports.is_empty() { return [] }
   earlier = output_of(reports[..reports.size - 1])
   if reports[reports.size - 1] is some(report) { earlier + report.output } else { earlier }
