@@ -2,7 +2,7 @@
 //
 // Emitting only appends to a list. The sorting comes afterward, in a tight loop for each reader.
 
-import ./channel { Batch }
+import ./batcher { Batcher, Ready }
 
 // Multiplying by this spreads keys such as 0, 8, 16 over the high bits.
 const golden_ratio: u64 = 0x9e37_79b9_7f4a_7c15
@@ -19,9 +19,6 @@ pub type Routing<Event: Owned> =
 // A stage that reads a node's events.
 pub data Reader<Event: Owned> { copies: Positive, routing: Routing<Event> }
 
-// Finished batches with their outlets. Each outlet's oldest is first.
-type Ready<Event: Owned> = List<(Size, Batch<Event>)>
-
 // Takes the events that a stage passes on.
 pub type Emitter<Event: Copy + Owned> {
   unsorted: List<Event> = [],
@@ -33,9 +30,11 @@ pub type Emitter<Event: Copy + Owned> {
 internal fn Emitter.new(readers: [Reader<Event>], batch_size: Positive) -> Emitter<Event> {
   var routes = List<Route<Event>>(), first_outlet: Size = 0
   for reader in readers {
-    filling = List.filled_by(reader.copies, _ => List<Event>())
-    batcher = Batcher { batch_size, first_outlet, filling }
-    routes.push(Route { routing: reader.routing, batcher })
+    routes.push(Route {
+      routing: reader.routing,
+      batcher: Batcher.new(batch_size, first_outlet, reader.copies),
+    })
+
     first_outlet += reader.copies
   }
 
@@ -82,6 +81,8 @@ fn Emitter.add_to_routes(edit self, take events: List<Event>) {
 
 // The way to one reader.
 type Route<Event: Copy + Owned> { routing: Routing<Event>, batcher: Batcher<Event> }
+  claim @batcher.is_valid()
+  claim if @routing is :evenly { @batcher.fills_only_its_turn() }
 
 fn Route.add(edit self, take events: List<Event>, edit ready: Ready<Event>) {
   match @routing {
@@ -102,62 +103,8 @@ fn Route.add_copies(edit self, events: [Event], edit ready: Ready<Event>) {
   }
 }
 
-// Fills batches for the copies of one reader, which have consecutive outlets.
-type Batcher<Event: Copy + Owned> {
-  batch_size: Positive,
-  first_outlet: Size,
-  // The unfinished batch of each copy.
-  filling: List<List<Event>>,
-  turn: Size = 0,
-}
-
-fn Batcher.add_evenly(edit self, take events: List<Event>, edit ready: Ready<Event>) {
-  // The list is cut from its end, so that each event is moved only once.
-  room = @batch_size - @filling[@turn].size
-  var later_parts = List<List<Event>>()
-  while events.size > room {
-    last_size = (events.size - room - 1) % @batch_size + 1
-    later_parts.push(events.split_off(events.size - last_size))
-  }
-
-  @add_part(events, edit ready)
-  while later_parts.pop() is some(part) { @add_part(part, edit ready) }
-}
-
-// Adds events that fit in the batch of the copy whose turn it is.
-fn Batcher.add_part(edit self, take events: List<Event>, edit ready: Ready<Event>) {
-  if events.size == @batch_size {
-    // What a source has read usually becomes a batch just as it is.
-    @add_batch(@turn, events, edit ready)
-  } else {
-    @filling[@turn].append(events)
-    if @filling[@turn].size == @batch_size { @finish_batch(@turn, edit ready) }
-  }
-}
-
-inline fn Batcher.push(edit self, index: Size, take event: Event, edit ready: Ready<Event>) {
-  edit batch = @filling[index]
-  batch.push(event)
-  if batch.size == @batch_size { @finish_batch(index, edit ready) }
-}
-
-fn Batcher.flush(edit self, edit ready: Ready<Event>) {
-  for index in 0..@filling.size {
-    if not @filling[index].is_empty() { @finish_batch(index, edit ready) }
-  }
-}
-
-fn Batcher.finish_batch(edit self, index: Size, edit ready: Ready<Event>) {
-  events = @filling[index].take()
-  @filling[index].reserve(events.size)
-  @add_batch(index, events, edit ready)
-}
-
-fn Batcher.add_batch(edit self, index: Size, take events: List<Event>, edit ready: Ready<Event>) {
-  ready.push((@first_outlet + index, Frozen.of(events)))
-  @turn = (@turn + 1) % @filling.size
-}
-
 fn copy_for_key(key: Int, copies: Positive) -> Size {
+  claim result < copies
+
   Int((u64.wrap(key) *% golden_ratio).mul_high(u64(copies)))
 }
