@@ -42,6 +42,14 @@ pub spec fn Batcher.has_same_shape(self, before: Batcher<Event>) -> Bool {
     and @filling.size == before.filling.size
 }
 
+pub spec fn Batcher.is_empty(self) -> Bool {
+  every batch in @filling { batch.is_empty() }
+}
+
+pub spec fn Batcher.may_make(self, entry: Addressed<Event>) -> Bool {
+  @first_outlet <= entry.0 < @end_outlet() and 1 <= entry.1.size <= @batch_size
+}
+
 // Whether `ready` is `before`, followed by batches that this batcher may have made.
 pub spec fn Batcher.has_extended(
   self,
@@ -50,9 +58,7 @@ pub spec fn Batcher.has_extended(
 ) -> Bool {
   before.size <= ready.size
     and identical(ready[..before.size], before)
-    and every at in before.size..ready.size {
-      @first_outlet <= ready[at].0 < @end_outlet() and 1 <= ready[at].1.size <= @batch_size
-    }
+    and every at in before.size..ready.size { @may_make(ready[at]) }
 }
 
 // Returns the events that one copy gets, from `ready` and then from its unfinished batch.
@@ -149,7 +155,7 @@ pub fn Batcher.flush(edit self, edit ready: Ready<Event>) {
   proved require @is_valid()
   claim @is_valid() and @has_same_shape(old self)
   claim @has_extended(old ready, ready)
-  claim every batch in @filling { batch.is_empty() }
+  claim @is_empty()
   claim every at in 0..@filling.size {
     identical(@pending_for(at, ready), (old self).pending_for(at, old ready))
   }

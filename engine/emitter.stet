@@ -2,7 +2,9 @@
 //
 // Emitting only appends to a list. The sorting comes afterward, in a tight loop for each reader.
 
-import ./batcher { Batcher, Ready }
+part emitter_lemmas
+
+import ./batcher { Addressed, Batcher, Ready, events_for }
 
 // Multiplying by this spreads keys such as 0, 8, 16 over the high bits.
 const golden_ratio: u64 = 0x9e37_79b9_7f4a_7c15
@@ -24,10 +26,71 @@ pub type Emitter<Event: Copy + Owned> {
   unsorted: List<Event> = [],
   routes: List<Route<Event>>,
   ready: Ready<Event> = [],
+
+  // Every event that has been emitted, and every batch that `take_ready` has returned.
+  emitted: ProofOnly<List<Event>> = proof_only([]),
+  taken: ProofOnly<Ready<Event>> = proof_only([]),
+}
+  claim have_separate_outlets(@routes)
+
+  // Each reader gets each event once, in order, and a key's events all go to that key's copy.
+  claim account_for(@routes, @emitted, @taken, @ready, @unsorted)
+
+  // Every batch is for some reader's outlet, and is neither empty nor too large.
+  claim are_sound(@ready, @routes)
+
+  claim every method { have_same_shapes(@routes, old @routes) }
+  claim every method except [emit, emit_all] { identical(@emitted, old @emitted) }
+  claim every method except [take_ready] { identical(@taken, old @taken) }
+
+spec fn account_for<Event: Copy + Owned>(
+  routes: [Route<Event>],
+  emitted: [Event],
+  taken: [Addressed<Event>],
+  ready: [Addressed<Event>],
+  unsorted: [Event],
+) -> Bool {
+  every route in routes {
+    every index in 0..route.copies() {
+      identical(
+        route.delivered(index, taken) + route.pending(index, ready) + route.share(index, unsorted),
+        route.share(index, emitted),
+      )
+    }
+  }
+}
+
+spec fn have_separate_outlets<Event: Copy + Owned>(routes: [Route<Event>]) -> Bool {
+  every later in 0..routes.size {
+    every at in 0..later {
+      routes[at].batcher.end_outlet() <= routes[later].batcher.first_outlet
+    }
+  }
+}
+
+spec fn have_same_shapes<Event: Copy + Owned>(
+  routes: [Route<Event>],
+  before: [Route<Event>],
+) -> Bool {
+  routes.size == before.size and every at, route in routes { route.has_same_shape(before[at]) }
+}
+
+spec fn are_sound<Event: Copy + Owned>(ready: [Addressed<Event>], routes: [Route<Event>]) -> Bool {
+  every entry in ready {
+    any route in routes { route.batcher.may_make(entry) }
+  }
 }
 
 // Returns an emitter with an outlet for each copy of each reader, in that order.
 internal fn Emitter.new(readers: [Reader<Event>], batch_size: Positive) -> Emitter<Event> {
+  claim result.emitted.is_empty() and result.taken.is_empty() and result.routes.size == readers.size
+  claim every at, route in result.routes {
+    identical(route.routing, readers[at].routing)
+      and route.copies() == readers[at].copies
+      and route.batcher.batch_size == batch_size
+      and route.batcher.first_outlet == readers[..at].sum(reader => reader.copies)
+  }
+
   var routes = List<Route<Event>>(), first_outlet: Size = 0
   for reader in readers {
     routes.push(Route {
@@ -42,40 +105,107 @@ internal fn Emitter.new(readers: [Reader<Event>], batch_size: Positive) -> Emitt
 }
 
 // Passes an event to every stage that reads this one. If none does, the event goes nowhere.
-pub inline fn Emitter.emit(edit self, take event: Event) { @unsorted.push(event) }
+pub inline fn Emitter.emit(edit self, take event: Event) {
+  claim identical(@emitted, old @emitted + [event])
+
+  @emitted = proof_only(@emitted + [event])
+  @unsorted.push(event)
+}
 
 // Does the same as emitting each event.
 internal fn Emitter.emit_all(edit self, take events: List<Event>) {
+  claim identical(@emitted, old @emitted + events)
+
   @sort()
-  @add_to_routes(events)
+  @emitted = proof_only(@emitted + events)
+  spec before = @routes
+  spec ready_before = @ready
+  prove account_for(before, @emitted, @taken, ready_before, events)
+  add_to_routes(edit @routes, events, edit @ready)
+  proof sorting_keeps_accounts(@routes, @ready, before, ready_before, old events, @emitted, @taken)
 }
 
 // Finishes the batches that aren't full yet.
 internal fn Emitter.flush(edit self) {
+  // All that has been emitted is then in a finished batch.
+  claim @unsorted.is_empty() and every route in @routes { route.batcher.is_empty() }
+
   @sort()
-  for edit route in @routes { route.batcher.flush(edit @ready) }
+  spec before = @routes
+  spec ready_before = @ready
+  flush_routes(edit @routes, edit @ready)
+  proof sorting_keeps_accounts(@routes, @ready, before, ready_before, [], @emitted, @taken)
 }
 
 internal fn Emitter.take_ready(edit self) -> Ready<Event> {
+  claim identical(@taken, old @taken + result) and @ready.is_empty()
+  claim are_sound(result, @routes)
+
   @sort()
+  @taken = proof_only(@taken + @ready)
   replace(edit @ready, [])
 }
 
 fn Emitter.sort(edit self) {
+  claim @unsorted.is_empty()
+
   count = @unsorted.size
   if count == 0 { return }
 
-  @add_to_routes(@unsorted.take())
+  add_to_routes(edit @routes, @unsorted.take(), edit @ready)
+  proof sorting_keeps_accounts(
+    @routes,
+    @ready,
+    old @routes,
+    old @ready,
+    old @unsorted,
+    @emitted,
+    @taken,
+  )
 
   // The next batch will probably give rise to about as many.
   @unsorted.reserve(count + count / 4)
 }
 
-fn Emitter.add_to_routes(edit self, take events: List<Event>) {
-  if @routes.size == 1 {
-    @routes[0].add(events, edit @ready)
+fn add_to_routes<Event: Copy + Owned>(
+  edit routes: List<Route<Event>>,
+  take events: List<Event>,
+  edit ready: Ready<Event>,
+) {
+  proved require have_separate_outlets(routes) and are_sound(ready, routes)
+  claim have_same_shapes(routes, old routes) and are_sound(ready, routes)
+  claim every at, route in routes { route.has_gained(events, ready, (old routes)[at], old ready) }
+
+  if routes.size == 1 {
+    routes[0].add(events, edit ready)
   } else {
-    for edit route in @routes { route.add_copies(events, edit @ready) }
+    for done in 0..routes.size {
+      invariant have_same_shapes(routes, old routes) and are_sound(ready, routes)
+      invariant every at, route in routes {
+        route.has_gained(if at < done { events } else { [] }, ready, (old routes)[at], old ready)
+      }
+
+      spec earlier = ready
+      routes[done].add_copies(events, edit ready)
+      proof others_are_unaffected(routes, done, earlier, ready)
+    }
+  }
+}
+
+fn flush_routes<Event: Copy + Owned>(edit routes: List<Route<Event>>, edit ready: Ready<Event>) {
+  proved require have_separate_outlets(routes) and are_sound(ready, routes)
+  claim have_same_shapes(routes, old routes) and are_sound(ready, routes)
+  claim every at, route in routes { route.has_gained([], ready, (old routes)[at], old ready) }
+  claim every route in routes { route.batcher.is_empty() }
+
+  for done in 0..routes.size {
+    invariant have_same_shapes(routes, old routes) and are_sound(ready, routes)
+    invariant every at, route in routes { route.has_gained([], ready, (old routes)[at], old ready) }
+    invariant every at in 0..done { routes[at].batcher.is_empty() }
+
+    spec earlier = ready
+    routes[done].flush(edit ready)
+    proof others_are_unaffected(routes, done, earlier, ready)
   }
 }
 
@@ -84,10 +214,88 @@ type Route<Event: Copy + Owned> { routing: Routing<Event>, batcher: Batcher<Even
   claim @batcher.is_valid()
   claim if @routing is :evenly { @batcher.fills_only_its_turn() }
 
+spec fn Route.copies(self) -> Int { @batcher.filling.size }
+
+spec fn Route.has_same_shape(self, before: Route<Event>) -> Bool {
+  identical(@routing, before.routing) and @batcher.has_same_shape(before.batcher)
+}
+
+// Returns the events that are meant for one copy. Copies that take turns count as one.
+spec fn Route.share(self, index: Int, events: [Event]) -> [Event] {
+  share_of(@routing, @batcher.filling.size, index, events)
+}
+
+spec fn share_of<Event: Owned>(
+  routing: Routing<Event>,
+  copies: Size,
+  index: Int,
+  events: [Event],
+) -> [Event] {
+  if routing is :evenly { return events }
+  if events.is_empty() or copies == 0 { return [] }
+
+  earlier = share_of(routing, copies, index, events[..events.size - 1])
+  last = events[events.size - 1]
+  if keyed_copy(routing, copies, last) == index { earlier + [last] } else { earlier }
+}
+
+// Only claims call this. To them it's none if the key's function panics, so they needn't assume
+// that it doesn't.
+fn keyed_copy<Event: Owned>(routing: Routing<Event>, copies: Positive, event: Event) -> Int? {
+  if routing is :by_key(key_of) { copy_for_key(key_of(event), copies) } else { none }
+}
+
+// Returns the events that it's sent in these batches.
+spec fn Route.delivered(self, index: Int, batches: [Addressed<Event>]) -> [Event] {
+  first = @batcher.first_outlet
+  if @routing is :evenly {
+    events_for(batches, first, first + @copies())
+  } else {
+    events_for(batches, first + index, first + index + 1)
+  }
+}
+
+// Returns the events that it gets, from `ready` and then from its unfinished batch.
+spec fn Route.pending(self, index: Int, ready: [Addressed<Event>]) -> [Event] {
+  if @routing is :evenly {
+    @batcher.pending_in_turn(ready)
+  } else {
+    @batcher.pending_for(index, ready)
+  }
+}
+
+// Whether each copy has its share of `events` pending, after what it had before.
+spec fn Route.has_gained(
+  self,
+  events: [Event],
+  ready: [Addressed<Event>],
+  before: Route<Event>,
+  ready_before: [Addressed<Event>],
+) -> Bool {
+  every index in 0..@copies() {
+    identical(@pending(index, ready), before.pending(index, ready_before) + @share(index, events))
+  }
+}
+
+fn Route.flush(edit self, edit ready: Ready<Event>) {
+  claim @has_same_shape(old self) and @batcher.has_extended(old ready, ready)
+  claim @has_gained([], ready, old self, old ready) and @batcher.is_empty()
+
+  @batcher.flush(edit ready)
+}
+
 fn Route.add(edit self, take events: List<Event>, edit ready: Ready<Event>) {
+  claim @has_same_shape(old self) and @batcher.has_extended(old ready, ready)
+  claim @has_gained(events, ready, old self, old ready)
+
   match @routing {
     :evenly => @batcher.add_evenly(events, edit ready)
-    :by_key(key_of) => for event in take events {
+    :by_key(key_of) => for at, event in take events {
+      invariant @batcher.is_valid()
+        and @has_same_shape(old self)
+        and @batcher.has_extended(old ready, ready)
+      invariant @has_gained((old events)[..at], ready, old self, old ready)
+
       @batcher.push(copy_for_key(key_of(event), @batcher.filling.size), event, edit ready)
     }
   }
@@ -95,9 +303,17 @@ fn Route.add(edit self, take events: List<Event>, edit ready: Ready<Event>) {
 
 // Does the same as `add`, for events that other readers need too.
 fn Route.add_copies(edit self, events: [Event], edit ready: Ready<Event>) {
+  claim @has_same_shape(old self) and @batcher.has_extended(old ready, ready)
+  claim @has_gained(events, ready, old self, old ready)
+
   match @routing {
     :evenly => @batcher.add_evenly(copy events, edit ready)
-    :by_key(key_of) => for event in events {
+    :by_key(key_of) => for at, event in events {
+      invariant @batcher.is_valid()
+        and @has_same_shape(old self)
+        and @batcher.has_extended(old ready, ready)
+      invariant @has_gained(events[..at], ready, old self, old ready)
+
       @batcher.push(copy_for_key(key_of(event), @batcher.filling.size), event, edit ready)
     }
   }
