@@ -147,6 +147,7 @@ pub fn Channel.cut(edit self) {
   }
 
   claim identical(@taken_before_save, old @taken)
+  claim count_events(@overtaken) <= @load() and @load() == (old self).load()
 
   @taken_before_save = proof_only(@taken)
   ahead = if @marker is :behind(count) { count } else { @batches.size }

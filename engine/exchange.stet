@@ -55,6 +55,18 @@ pub locked type LockedInbox<Event: Copy + Owned> {
   // Whether a node that shares its thread is in the middle of a batch.
   is_in_batch: Bool = false,
 }
+  claim @flow.input_count() == @inbox.channels.size
+
+  // An empty channel has room, unless its marker is overdue.
+  claim every input, channel in @inbox.channels {
+    if channel.load() == 0 { @flow.has_room(input) }
+  }
+
+  // A sender is told that there's room only while the channel holds less than its capacity, and a
+  // checkpoint would save less than that for it.
+  claim every input, channel in @inbox.channels {
+    if @flow.has_room(input) { channel.load() < @flow.greatest_capacity() }
+  }
 
 // Returns an inbox with a channel for each sender, which starts with that sender's backlog.
 pub fn LockedInbox.new(
@@ -65,6 +77,7 @@ pub fn LockedInbox.new(
   take senders: List<Notify>,
 ) -> LockedInbox<Event> {
   require backlogs.size == senders.size
+  claim result.flow.greatest_capacity() == capacity
 
   // A backlog takes up room, or a channel could grow at each recovery.
   inbox = Inbox.new(backlogs, alignment_limit)
@@ -76,6 +89,8 @@ pub fn LockedInbox.new(
 
 pub LockedInbox<Event> is Exchange<Event> {
   fn send(edit self, _node: Int, input: Size, take batch: Batch<Event>) -> Waking<Bool> {
+    claim if result.value { @inbox.channels[input].load() < @flow.greatest_capacity() }
+
     @inbox.push(input, batch)
     should_wake = @flow.note_sent(input, @inbox.channels[input].load())
     waiter = if should_wake { some(@receiver) } else { none }
@@ -91,7 +106,11 @@ pub LockedInbox<Event> is Exchange<Event> {
     @receiver
   }
 
-  fn has_room(self, _node: Int, input: Size) -> Bool { @flow.has_room(input) }
+  fn has_room(self, _node: Int, input: Size) -> Bool {
+    claim if result { @inbox.channels[input].load() < @flow.greatest_capacity() }
+
+    @flow.has_room(input)
+  }
 
   fn next_step(edit self, _node: Int, has_room: Bool) -> Waking<Step<Event>> {
     now = Clock.monotonic()

@@ -48,8 +48,20 @@ pub type Flow {
   // Whether the node has run out of batches in the meter's current period.
   has_run_out: Bool = false,
 }
+  claim if @meter is not none { 4096 <= @capacity <= 61_440 }
+  claim every method {
+    @greatest_capacity() == (old self).greatest_capacity() and @is_full.size == old @is_full.size
+  }
+
+pub spec fn Flow.greatest_capacity(self) -> Int {
+  if @meter is none { @capacity } else { 61_440 }
+}
+
+pub spec fn Flow.input_count(self) -> Int { @is_full.size }
 
 pub fn Flow.new(input_count: Size, capacity: Positive, alignment_limit: Duration) -> Flow {
+  claim result.greatest_capacity() == capacity and result.input_count() == input_count
+
   // What gathers in a channel is ahead of the next marker, so a short limit shortens both.
   period = min(longest_period, alignment_limit / 2)
   doze = min(longest_doze, alignment_limit / 5)

@@ -129,6 +129,11 @@ pub fn Inbox.next(edit self, now: MonotonicTime, has_room: Bool) -> Step<Event> 
     }
   }
 
+  claim every at, each in @channels {
+    load = (old @channels)[at].load()
+    each.load() == load or (each.load() < load and result is :process(input, _) and input == at)
+  }
+
   // A node with room waits only if no channel can give it a batch.
   claim if has_room and result is :wait(_) {
     every each in @channels { each.is_held_up() }
@@ -200,6 +205,11 @@ fn Inbox.pop(edit self) -> (Size, Batch<Event>)? {
 
   claim @channels.size == old @channels.size
   claim if result is some((input, _)) { input < @channels.size }
+  claim every at, each in @channels {
+    load = (old @channels)[at].load()
+    each.load() == load or (each.load() < load and result is some((input, _)) and input == at)
+  }
+
   claim every at, each in @channels {
     before = (old @channels)[at]
     identical(each.sent, before.sent)
