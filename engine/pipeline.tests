@@ -1,3 +1,6 @@
+import sim
+import tasks
+
 type Nothing {}
 
 Nothing is Source {
@@ -23,4 +26,15 @@ test "every copy of a stage has a channel from every copy of its inputs" {
   for index, node in nodes {
     for outlet in node.outlets { expect nodes[outlet.node].senders[outlet.input] == index }
   }
+}
+
+test "a stage with no inputs, or with one of them twice, is refused" {
+  sim.allow_panics(1)
+  input_count = each(0, 2)
+  expect tasks.isolated(() => {
+    var pipeline = Pipeline<Nothing, Nothing>.new()
+    orders = pipeline.add_source("orders", Nothing {})
+    pipeline.add_stage("count", List.filled(input_count, orders), Nothing {})
+    pipeline.nodes.size
+  }) fails tasks.StopReport { reason: :panic, .. }
 }

@@ -47,6 +47,9 @@ pub fn run<S: Stage, In: Source of S.Event>(
   changed: Notify,
   take neighbors: List<Neighbor>,
 ) {
+  // A stage counts as started only once it has its state, so that no marker waits for the copy.
+  claim never uses Control.note_node_started except [Worker.run_source, Worker.run_stage]
+
   var worker = Worker<S> {
     index,
     name: node.name,

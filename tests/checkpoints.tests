@@ -1,7 +1,7 @@
 import sim
 import tasks
 
-import barriers { Options, Pipeline, Source, Supply }
+import barriers { Fault, Options, Pipeline, Source, Supply }
 
 import ./helpers {
   CrashPlan, Crashes, Numbers, Probe, ReleaseLog, Releases, expect_consistent, expect_exactly_once,
@@ -110,6 +110,24 @@ test "checkpoints go on while one source has ended and another is idle" {
   expect Releases.all().map(release => release.output.size) == [1, 0, 0, 0, 1]
 }
 
+test "checkpoints begin even if no node has anything to say" {
+  sim.set_max_delay(1ms)
+  var pipeline = Pipeline<Quiet, Probe>.new()
+  _ = pipeline.add_source("quiet", Quiet { until: Clock.monotonic() + 90ms })
+  simulate(only: [], () => barriers.run(pipeline, small, Releases.add, _ => false))
+  expect Releases.all()[0].checkpoint.snapshots[0].position == 0
+}
+
+test "the default options are the README's" {
+  expect Options {} == Options {
+    interval: 100ms,
+    alignment_limit: 10ms,
+    channel_capacity: 61_440,
+    batch_size: 1024,
+    max_threads: 255,
+  }
+}
+
 test "a lone event travels on without waiting for a marker" {
   sim.set_max_delay(0ms)
   var pipeline = Pipeline<Quiet, Probe>.new()
@@ -158,4 +176,23 @@ test "a run that's canceled fails, and releases nothing that's half done" {
     () => barriers.run(two_paths(50, 2ms, 3ms), options, Releases.add, _ => false),
   ) fails :timed_out
   expect_consistent(options)
+}
+
+// Fails if its wait is canceled.
+type Fragile {}
+
+Fragile is Source {
+  fn read(self, _position: Size, _limit: Size) -> Supply<Int> {
+    if tasks.sleep(1s) is not :woke { fail Fault { reason: "interrupted" } }
+    :ended
+  }
+}
+
+test "a source that fails because the run was canceled hasn't crashed" {
+  sim.set_max_delay(1ms)
+  var pipeline = Pipeline<Fragile, Probe>.new()
+  _ = pipeline.add_source("fragile", Fragile {})
+  expect simulate(only: [], () => tasks.limit_waits(50ms, () => {
+    barriers.run(pipeline, small, Releases.add, _ => panic("nothing crashed"))
+  })) fails :timed_out
 }

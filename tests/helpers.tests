@@ -122,7 +122,11 @@ pub fn expect_consistent(options: Options) {
 
     var counted = List<Int>(), in_flight = List<Int>()
     for snapshot in snapshots {
-      if snapshot.state is some(probe) { counted.extend(probe.seen) }
+      if snapshot.state is some(probe) and probe.collects {
+        expect snapshot.position == probe.seen.size
+        counted.extend(probe.seen)
+      }
+
       for batch in snapshot.overtaken.flatten() { in_flight.extend(batch.value) }
       if snapshot.alignment.did_overtake or snapshot.overtaken_count() > 0 {
         expect snapshot.alignment.time > options.alignment_limit

@@ -49,11 +49,13 @@ test "each stage pauses for its own save, and none waits for the one before it" 
   )
 }
 
-type Numbers { count: Int }
+// Computes for `read_time` in each read.
+type Numbers { count: Int, read_time: Duration = 0s }
 
 Numbers is Source {
   fn read(self, position: Size, limit: Size) -> Supply<Int> {
     if position == @count { return :ended }
+    if @read_time > 0s { sim.block_core(@read_time) }
     :events(List.filled_by(min(limit, @count - position), at => position + at))
   }
 }
@@ -75,7 +77,12 @@ Load is Stage {
 }
 
 // Runs layers of stages on one thread, each with this many copies, which take 1 ms for an event.
-fn expect_short_alignment(layers: [Int], batch_size: Int, alignment_limit: Duration) {
+fn expect_short_alignment(
+  layers: [Int],
+  batch_size: Int,
+  alignment_limit: Duration,
+  slow_sources: Int = 0,
+) {
   sim.set_max_delay(0ms)
   var pipeline = Pipeline<Numbers, Load>.new()
   var stream = pipeline.add_source("numbers", Numbers { count: 40 * batch_size })
@@ -83,10 +90,15 @@ fn expect_short_alignment(layers: [Int], batch_size: Int, alignment_limit: Durat
     stream = pipeline.add_stage("busy", [stream], :computes(1ms), copies)
   }
 
+  // Nothing reads these, so they're always ready for another turn.
+  for _ in 0..slow_sources {
+    _ = pipeline.add_source("slow", Numbers { count: 40 * batch_size, read_time: batch_size * 1ms })
+  }
+
   barriers.run(
     pipeline,
     Options { interval: 20ms, alignment_limit, batch_size, max_threads: 1 },
-    (checkpoint, _) => for snapshot in checkpoint.snapshots[1..] {
+    (checkpoint, _) => for snapshot in checkpoint.snapshots[1..=layers.sum()] {
       expect snapshot.alignment.time <= alignment_limit + batch_size * 1ms
     },
     _ => false,
@@ -95,6 +107,10 @@ fn expect_short_alignment(layers: [Int], batch_size: Int, alignment_limit: Durat
 
 test "copies that share a thread align for at most their limit and one batch, in any order" {
   simulate(only: [], () => expect_short_alignment([4], 13, 10ms))
+}
+
+test "sources that share a stage's thread give way to it too" {
+  simulate(only: [], () => expect_short_alignment([1, 1], 3, 2ms, slow_sources: 3))
 }
 
 type Few = Int where 1 <= it <= 5

@@ -91,6 +91,40 @@ test "overtaken events are restored, in their order" {
   expect released() == numbers(0, 30)
 }
 
+test "overtaken events go back into the channels that they came from" {
+  sim.set_max_delay(0ms)
+  var pipeline = Pipeline<Numbers, Probe>.new()
+  low = pipeline.add_source("low", Numbers { first: 0, end: 30 })
+  high = pipeline.add_source("high", Numbers { first: 30, end: 60 })
+  pipeline.add_stage("slow", [low, high], Probe { collects: true, delay: 4ms })
+
+  _ = run_with_crashes(pipeline, small, [25, 51, 75])
+  expect released().filter(event => event < 30) == numbers(0, 30)
+  expect released().filter(event => event >= 30) == numbers(30, 60)
+  for release in Releases.all() {
+    for input, batches in release.checkpoint.snapshots[2].overtaken {
+      expect batches.all(batch => batch.all(event => event / 30 == input))
+    }
+  }
+}
+
+test "after a recovery, the next checkpoint starts a whole interval later" {
+  sim.set_max_delay(0ms)
+  var pipeline = Pipeline<Numbers, Probe>.new()
+  source = pipeline.add_source("source", Numbers { first: 0, end: 100, delay: 3ms })
+  pipeline.add_stage("collect", [source], Probe { collects: true })
+
+  // The first read fails. Seven more, of two events each, begin within the 20 ms after the backoff.
+  with Crashes = CrashPlan { calls: [1] } {
+    barriers.run(pipeline, small, Releases.add, crash => {
+      expect crash.name == "source"
+      tasks.sleep(1s) is :woke
+    })
+  }
+
+  expect Releases.all()[0].output == numbers(0, 14)
+}
+
 test "a crash doesn't interrupt a release" with Crashes = CrashPlan { calls: [41] } {
   sim.set_max_delay(0ms)
   var pipeline = Pipeline<Numbers, Probe>.new()
