@@ -57,7 +57,21 @@ pub data Node<In: Source, S: Stage> {
 }
 
 // A stage can only read streams that already exist, so a pipeline has no cycles.
-pub type Pipeline<In: Source, S: Stage> { internal nodes: List<Node<In, S>> }
+pub type Pipeline<In: Source, S: Stage> { internal readonly nodes: List<Node<In, S>> }
+  // Each outlet leads to an input that expects its node, and each input is fed by just one outlet.
+  claim every sender, node in @nodes {
+    every outlet in node.outlets { @nodes.get(outlet.node)?.senders.get(outlet.input) == sender }
+  }
+
+  claim every index, node in @nodes {
+    every input, sender in node.senders {
+      sender < index and @nodes[sender].feeds_once(index, input)
+    }
+  }
+
+spec fn Node.feeds_once(self, node: Int, input: Int) -> Bool {
+  @outlets.count(outlet => outlet.node == node and outlet.input == input) == 1
+}
 
 pub fn Pipeline.new() -> Pipeline<In, S> { Pipeline { nodes: [] } }
 
@@ -89,11 +103,40 @@ pub fn Pipeline.add_stage(
 
   stream = Stream { first_node: @nodes.size, node_count: copies }
   for index in 0..copies {
-    node = @nodes.size
-    for input, sender in senders { @nodes[sender].outlets.push(Outlet { node, input }) }
     copy_name = if copies == 1 { Text(name) } else { "{name}[{index}]" }
-    @nodes.push(Node { name: copy_name, role: :stage(copy initial), senders })
+    @add_copy(copy_name, copy initial, senders)
   }
 
   stream
+}
+
+// Adds one copy of a stage, with a channel from each of its senders.
+fn Pipeline.add_copy(edit self, take name: Text, take state: S, take senders: List<Size>) {
+  require senders.all(sender => sender < @nodes.size)
+
+  node = @nodes.size
+  spec before = @nodes
+  for input, sender in senders {
+    invariant @nodes.size == node
+      and every at, each in @nodes { each.senders == before[at].senders }
+    invariant every at, each in @nodes {
+      every outlet in each.outlets {
+        if outlet.node == node {
+          outlet.input < input and senders[outlet.input] == at
+        } else {
+          outlet.node < node and before[outlet.node].senders.get(outlet.input) == at
+        }
+      }
+    }
+
+    invariant every at, each in before {
+      every slot, from in each.senders { @nodes[from].feeds_once(at, slot) }
+    }
+
+    invariant every slot in 0..input { @nodes[senders[slot]].feeds_once(node, slot) }
+
+    @nodes[sender].outlets.push(Outlet { node, input })
+  }
+
+  @nodes.push(Node { name, role: :stage(state), senders })
 }
