@@ -87,6 +87,8 @@ pub fn Batcher.add_evenly(edit self, take events: List<Event>, edit ready: Ready
     invariant identical(events + joined_in_reverse(later_parts), all)
     invariant every part in later_parts { part.size <= @batch_size }
     invariant every at in 1..later_parts.size { later_parts[at].size == @batch_size }
+
+    // Each cut is at the end of a batch, so only the list's last part can be short.
     invariant later_parts.is_empty()
       or (events.size >= room and (events.size - room) % @batch_size == 0)
 
@@ -96,11 +98,6 @@ pub fn Batcher.add_evenly(edit self, take events: List<Event>, edit ready: Ready
 
   @add_part(events, edit ready)
   while later_parts.pop() is some(part) {
-    invariant @is_valid() and @fills_only_its_turn() and @has_same_shape(old self)
-    invariant @has_extended(old ready, ready)
-    invariant every each in later_parts { each.size <= @batch_size }
-    invariant every at in 1..later_parts.size { later_parts[at].size == @batch_size }
-    invariant later_parts.is_empty() or @filling[@turn].is_empty()
     invariant identical(
       @pending_in_turn(ready) + joined_in_reverse(later_parts),
       (old self).pending_in_turn(old ready) + all,

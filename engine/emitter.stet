@@ -131,10 +131,7 @@ internal fn Emitter.flush(edit self) {
   claim @unsorted.is_empty() and every route in @routes { route.batcher.is_empty() }
 
   @sort()
-  spec before = @routes
-  spec ready_before = @ready
   flush_routes(edit @routes, edit @ready)
-  proof sorting_keeps_accounts(@routes, @ready, before, ready_before, [], @emitted, @taken)
 }
 
 internal fn Emitter.take_ready(edit self) -> Ready<Event> {
@@ -153,15 +150,6 @@ fn Emitter.sort(edit self) {
   if count == 0 { return }
 
   add_to_routes(edit @routes, @unsorted.take(), edit @ready)
-  proof sorting_keeps_accounts(
-    @routes,
-    @ready,
-    old @routes,
-    old @ready,
-    old @unsorted,
-    @emitted,
-    @taken,
-  )
 
   // The next batch will probably give rise to about as many.
   @unsorted.reserve(count + count / 4)
@@ -180,7 +168,6 @@ fn add_to_routes<Event: Copy + Owned>(
     routes[0].add(events, edit ready)
   } else {
     for done in 0..routes.size {
-      invariant have_same_shapes(routes, old routes) and are_sound(ready, routes)
       invariant every at, route in routes {
         route.has_gained(if at < done { events } else { [] }, ready, (old routes)[at], old ready)
       }
@@ -199,10 +186,6 @@ fn flush_routes<Event: Copy + Owned>(edit routes: List<Route<Event>>, edit ready
   claim every route in routes { route.batcher.is_empty() }
 
   for done in 0..routes.size {
-    invariant have_same_shapes(routes, old routes) and are_sound(ready, routes)
-    invariant every at, route in routes { route.has_gained([], ready, (old routes)[at], old ready) }
-    invariant every at in 0..done { routes[at].batcher.is_empty() }
-
     spec earlier = ready
     routes[done].flush(edit ready)
     proof others_are_unaffected(routes, done, earlier, ready)
@@ -290,12 +273,7 @@ fn Route.add(edit self, take events: List<Event>, edit ready: Ready<Event>) {
 
   match @routing {
     :evenly => @batcher.add_evenly(events, edit ready)
-    :by_key(key_of) => for at, event in take events {
-      invariant @batcher.is_valid()
-        and @has_same_shape(old self)
-        and @batcher.has_extended(old ready, ready)
-      invariant @has_gained((old events)[..at], ready, old self, old ready)
-
+    :by_key(key_of) => for event in take events {
       @batcher.push(copy_for_key(key_of(event), @batcher.filling.size), event, edit ready)
     }
   }
@@ -308,12 +286,7 @@ fn Route.add_copies(edit self, events: [Event], edit ready: Ready<Event>) {
 
   match @routing {
     :evenly => @batcher.add_evenly(copy events, edit ready)
-    :by_key(key_of) => for at, event in events {
-      invariant @batcher.is_valid()
-        and @has_same_shape(old self)
-        and @batcher.has_extended(old ready, ready)
-      invariant @has_gained(events[..at], ready, old self, old ready)
-
+    :by_key(key_of) => for event in events {
       @batcher.push(copy_for_key(key_of(event), @batcher.filling.size), event, edit ready)
     }
   }

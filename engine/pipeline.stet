@@ -117,8 +117,6 @@ fn Pipeline.add_copy(edit self, take name: Text, take state: S, take senders: Li
   node = @nodes.size
   spec before = @nodes
   for input, sender in senders {
-    invariant @nodes.size == node
-      and every at, each in @nodes { each.senders == before[at].senders }
     invariant every at, each in @nodes {
       every outlet in each.outlets {
         if outlet.node == node {
@@ -127,10 +125,6 @@ fn Pipeline.add_copy(edit self, take name: Text, take state: S, take senders: Li
           outlet.node < node and before[outlet.node].senders.get(outlet.input) == at
         }
       }
-    }
-
-    invariant every at, each in before {
-      every slot, from in each.senders { @nodes[from].feeds_once(at, slot) }
     }
 
     invariant every slot in 0..input { @nodes[senders[slot]].feeds_once(node, slot) }
