@@ -13,10 +13,11 @@
 - **Must the counts survive the whole process?** SPEC.md speaks only of failed stages, so the
   package keeps its checkpoints in memory, and touches no disk.
 - **How small is small?** SPEC.md gives no figure for pauses or checkpoints. Rule 6 is the reading
-  taken here. A state is saved whole, so a pause grows with it. By default, a channel to a slow
-  stage holds 4096 events, and one to a fast stage up to 61,440, because short channels leave cores
-  idle. So if a fast stage suddenly turns slow, checkpoints save that longer backlog until it has
-  drained. `channel_capacity: 4096` rules that out.
+  taken here. Its times leave out a thread's wait for a core, which only the system controls. A
+  state is saved whole, so a pause grows with it. By default, a channel to a slow stage holds 4096
+  events, and one to a fast stage up to 61,440, because short channels leave cores idle. So if a
+  fast stage suddenly turns slow, checkpoints save that longer backlog until it has drained.
+  `channel_capacity: 4096` rules that out.
 
 ## Rules that must always hold
 1. No order is counted twice, and none is missed, however often stages crash.
