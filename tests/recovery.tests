@@ -172,3 +172,21 @@ test "a caller can give up on an event that always crashes its stage" {
 
   expect released().size <= 20 and released() == numbers(0, released().size)
 }
+
+test "a caller can give up on such an event in a stage's second input" {
+  sim.set_max_delay(0ms)
+  var pipeline = Pipeline<Numbers, Probe>.new()
+  good = pipeline.add_source("good", Numbers { first: 1000, end: 2000 })
+  bad = pipeline.add_source("bad", Numbers { first: 0, end: 30 })
+
+  // A batch outlasts the interval, so a checkpoint completes between any two.
+  pipeline.add_stage("fussy", [good, bad], Probe { delay: 15ms, poison: 1 })
+
+  var streaks = List<Int>()
+  expect barriers.run(pipeline, small, Releases.add, crash => {
+    streaks.push(crash.streak)
+    streaks.size < 5
+  }) fails Crash { reason: "poison", .. }
+
+  expect streaks == [1, 2, 3, 4, 5]
+}
