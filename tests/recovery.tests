@@ -65,15 +65,18 @@ data Scenario {
   calls_between_crashes: Gaps,
 }
 
-test "each event counts once, with any options, speeds and crashes" (scenario: Scenario) {
-  options = Options {
-    interval: scenario.interval * 5ms,
-    alignment_limit: scenario.alignment_limit.map(Duration.from_ms) else forever,
-    channel_capacity: scenario.channel_capacity,
-    batch_size: scenario.batch_size,
-    max_threads: scenario.max_threads,
+fn Scenario.options(self) -> Options {
+  Options {
+    interval: @interval * 5ms,
+    alignment_limit: @alignment_limit.map(Duration.from_ms) else forever,
+    channel_capacity: @channel_capacity,
+    batch_size: @batch_size,
+    max_threads: @max_threads,
   }
+}
 
+test "each event counts once, with any options, speeds and crashes" (scenario: Scenario) {
+  options = scenario.options()
   gaps = scenario.calls_between_crashes
   pipeline = two_paths(20, scenario.relay_delay * 1ms, scenario.collect_delay * 1ms)
   _ = run_with_crashes(pipeline, options, List.filled_by(gaps.size, at => gaps[..at + 1].sum(Int)))
@@ -189,4 +192,33 @@ test "a caller can give up on such an event in a stage's second input" {
   }) fails Crash { reason: "poison", .. }
 
   expect streaks == [1, 2, 3, 4, 5]
+}
+
+// Every source goes on for far longer than the test, and the poison is among the first events of
+// one.
+test "wherever a poison event is, the job soon stops getting further, and the streak grows" (
+  scenario: Scenario,
+  source_count: Few,
+  bad_source: Few,
+  position: Few,
+  is_relayed: Bool,
+) {
+  var pipeline = Pipeline<Numbers, Probe>.new()
+  var inputs = List.filled_by(source_count, at => {
+    pipeline.add_source("source", Numbers { first: at * 100_000, end: (at + 1) * 100_000 })
+  })
+
+  if is_relayed {
+    inputs = [pipeline.add_stage("relay", inputs, Probe { delay: scenario.relay_delay * 3ms })]
+  }
+
+  poison = bad_source % source_count * 100_000 + position
+  pipeline.add_stage("fussy", inputs, Probe { delay: scenario.collect_delay * 3ms + 1ms, poison })
+
+  // Fewer than 100 events can be ahead of the poison, and each can end only one streak.
+  var crash_count = 0
+  expect barriers.run(pipeline, scenario.options(), Releases.add, crash => {
+    crash_count += 1
+    crash.streak < 3 and crash_count < 200
+  }) fails Crash { name: "fussy", streak: 3, .. }
 }
