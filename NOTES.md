@@ -38,6 +38,7 @@
 - Once every source has ended, checkpoints follow each other without a wait, and the run ends at the
   first that overtook nothing.
 - Events keep their order within a channel. The order between channels may differ after a recovery.
+- A stage's inputs take turns, a batch at a time, and a recovery goes on from the checkpoint's turn.
 - A channel can exceed its capacity by the margin in rule 6. Events that a recovery puts back take up
   room. So do handled ones that a checkpoint has to save, until their overdue marker is sent.
 - An automatic capacity is measured over 5 ms, or half the alignment limit if that's less. It starts

@@ -15,6 +15,9 @@ pub data Snapshot<S: Stage> {
   is_live_source: Bool,
   // For each input, the batches that were sent before the marker and aren't in the state.
   overtaken: List<List<Batch<S.Event>>>,
+  // The input whose turn was next. If a recovery always began with the first, crashes could keep
+  // the others from ever getting further.
+  turn: Size = 0,
   alignment: Alignment,
   // How long it stopped to save.
   pause: Duration,

@@ -39,6 +39,7 @@ pub port Exchange<Event: Copy + Owned> {
   send_marker(node: Int, input: Size) -> Notify
   has_room(node: Int, input: Size) -> Bool
   next_step(node: Int, has_room: Bool) -> Waking<Step<Event>>
+  turn(node: Int) -> Size
 
   // These are for the nodes that share a thread.
   deadline(node: Int, now: MonotonicTime) -> MonotonicTime
@@ -75,12 +76,13 @@ pub fn LockedInbox.new(
   alignment_limit: Duration,
   receiver: Notify,
   take senders: List<Notify>,
+  turn: Size = 0,
 ) -> LockedInbox<Event> {
   require backlogs.size == senders.size
   claim result.flow.greatest_capacity() == capacity
 
   // A backlog takes up room, or a channel could grow at each recovery.
-  inbox = Inbox.new(backlogs, alignment_limit)
+  inbox = Inbox.new(backlogs, alignment_limit, turn)
   var flow = Flow.new(senders.size, capacity, alignment_limit)
   for input, channel in inbox.channels { _ = flow.note_sent(input, channel.load()) }
 
@@ -127,6 +129,8 @@ pub LockedInbox<Event> is Exchange<Event> {
 
     Waking { value: step, waiter }
   }
+
+  fn turn(self, _node: Int) -> Size { @inbox.turn }
 
   fn deadline(self, _node: Int, now: MonotonicTime) -> MonotonicTime { @inbox.deadline(now) }
 

@@ -35,7 +35,7 @@ pub type Inbox<Event: Owned> {
   alignment_limit: Duration,
   phase: Phase = :flowing,
   // The input to try first, so that a busy one can't starve the others.
-  turn: Size = 0,
+  pub readonly turn: Size,
 }
   claim every each in @channels {
     match @phase {
@@ -51,12 +51,17 @@ spec fn has_same_batches<Event: Owned>(now: Channel<Event>, before: Channel<Even
 }
 
 // Returns an inbox with a channel for each backlog.
-pub fn Inbox.new(backlogs: [List<Batch<Event>>], alignment_limit: Duration) -> Inbox<Event> {
+pub fn Inbox.new(
+  backlogs: [List<Batch<Event>>],
+  alignment_limit: Duration,
+  turn: Size = 0,
+) -> Inbox<Event> {
   claim result.channels.size == backlogs.size
   claim every input, each in result.channels { identical(each.queued(), backlogs[input]) }
   claim result.phase is :flowing and result.alignment_limit == alignment_limit
+  claim result.turn == turn
 
-  Inbox { channels: backlogs.map(backlog => Channel.new(backlog)), alignment_limit }
+  Inbox { channels: backlogs.map(backlog => Channel.new(backlog)), alignment_limit, turn }
 }
 
 pub fn Inbox.push(edit self, input: Size, take batch: Batch<Event>) {

@@ -167,14 +167,14 @@ fn Job.new_inbox(self, index: Size) -> LockedInbox<S.Event> {
     :stage(_) => node.senders.map(sender => @node_changed[sender])
   }
 
-  backlogs =
-    control.last_snapshot<S>(index)?.overtaken else senders.map(_ => List<Batch<S.Event>>())
+  snapshot = control.last_snapshot<S>(index)
   LockedInbox.new(
-    backlogs,
+    snapshot?.overtaken else senders.map(_ => List<Batch<S.Event>>()),
     @options.channel_capacity,
     @options.alignment_limit,
     @node_changed[index],
     senders,
+    snapshot?.turn else 0,
   )
 }
 

@@ -191,6 +191,7 @@ fn Worker.save(
     state,
     is_live_source,
     overtaken: [],
+    turn: Exchange<S.Event>.turn(@index),
     alignment,
     pause,
   }
