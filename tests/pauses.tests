@@ -137,3 +137,38 @@ test "a stage that's late because it's waiting in a batch doesn't hold up its th
   barriers.run(pipeline, options, (_, _) => {}, _ => false)
   expect Clock.monotonic() - start == 1s
 }
+
+// Computes for 1 ms an event. Its `save_time` stands for the copy of a large state.
+type Hoarder { save_time: Duration }
+
+Hoarder is Stage {
+  fn process(edit self, event: Int, edit downstream: Emitter<Int>) {
+    sim.block_core(1ms)
+    downstream.emit(event)
+  }
+
+  fn take_output(edit self) -> List<Int> {
+    sim.block_core(@save_time)
+    []
+  }
+}
+
+// Returns how long it takes for 200 events to pass through layers with this many copies.
+fn time_hoarders(layers: [Int], save_time: Duration, options: Options) -> Duration {
+  sim.set_max_delay(0ms)
+  var pipeline = Pipeline<Numbers, Hoarder>.new()
+  var stream = pipeline.add_source("numbers", Numbers { count: 200 })
+  for copies in layers {
+    stream = pipeline.add_stage("hoarder", [stream], Hoarder { save_time }, copies)
+  }
+
+  start = Clock.monotonic()
+  barriers.run(pipeline, options, (_, _) => {}, _ => false)
+  Clock.monotonic() - start
+}
+
+test "a stage whose save outlasts the interval still gets on with its events" {
+  // That's 200 ms of work, which needs no more than three saves.
+  options = Options { interval: 20ms, channel_capacity: 4, batch_size: 2 }
+  expect time_hoarders([1], 100ms, options) < 600ms
+}
