@@ -172,3 +172,27 @@ test "a stage whose save outlasts the interval still gets on with its events" {
   options = Options { interval: 20ms, channel_capacity: 4, batch_size: 2 }
   expect time_hoarders([1], 100ms, options) < 600ms
 }
+
+type SaveMillis = Int where 0 <= it <= 300
+
+test "however slow they are, saves at most double a job's time, apart from its last rounds" (
+  layers: Layers,
+  save_millis: SaveMillis,
+  interval: Few,
+  limit: Few?,
+  capacity: Few?,
+  max_threads: Few,
+) {
+  options = Options {
+    interval: interval * 10ms,
+    alignment_limit: limit.map(Duration.from_ms) else forever,
+    // With the larger capacity, the source ends at once, and the whole run is spent draining.
+    channel_capacity: capacity else 1000,
+    batch_size: 1,
+    max_threads,
+  }
+
+  work = layers.size * 200ms
+  round_of_saves = layers.sum(Int) * save_millis * 1ms
+  expect time_hoarders(layers, save_millis * 1ms, options) <= 2 * work + 3 * round_of_saves
+}
