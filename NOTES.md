@@ -35,8 +35,10 @@
 - One checkpoint is under way at a time, and the next doesn't start until `release` has returned.
 - `release` is called for every complete checkpoint, even one with no output. Output is in the order
   that the stages were added.
-- Once every source has ended, checkpoints follow each other without a wait, and the run ends at the
-  first that overtook nothing.
+- After a checkpoint is complete, there's a rest before the next. It's as long as all its pauses
+  together, or as the checkpoint took, if that's less.
+- Once every source has ended, checkpoints wait only for that rest, and the run ends at the first
+  that overtook nothing.
 - Events keep their order within a channel. The order between channels may differ after a recovery.
 - A stage's inputs take turns, a batch at a time, and a recovery goes on from the checkpoint's turn.
 - A channel can exceed its capacity by the margin in rule 6. Events that a recovery puts back take up

@@ -38,6 +38,8 @@ pub fn Checkpoint.overtaken_count(self) -> Int {
   @snapshots.sum(snapshot => snapshot.overtaken_count())
 }
 
+internal fn Checkpoint.total_pause(self) -> Duration { @snapshots.sum(snapshot => snapshot.pause) }
+
 // Returns whether every source had ended, and all of their events had been processed.
 pub fn Checkpoint.is_final(self) -> Bool {
   // A run never ends with an event that's still to be read, or that's only saved.

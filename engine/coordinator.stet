@@ -26,7 +26,10 @@ pub type Coordinator<S: Stage> {
   interval: Duration,
   started_node_count: Size = 0,
   ended_source_count: Size = 0,
-  next_start: MonotonicTime,
+  // When the last checkpoint started, or the nodes did if that was later.
+  last_start: MonotonicTime,
+  // When the nodes will have had as long to work as the last checkpoint may have stopped them.
+  rested_at: MonotonicTime = MonotonicTime.distant_past(),
   is_under_way: Bool = false,
   first_crash: NodeCrash? = none,
 }
@@ -58,7 +61,7 @@ pub fn Coordinator.new(
   claim result.ledger.restorable is none and result.ledger.last_id == 0
   claim result.ledger.reports.size == node_count and not result.is_under_way
 
-  Coordinator { ledger: Ledger.new(node_count), source_count, interval, next_start: now + interval }
+  Coordinator { ledger: Ledger.new(node_count), source_count, interval, last_start: now }
 }
 
 pub fn Coordinator.record(edit self, node: Size, take report: NodeReport<S>) {
@@ -89,7 +92,7 @@ pub fn Coordinator.restart(edit self, now: MonotonicTime) {
   @ledger.abandon()
   @started_node_count = 0
   @ended_source_count = 0
-  @next_start = now + @interval
+  @last_start = now
   @is_under_way = false
   @first_crash = none
 }
@@ -119,7 +122,8 @@ pub fn Coordinator.next(edit self, now: MonotonicTime) -> Duty<S> {
   }
 
   // One checkpoint is under way at a time, and the next starts as soon as it's due.
-  spec is_due = now >= old @next_start or old @ended_source_count >= old @source_count
+  spec is_due = now >= old @rested_at
+    and (now >= old @last_start + old @interval or old @ended_source_count >= old @source_count)
   spec are_all_running = not has_crashed and old @started_node_count >= reports.size
   claim (result is :start_checkpoint) == (is_due and are_all_running and not old @is_under_way)
   claim @is_under_way
@@ -130,17 +134,23 @@ pub fn Coordinator.next(edit self, now: MonotonicTime) -> Duty<S> {
   if @is_under_way {
     output = @ledger.complete() else return :wait(forever)
     @is_under_way = false
-    return :release(@last_checkpoint() else panic("one has just been completed"), output)
+    checkpoint = @last_checkpoint() else panic("one has just been completed")
+
+    // The pauses on one thread add up, but to no more than the whole checkpoint took.
+    @rested_at = now + min(checkpoint.total_pause(), now - @last_start)
+    return :release(checkpoint, output)
   }
 
   // A stage that's still copying its state back would overrun its alignment limit.
   if @started_node_count < @ledger.reports.size { return :wait(forever) }
 
-  // Once the sources have ended, waiting would only hold back the last of the output.
-  if now < @next_start and @ended_source_count < @source_count { return :wait(@next_start - now) }
+  // Once the sources have ended, the interval would only hold back the last of the output.
+  var due = @rested_at
+  if @ended_source_count < @source_count { due = max(due, @last_start + @interval) }
+  if now < due { return :wait(due - now) }
 
   @is_under_way = true
-  @next_start = now + @interval
+  @last_start = now
   :start_checkpoint
 }
 

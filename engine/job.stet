@@ -17,7 +17,8 @@ import ./pipeline { Fault, Node, Pipeline, Source, Stage }
 import ./worker
 
 pub data Options {
-  // The time from the start of one checkpoint to the start of the next.
+  // The time from the start of one checkpoint to the start of the next. Long pauses stretch it, so
+  // that the stages have at least as long to work as they stopped for.
   interval: Duration = 100ms,
   // How long a stage aligns before its markers overtake. With `forever`, they never do.
   alignment_limit: Duration = 10ms,
