@@ -1,6 +1,8 @@
 // Checks on real threads that a stage stops for no longer than the pause that it reports. A copy
 // takes no simulated time, so no simulation can show this.
 
+import tasks
+
 import barriers { Checkpoint, Emitter, Pipeline, Source, Stage, Supply }
 
 const checkpoint_count = 8
@@ -16,6 +18,8 @@ Endless is Source {
 
 // Fills its output, and times each stop from the start of a save until its next event.
 type Timer {
+  ballast: List<Text> = [],
+  save_delay: Duration = 0s,
   output_size: Int = 0,
   output: List<Text> = [],
   saves: List<MonotonicTime> = [],
@@ -30,6 +34,7 @@ Timer is Stage {
 
   fn take_output(edit self) -> List<Text> {
     @saves.push(Clock.monotonic())
+    if @save_delay > 0s { _ = tasks.sleep(@save_delay) }
     @output.take()
   }
 }
@@ -78,4 +83,11 @@ fn check_run(timers: [Timer]) {
   }
 }
 
-fn main() { check_run([Timer { output_size: large }]) }
+fn main() {
+  // This stage has nothing to copy, and hands in its part while the other is copying.
+  bystander = Timer { save_delay: 2ms }
+  for (state_size, output_size) in [(large, 0), (0, large), (large / 4, large)] {
+    ballast = List.filled_by(state_size, at => "customer number {at}")
+    check_run([copy bystander, Timer { ballast, output_size }])
+  }
+}
