@@ -26,10 +26,11 @@
 4. An incomplete checkpoint is never restored.
 5. A stage lets markers overtake only after its alignment has taken longer than its limit.
 6. Pauses and checkpoints stay small. A stage aligns for at most its limit and one batch, and then
-   stops only to save its own state. A checkpoint holds only states and events that were in flight.
-   For each channel, it saves fewer events than the channel's capacity, plus one batch, plus what
-   one batch gave rise to. With the default options, and stages that emit at most one event for
-   each, that's under 63,488 a channel, whatever the stream does and however often it crashes.
+   stops only to save its own state and output. A checkpoint holds only states and events that were
+   in flight. For each channel, it saves fewer events than the channel's capacity, plus one batch,
+   plus what one batch gave rise to. With the default options, and stages that emit at most one
+   event for each, that's under 63,488 a channel, whatever the stream does and however often it
+   crashes.
 
 ## Other rules
 - One checkpoint is under way at a time, and the next doesn't start until `release` has returned.

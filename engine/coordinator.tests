@@ -27,7 +27,7 @@ fn report(position: Size) -> NodeReport<Nothing> {
     pause: 0s,
   }
 
-  Report { part: Frozen.of(snapshot), output: [position] }
+  Report { part: Frozen.of(snapshot), output: Frozen.of([position]) }
 }
 
 test "checkpoints start an interval apart, and never overlap" {

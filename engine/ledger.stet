@@ -3,8 +3,8 @@
 
 import ./emitter { Positive }
 
-// What one node hands in for a checkpoint.
-pub data Report<Part: Owned, Output: Copy + Owned> { part: Part, output: List<Output> }
+// What one node hands in for a checkpoint. The output is frozen, so handing it in copies nothing.
+pub data Report<Part: Owned, Output: Copy + Owned> { part: Part, output: Frozen<List<Output>> }
 
 pub type Ledger<Part: Copy + Owned, Output: Copy + Owned> {
   // The number of the last complete checkpoint, and each node's part of it.
@@ -66,7 +66,7 @@ pub fn Ledger.complete(edit self) -> List<Output>? {
 
     report = entry else panic("every node has reported")
     parts.push(copy report.part)
-    output.extend(report.output)
+    output.extend(report.output.value)
   }
 
   @restorable = parts
@@ -88,5 +88,5 @@ pub spec fn output_of<Part: Owned, Output: Copy + Owned>(
 ) -> [Output] {
   if reports.is_empty() { return [] }
   earlier = output_of(reports[..reports.size - 1])
-  if reports[reports.size - 1] is some(report) { earlier + report.output } else { earlier }
+  if reports[reports.size - 1] is some(report) { earlier + report.output.value } else { earlier }
 }

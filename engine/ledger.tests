@@ -1,4 +1,4 @@
-fn report(part: Int) -> Report<Int, Int> { Report { part, output: [part * 10] } }
+fn report(part: Int) -> Report<Int, Int> { Report { part, output: Frozen.of([part * 10]) } }
 
 test "output is held until the last part comes, and is released once" {
   var ledger = Ledger<Int, Int>.new(2)

@@ -183,7 +183,9 @@ fn Worker.save(
   @flush()
   for outlet in @outlets { exchange.send_marker<S.Event>(outlet.node, outlet.input) }
 
-  (state, output) = capture()
+  // Freezing copies the output out of this node's heap, which is part of the pause.
+  (state, handed_over) = capture()
+  output = Frozen.of(handed_over)
   pause = Clock.monotonic() - start
   part = Snapshot<S> {
     name: @name,
