@@ -3,7 +3,7 @@
 import sim
 import tasks
 
-import barriers { Emitter, Options, Pipeline, Stage }
+import barriers { Crash, Emitter, Options, Pipeline, Source, Stage, Supply }
 
 import ./helpers {
   CrashPlan, Crashes, Numbers, Probe, ReleaseLog, Releases, most_saved_in_a_channel, numbers,
@@ -82,4 +82,27 @@ test "by default, a stage that turns slow saves a bounded backlog, which is soon
     },
     _ => false,
   )
+}
+
+// Gives this many events in each read, whatever its limit is.
+type Pages { size: Int, count: Int }
+
+Pages is Source {
+  fn read(self, position: Size, _limit: Size) -> Supply<Int> {
+    if position == @size * @count { :ended } else { :events(numbers(position, position + @size)) }
+  }
+}
+
+fn run_pages(pages: Pages, options: Options) {
+  var pipeline = Pipeline<Pages, Probe>.new()
+  source = pipeline.add_source("pages", pages)
+  pipeline.add_stage("slow", [source], Probe { collects: true, delay: 4ms })
+  barriers.run(pipeline, options, Releases.add, _ => false)
+}
+
+test "a source that ignores its limit crashes, and doesn't fill the checkpoints" {
+  var reason = ""
+  run_pages(Pages { size: 500, count: 1 }, small) catch Crash(crash) { reason = crash.reason }
+  expect most_saved_in_a_channel() == 0
+  expect reason == "it gave 500 events for a limit of 2"
 }
