@@ -106,3 +106,22 @@ test "a source that ignores its limit crashes, and doesn't fill the checkpoints"
   expect most_saved_in_a_channel() == 0
   expect reason == "it gave 500 events for a limit of 2"
 }
+
+type Several = Int where 1 <= it <= 20
+
+test "a read of any size is either counted within the bound, or refused for being over its limit" (
+  size: Several,
+  batch_size: Several,
+  channel_capacity: Several,
+) {
+  pages = Pages { size, count: 5 }
+  options = Options { ..small, batch_size, channel_capacity }
+  if size <= batch_size {
+    run_pages(pages, options)
+    expect released() == numbers(0, 5 * size)
+  } else {
+    expect run_pages(pages, options) fails Crash { name: "pages", .. }
+  }
+
+  expect most_saved_in_a_channel() < channel_capacity + 2 * batch_size
+}
