@@ -19,7 +19,8 @@ pub trait Source: Owned {
   type Event: Copy + Owned
 
   // Returns up to `limit` events, starting with the one at `position`, which counts from 0. A
-  // position is read again after a crash, and has to give the same event each time.
+  // position is read again after a crash, and has to give the same event each time. Giving more
+  // than `limit` counts as a crash.
   concurrent read(self, position: Size, limit: Size) -> Supply<Self.Event> fails Fault
 }
 

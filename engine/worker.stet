@@ -142,7 +142,7 @@ fn Worker.run_source<S: Stage, In: Source of S.Event>(
           }
 
           match source.read(@position, batch_size) {
-            :events(events) => @pass_on(events)
+            :events(events) => @pass_on(events, batch_size)
             :idle(time) => idle_until = Clock.monotonic() + time
             :ended => {
               is_live = false
@@ -163,7 +163,12 @@ fn Worker.next_step(edit self) -> Step<S.Event> {
   exchange.next_step<S.Event>(@index, @full_outlets.is_empty())
 }
 
-fn Worker.pass_on(edit self, take events: List<S.Event>) {
+fn Worker.pass_on(edit self, take events: List<S.Event>, limit: Positive) {
+  // A full channel still takes all of a read, so only the limit keeps checkpoints small.
+  if events.size > limit {
+    fail Fault { reason: "it gave {events.size} events for a limit of {limit}" }
+  }
+
   @position += events.size
   @emitter.emit_all(events)
   @send_ready()
