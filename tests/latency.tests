@@ -1,14 +1,17 @@
 import sim
+import tasks
 
 import barriers { Emitter, Options, Pipeline, Source, Stage, Supply }
 
 // Has an event each millisecond, which is the time when it's due.
-type Trickle { start: MonotonicTime }
+type Trickle { start: MonotonicTime, waits_in_read: Bool = false }
 
 Trickle is Source {
   fn read(self, position: Size, _limit: Size) -> Supply<MonotonicTime> {
     if position == 200 { return :ended }
     due = @start + position * 1ms
+    if @waits_in_read { _ = tasks.sleep(due - Clock.monotonic()) }
+
     now = Clock.monotonic()
     if now < due { :idle(due - now) } else { :events([due]) }
   }
@@ -44,4 +47,13 @@ test "a trickle waits at most 2 ms for a stage, and is then held for at most 5 m
     },
     _ => false,
   )
+}
+
+test "a trickle isn't held up by a source that waits in its reads" {
+  sim.set_max_delay(0ms)
+  var pipeline = Pipeline<Trickle, Stopwatch>.new()
+  source = Trickle { start: Clock.monotonic(), waits_in_read: true }
+  trickle = pipeline.add_source("trickle", source)
+  pipeline.add_stage("first", [trickle], Stopwatch {})
+  barriers.run(pipeline, Options {}, (_, ages) => expect (ages.max() else 0s) <= 5ms, _ => false)
 }
