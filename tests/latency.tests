@@ -18,10 +18,11 @@ Trickle is Source {
 }
 
 // Passes its events on, and gives the age of each as output.
-type Stopwatch { ages: List<Duration> = [] }
+type Stopwatch { delay: Duration = 0s, ages: List<Duration> = [] }
 
 Stopwatch is Stage {
   fn process(edit self, due: MonotonicTime, edit downstream: Emitter<MonotonicTime>) {
+    if @delay > 0s { _ = tasks.sleep(@delay) }
     @ages.push(Clock.monotonic() - due)
     downstream.emit(due)
   }
@@ -56,4 +57,33 @@ test "a trickle isn't held up by a source that waits in its reads" {
   trickle = pipeline.add_source("trickle", source)
   pipeline.add_stage("first", [trickle], Stopwatch {})
   barriers.run(pipeline, Options {}, (_, ages) => expect (ages.max() else 0s) <= 5ms, _ => false)
+}
+
+type Micros = Int where 0 <= it <= 3000
+type BatchSize = Int where 1 <= it <= 1024
+
+test "no node keeps an event for longer than the hold and one batch, whether it's idle or busy" (
+  waits_in_read: Bool,
+  micros_per_event: Micros,
+  batch_size: BatchSize,
+) {
+  sim.set_max_delay(0ms)
+  delay = micros_per_event * 1us
+  var pipeline = Pipeline<Trickle, Stopwatch>.new()
+  trickle = pipeline.add_source("trickle", Trickle { start: Clock.monotonic(), waits_in_read })
+  pipeline.add_stage("after the source", [trickle], Stopwatch {})
+  busy = pipeline.add_stage("busy", [trickle], Stopwatch { delay })
+  pipeline.add_stage("after the busy stage", [busy], Stopwatch {})
+
+  // At most six events gather during the source's hold.
+  batch_time = 6 * delay
+  barriers.run(
+    pipeline,
+    Options { interval: forever, alignment_limit: forever, batch_size },
+    (_, ages) => for at in 0..200 {
+      expect ages[at] <= 5ms + 2ms
+      expect ages[400 + at] - ages[200 + at] <= 5ms + batch_time + 2ms
+    },
+    _ => false,
+  )
 }
