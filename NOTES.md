@@ -48,6 +48,7 @@
   again from 4096 after a recovery.
 - So that events travel in bulk, a stage that has just run out of them may leave new ones for about
   2 ms, and keep what it has emitted for 5 ms. A marker ends both waits.
+- After each read or batch, a node that has sent nothing for 5 ms sends all that it has.
 - A thread starts no batch while one of its stages is past its limit and able to save.
 - A stage whose markers are all at the front counts as aligned, even if its limit has passed.
 - When several stages crash together, `should_recover` hears of only the first.

@@ -19,8 +19,8 @@ import ./pipeline { Fault, Node, Outlet, Source, Stage }
 // A batch is still in the cache of the core that made it, so it's fetched this many events ahead.
 const prefetch_distance = 64
 
-// A stage that often runs out for a moment keeps its unfinished batches for up to this long, since
-// sending them each time would make many small ones.
+// A node that emits slowly, or often runs out for a moment, keeps its unfinished batches for up to
+// this long, since sending them each time would make many small ones.
 const longest_hold = 5ms
 
 type Worker<S: Stage> {
@@ -33,6 +33,7 @@ type Worker<S: Stage> {
   // The outlets that haven't been seen to have room. Only this node adds to them, so the others
   // still have it.
   full_outlets: List<Outlet>,
+  last_sent: MonotonicTime = MonotonicTime.distant_past(),
   // What has been saved, and waits for its overtaken batches.
   unreported: Report<Snapshot<S>, S.Output>? = none,
 }
@@ -84,7 +85,7 @@ fn Worker.run_stage(edit self, take stage: S, changed: Notify) {
         :process(_, batch) => {
           @neighbors.while_busy(() => process_all(edit stage, batch.value, edit @emitter))
           @position += batch.size
-          @send_ready()
+          @send_due()
         }
         :save(alignment) => @save(alignment, false, () => {
           output = stage.take_output()
@@ -171,7 +172,7 @@ fn Worker.pass_on(edit self, take events: List<S.Event>, limit: Positive) {
 
   @position += events.size
   @emitter.emit_all(events)
-  @send_ready()
+  @send_due()
 }
 
 // Sends the marker on, and then keeps the state and the output that `capture` returns. The marker
@@ -212,13 +213,22 @@ fn Worker.report(edit self, take overtaken: List<List<Batch<S.Event>>>) {
   Control<S>.record(@index, Report { part: Frozen.of(take saved.part), output: take saved.output })
 }
 
-fn Worker.flush(edit self) {
-  @emitter.flush()
-  @send_ready()
+// Sends the finished batches, and the others too if they're filling slowly. A node that's never
+// idle would otherwise keep those, and its readers would get all their work just ahead of a marker.
+fn Worker.send_due(edit self) {
+  now = Clock.monotonic()
+  @send_ready(now)
+  if now - @last_sent >= longest_hold { @flush() }
 }
 
-fn Worker.send_ready(edit self) {
+fn Worker.flush(edit self) {
+  @emitter.flush()
+  @send_ready(Clock.monotonic())
+}
+
+fn Worker.send_ready(edit self, now: MonotonicTime) {
   for (index, batch) in @emitter.take_ready() {
+    @last_sent = now
     outlet = @outlets[index]
     has_room = exchange.send(outlet.node, outlet.input, batch)
     if not has_room { @full_outlets.push_unique(outlet) }

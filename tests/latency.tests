@@ -62,7 +62,7 @@ test "a trickle isn't held up by a source that waits in its reads" {
 type Micros = Int where 0 <= it <= 3000
 type BatchSize = Int where 1 <= it <= 1024
 
-test "no node keeps an event for longer than the hold and one batch, whether it's idle or busy" (
+test "no node keeps a trickle for longer than the hold and one batch, whether it's idle or busy" (
   waits_in_read: Bool,
   micros_per_event: Micros,
   batch_size: BatchSize,
