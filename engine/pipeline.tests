@@ -38,3 +38,17 @@ test "a stage with no inputs, or with one of them twice, is refused" {
     pipeline.nodes.size
   }) fails tasks.StopReport { reason: :panic, .. }
 }
+
+test "a stage that would read a source twice, by another pipeline's stream, is refused" {
+  sim.allow_panics(1)
+  var other = Pipeline<Nothing, Nothing>.new()
+  orders = other.add_source("orders", Nothing {})
+  late = other.add_stage("late", [orders], Nothing {}, copies: 2)
+
+  expect tasks.isolated(() => {
+    var pipeline = Pipeline<Nothing, Nothing>.new()
+    feeds = ["app", "web", "phone"].map(name => pipeline.add_source(name, Nothing {}))
+    pipeline.add_stage("count", [feeds[1], late], Nothing {})
+    pipeline.nodes[3].senders
+  }) fails tasks.StopReport { reason: :panic, .. }
+}
