@@ -52,3 +52,37 @@ test "a stage that would read a source twice, by another pipeline's stream, is r
     pipeline.nodes[3].senders
   }) fails tasks.StopReport { reason: :panic, .. }
 }
+
+type Copies = Int where 1 <= it <= 3
+type Layers = List<Copies> where it.size <= 4
+
+// Adds a source and layers of stages, and returns their streams.
+fn add_chain(edit pipeline: Pipeline<Nothing, Nothing>, name: Str, layers: Layers) -> List<Stream> {
+  var streams: List<Stream> = [pipeline.add_source(name, Nothing {})]
+  for at, copies in layers {
+    streams.push(pipeline.add_stage(name, [streams[at]], Nothing {}, copies))
+  }
+
+  streams
+}
+
+test "a stage may read any stream of its own pipeline, and none of another" (
+  our_layers: Layers,
+  their_layers: Layers,
+) {
+  var ours = Pipeline<Nothing, Nothing>.new(), theirs = Pipeline<Nothing, Nothing>.new()
+  own = add_chain(edit ours, "ours", our_layers)
+  foreign = add_chain(edit theirs, "theirs", their_layers)
+
+  sim.allow_panics(foreign.size)
+  for stream in foreign {
+    expect tasks.isolated(() => {
+      var pipeline = copy ours
+      pipeline.add_stage("reader", [stream], Nothing {})
+    }) fails tasks.StopReport { reason: :panic, .. }
+  }
+
+  node_count = ours.nodes.size
+  ours.add_stage("reader", own, Nothing {})
+  expect ours.nodes[node_count].senders == List.filled_by(node_count, node => Size(node))
+}
