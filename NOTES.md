@@ -51,6 +51,8 @@
 - After each read or batch, a node that has sent nothing for 5 ms sends all that it has.
 - A thread starts no batch while one of its stages is past its limit and able to save.
 - A stage whose markers are all at the front counts as aligned, even if its limit has passed.
+- A stream is known by its name, its place in the pipeline and its number of copies. One from
+  another pipeline is refused, unless this one has a stream that's the same in all three.
 - When several stages crash together, `should_recover` hears of only the first.
 - After a recovery, the next checkpoint starts a whole interval later. None starts until every stage
   has copied its state in.

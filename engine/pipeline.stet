@@ -39,7 +39,7 @@ pub trait Stage: Copy + Owned {
 }
 
 // The events of a source or a stage. Use it only with the pipeline that it came from.
-pub type Stream { first_node: Size, node_count: Size }
+pub type Stream { name: Text, first_node: Size, node_count: Size }
 
 pub type Role<In: Source, S: Stage> = source(In) | stage(S)
 
@@ -58,7 +58,10 @@ pub data Node<In: Source, S: Stage> {
 }
 
 // A stage can only read streams that already exist, so a pipeline has no cycles.
-pub type Pipeline<In: Source, S: Stage> { internal readonly nodes: List<Node<In, S>> }
+pub type Pipeline<In: Source, S: Stage> {
+  internal readonly nodes: List<Node<In, S>>,
+  streams: List<Stream> = [],
+}
   // Each outlet leads to an input that expects its node, and each input is fed by just one outlet.
   claim every sender, node in @nodes {
     every outlet in node.outlets { @nodes.get(outlet.node)?.senders.get(outlet.input) == sender }
@@ -78,7 +81,9 @@ pub fn Pipeline.new() -> Pipeline<In, S> { Pipeline { nodes: [] } }
 
 pub fn Pipeline.add_source(edit self, name: Str, take source: In) -> Stream {
   @nodes.push(Node { name, role: :source(source) })
-  Stream { first_node: @nodes.size - 1, node_count: 1 }
+  stream = Stream { name, first_node: @nodes.size - 1, node_count: 1 }
+  @streams.push(stream)
+  stream
 }
 
 // Adds a stage that reads all of `inputs`. Each of its copies starts with the state `initial`, and
@@ -93,6 +98,7 @@ pub fn Pipeline.add_stage(
 ) -> ignorable Stream {
   if inputs.is_empty() { panic("a stage with no inputs would never get a marker") }
   for at, input in inputs {
+    if not @streams.has(input) { panic("a stage can't read a stream of another pipeline") }
     if inputs[..at].has(input) {
       panic("a stage that read a stream twice would count it twice")
     }
@@ -102,7 +108,8 @@ pub fn Pipeline.add_stage(
     inputs.flat_map(input => List.filled_by(input.node_count, at => Size(input.first_node + at)))
   for sender in senders { @nodes[sender].readers.push(Reader { copies, routing }) }
 
-  stream = Stream { first_node: @nodes.size, node_count: copies }
+  stream = Stream { name, first_node: @nodes.size, node_count: copies }
+  @streams.push(stream)
   for index in 0..copies {
     copy_name = if copies == 1 { Text(name) } else { "{name}[{index}]" }
     @add_copy(copy_name, copy initial, senders)
