@@ -76,3 +76,32 @@ test "in any pipeline, each stage handles just its inputs' events, and checkpoin
   expect output.sorted() == stages.flat_map(stage => stage.1).sorted()
   expect most_saved_in_a_channel() < options.channel_capacity + 3 * options.batch_size
 }
+
+fn last_digit(event: Int) -> Int { event % 10 }
+
+test "one copy gets all of a key's events, from every sender and across crashes" (
+  relay_copies: Few,
+  batch_size: Few,
+  gaps: Gaps,
+) {
+  var pipeline = Pipeline<Numbers, Probe>.new()
+  low = pipeline.add_source("low", Numbers { first: 0, end: 30 })
+  high = pipeline.add_source("high", Numbers { first: 30, end: 60 })
+  relay = pipeline.add_stage("relay", [low], Probe {}, relay_copies)
+  collector = Probe { collects: true, delay: 1ms }
+  pipeline.add_stage("collect", [relay, high], collector, 3, :by_key(last_digit))
+
+  sim.allow_panics(gaps.size)
+  with Crashes = CrashPlan { calls: List.filled_by(gaps.size, at => gaps[..at + 1].sum(Int)) } {
+    barriers.run(pipeline, Options { interval: 4ms, batch_size }, Releases.add, _ => true)
+  }
+
+  releases = Releases.all()
+  copies = releases[releases.size - 1].checkpoint.snapshots.last_items(3)
+  expect copies.map(snapshot => snapshot.name) == ["collect[0]", "collect[1]", "collect[2]"]
+
+  states = copies.filter_map(snapshot => snapshot.state)
+  for key in 0..10 {
+    expect states.map(probe => probe.seen.count(event => event % 10 == key)).sorted() == [0, 0, 6]
+  }
+}

@@ -159,6 +159,17 @@ test "a streak starts again once the stage has got further" {
   expect run_with_crashes(pipeline, small, [1, 2, 3, 40]).map(crash => crash.streak) == [1, 2, 3, 1]
 }
 
+test "each source and stage has a streak of its own" {
+  sim.set_max_delay(0ms)
+  var pipeline = Pipeline<Numbers, Probe>.new()
+  source = pipeline.add_source("source", Numbers { first: 0, end: 10, delay: 3ms })
+  pipeline.add_stage("stage", [source], Probe { delay: 1ms })
+
+  crashes = run_with_crashes(pipeline, small, [1, 4, 5, 8])
+  expect crashes.map(crash => crash.name) == ["source", "stage", "source", "stage"]
+  expect crashes.map(crash => crash.streak) == [1, 1, 2, 2]
+}
+
 test "a caller can give up on an event that always crashes its stage" {
   var pipeline = Pipeline<Numbers, Probe>.new()
   source = pipeline.add_source("source", Numbers { first: 0, end: 30 })
