@@ -47,6 +47,20 @@ pub type Coordinator<S: Stage> {
     if old @first_crash is not none { @first_crash == old @first_crash }
   }
 
+  // Nothing else moves the time at which a checkpoint is due, or counts a node as running.
+  claim every method {
+    @interval == old @interval and @source_count == old @source_count
+  }
+  claim every method except [next] { @rested_at == old @rested_at }
+  claim every method except [next, restart] { @last_start == old @last_start }
+  claim every method except [note_node_started, restart] {
+    @started_node_count == old @started_node_count
+  }
+
+  claim every method except [note_source_ended, restart] {
+    @ended_source_count == old @ended_source_count
+  }
+
 spec fn Coordinator.restores_as(self, before: Coordinator<S>) -> Bool {
   identical(@ledger.restorable, before.ledger.restorable)
     and @ledger.last_id == before.ledger.last_id
@@ -60,6 +74,9 @@ pub fn Coordinator.new(
 ) -> Coordinator<S> {
   claim result.ledger.restorable is none and result.ledger.last_id == 0
   claim result.ledger.reports.size == node_count and not result.is_under_way
+  claim result.started_node_count == 0 and result.ended_source_count == 0
+  claim result.source_count == source_count and result.interval == interval
+  claim result.last_start == now and result.rested_at <= now
 
   Coordinator { ledger: Ledger.new(node_count), source_count, interval, last_start: now }
 }
@@ -74,9 +91,17 @@ pub fn Coordinator.record(edit self, node: Size, take report: NodeReport<S>) {
   @ledger.record(node, report)
 }
 
-pub fn Coordinator.note_node_started(edit self) { @started_node_count += 1 }
+pub fn Coordinator.note_node_started(edit self) {
+  claim @started_node_count == old @started_node_count + 1
 
-pub fn Coordinator.note_source_ended(edit self) { @ended_source_count += 1 }
+  @started_node_count += 1
+}
+
+pub fn Coordinator.note_source_ended(edit self) {
+  claim @ended_source_count == old @ended_source_count + 1
+
+  @ended_source_count += 1
+}
 
 pub fn Coordinator.note_crash(edit self, take crash: NodeCrash) {
   claim @first_crash is not none
@@ -87,7 +112,7 @@ pub fn Coordinator.note_crash(edit self, take crash: NodeCrash) {
 // Forgets all that has happened since the last complete checkpoint. No node may be running.
 pub fn Coordinator.restart(edit self, now: MonotonicTime) {
   claim @ledger.has_no_reports() and not @is_under_way and @first_crash is none
-  claim @started_node_count == 0 and @ended_source_count == 0
+  claim @started_node_count == 0 and @ended_source_count == 0 and @last_start == now
 
   @ledger.abandon()
   @started_node_count = 0
@@ -128,6 +153,15 @@ pub fn Coordinator.next(edit self, now: MonotonicTime) -> Duty<S> {
   claim (result is :start_checkpoint) == (is_due and are_all_running and not old @is_under_way)
   claim @is_under_way
     == (result is :start_checkpoint or (old @is_under_way and result is not :release(_, _)))
+
+  // The interval runs from each start. The rest never holds the output back for longer than the
+  // checkpoint took, and is long enough to make up for its pauses.
+  claim @last_start == if result is :start_checkpoint { now } else { old @last_start }
+  claim if result is :release(checkpoint, _) {
+    @rested_at == now + min(checkpoint.total_pause(), now - @last_start)
+  } else {
+    @rested_at == old @rested_at
+  }
 
   if @first_crash is some(crash) { return :stop(crash) }
 

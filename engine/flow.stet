@@ -53,6 +53,8 @@ pub type Flow {
     @greatest_capacity() == (old self).greatest_capacity() and @is_full.size == old @is_full.size
   }
 
+  claim every method except [note_sent, note_taken, note_starved] { @activity == old @activity }
+
 pub spec fn Flow.greatest_capacity(self) -> Int {
   if @meter is none { @capacity } else { 61_440 }
 }
@@ -85,6 +87,7 @@ pub fn Flow.note_sent(edit self, input: Size, queued: Size) -> Bool {
   // A node is never left asleep with a batch, or dozing with a channel that has just filled.
   claim if old @activity is :asleep { result }
   claim if old @activity is :dozing and queued >= @capacity { result }
+  claim result or @activity == old @activity
 
   if queued >= @capacity { @is_full[input] = true }
 
@@ -129,6 +132,9 @@ pub fn Flow.resize(edit self, count: Size, now: MonotonicTime) {
 
 // Notes that the node wants a batch, and there's none. Returns the longest that it may wait.
 pub fn Flow.note_starved(edit self) -> Duration {
+  // With the claims of `note_sent`, this keeps a waiting node from being forgotten.
+  claim @activity is :asleep or (@activity is :dozing and result == @doze)
+
   @has_run_out = true
   @activity = if @activity is :working and @doze > 0s { :dozing } else { :asleep }
   if @activity is :dozing { @doze } else { forever }

@@ -45,6 +45,8 @@ pub type Inbox<Event: Owned> {
     }
   }
 
+  claim every method { @alignment_limit == old @alignment_limit }
+
 // Whether a channel has neither been sent a batch nor given one out.
 spec fn has_same_batches<Event: Owned>(now: Channel<Event>, before: Channel<Event>) -> Bool {
   identical(now.sent, before.sent) and identical(now.taken, before.taken)
@@ -171,7 +173,6 @@ pub fn Inbox.next(edit self, now: MonotonicTime, has_room: Bool) -> Step<Event> 
   // Asking for a step never starts an alignment, or changes its timing.
   claim if @phase is :aligning(_) { @phase == old @phase }
   claim if old @phase is :aligning(_) and result is not :save(_) { @phase == old @phase }
-  claim @alignment_limit == old @alignment_limit
 
   var patience = forever
   match @phase {
