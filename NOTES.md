@@ -18,6 +18,16 @@
   events, and one to a fast stage up to 61,440, because short channels leave cores idle. So if a
   fast stage suddenly turns slow, checkpoints save that longer backlog until it has drained.
   `channel_capacity: 4096` rules that out.
+- **Should a slow `release` slow the sources?** Here it doesn't, so counts stay live. But output
+  waits in its stage meanwhile, and if stages make it faster than `release` takes it, each
+  checkpoint is larger than the last. The alternative is to stop reading while a release is overdue.
+- **Has a stage that hangs failed?** Here it hasn't, so all output stops, and nobody is told. The
+  alternative is a time limit on checkpoints, which needs a figure, and would end slow stages too.
+- **Should a quiet source's streak ever end?** Here only getting further ends one. So with
+  README.md's `streak <= 3`, four faults in a night with no orders end the job. The alternative is
+  to forget a streak after some time.
+- **Should a replay be checked?** Here a source is trusted to give the same events again, and one
+  that doesn't goes unnoticed. A check would need a hash of every event.
 
 ## Rules that must always hold
 1. No order is counted twice, and none is missed, however often stages crash.
