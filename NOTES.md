@@ -1,33 +1,7 @@
 # Notes
 
 ## Open questions
-- **When does alignment begin?** SPEC.md doesn't say. Here it begins when a checkpoint's first
-  marker enters one of the stage's channels, even behind a backlog. If it began when the stage read
-  that marker, a stage with one input could never overtake.
-- **Does each stage need a limit of its own?** Here each stage times its own alignment, against one
-  limit for the job. With mixed limits, a stage that overtakes between two that don't can deadlock
-  paths that split and join, because the channels are bounded.
-- **May stages that share a thread wait for each other's saves?** A copy can't be interrupted, so
-  here they do, and that wait counts as alignment. For them, the "one batch" of rule 6 is whichever
-  one their thread is handling. By default, only a job of over 255 nodes shares threads.
-- **Must the counts survive the whole process?** SPEC.md speaks only of failed stages, so the
-  package keeps its checkpoints in memory, and touches no disk.
-- **How small is small?** SPEC.md gives no figure for pauses or checkpoints. Rule 6 is the reading
-  taken here. Its times leave out a thread's wait for a core, which only the system controls. A
-  state is saved whole, so a pause grows with it. By default, a channel to a slow stage holds 4096
-  events, and one to a fast stage up to 61,440, because short channels leave cores idle. So if a
-  fast stage suddenly turns slow, checkpoints save that longer backlog until it has drained.
-  `channel_capacity: 4096` rules that out.
-- **Should a slow `release` slow the sources?** Here it doesn't, so counts stay live. But output
-  waits in its stage meanwhile, and if stages make it faster than `release` takes it, each
-  checkpoint is larger than the last. The alternative is to stop reading while a release is overdue.
-- **Has a stage that hangs failed?** Here it hasn't, so all output stops, and nobody is told. The
-  alternative is a time limit on checkpoints, which needs a figure, and would end slow stages too.
-- **Should a quiet source's streak ever end?** Here only getting further ends one. So with
-  README.md's `streak <= 3`, four faults in a night with no orders end the job. The alternative is
-  to forget a streak after some time.
-- **Should a replay be checked?** Here a source is trusted to give the same events again, and one
-  that doesn't goes unnoticed. A check would need a hash of every event.
+There are none.
 
 ## Rules that must always hold
 1. No order is counted twice, and none is missed, however often stages crash.
@@ -40,9 +14,30 @@
    in flight. For each channel, it saves fewer events than the channel's capacity, plus one batch,
    plus what one batch gave rise to. With the default options, and stages that emit at most one
    event for each, that's under 63,488 a channel, whatever the stream does and however often it
-   crashes.
+   crashes. This, with the automatic capacity, is what SPEC.md's "small" means.
+7. A job whose own sources, stages and release neither fail nor hang always finishes once its
+   sources end, with any options, and reports no crash.
+8. However long a release takes, the output that piles up behind it stops growing soon after
+   `release_limit`, and every event still counts exactly once.
+9. Crashes with no calm spell between them, and no progress, make a streak grow without end.
 
 ## Other rules
+- Alignment begins when a checkpoint's first marker enters one of the stage's channels, even behind
+  a backlog. Each stage times its own, against one limit for the whole job.
+- Stages that share a thread may wait for each other's saves, and that counts as alignment. For
+  them, the "one batch" of rule 6 is whichever one their thread is handling.
+- Rule 6's times leave out a thread's wait for a core. A state is saved whole, so a pause grows with
+  it.
+- If a fast stage suddenly turns slow, checkpoints save its longer backlog until that has drained.
+  `channel_capacity: 4096` rules that out.
+- Checkpoints are kept in memory. A stage that hangs hasn't failed, so all output stops, and nobody
+  is told. A source is trusted to give the same events when it's replayed.
+- Once a call of `release` has lasted for `release_limit`, waiting or computing, no source begins a
+  read until it returns. A read that's under way finishes, and stages go on with what they have.
+  Shorter releases hold nobody up. The limit may be zero or `forever`, but not negative.
+- Every streak ends when a checkpoint completes that began at least `forget_crashes_after` after the
+  latest return of `should_recover`. Getting further ends a node's own streak, and with `forever`
+  nothing else does. Zero or less is refused.
 - One checkpoint is under way at a time, and the next doesn't start until `release` has returned.
 - `release` is called for every complete checkpoint, even one with no output. Output is in the order
   that the stages were added.
