@@ -1,8 +1,9 @@
 // Checks on real threads that a job in which nothing fails always finishes, and reports no crash.
-// Its stages share threads, and its checkpoints come so fast that one is often late for the next
-// before a neighbor has seen it save for the last.
+// The simulator can't stand in for this, since it makes nodes take turns far more often.
 
-import barriers { Emitter, Options, Pipeline, Source, Stage, Supply }
+import random { Rng }
+
+import barriers { Emitter, Options, Pipeline, Routing, Source, Stage, Stream, Supply }
 
 const runs = 2000
 
@@ -39,9 +40,55 @@ fn Total.add(edit self, counts: [Int]) { @count += counts.sum() }
 
 fn Total.get(self) -> Int { @count }
 
+data WrongCount { count: Int, expected: Int }
+
 fn itself(event: Int) -> Int { event }
 
-fn check_run(options: Options) {
+fn check_run(pipeline: Pipeline<Numbers, Step>, options: Options, expected: Int) {
+  with Tally = Total {} {
+    barriers.run(pipeline, options, (_, counts) => Tally.add(counts), _ => false)
+    if Tally.get() != expected { fail WrongCount { count: Tally.get(), expected } }
+  }
+}
+
+fn pick<T: Copy>(edit rng: Rng, choices: [T]) -> T { choices[rng.below(choices.size)] }
+
+fn draw_options(edit rng: Rng) -> Options {
+  Options {
+    interval: pick(edit rng, [1us, 100us, 1ms, forever]),
+    alignment_limit: pick(edit rng, [0s, 20us, 50us, 100us, 200us, 10ms, forever]),
+    channel_capacity: pick(edit rng, [1, 100, 4096, 61_440]),
+    batch_size: pick(edit rng, [1, 1, 1, 7, 1024]),
+    max_threads: pick(edit rng, [1, 2, 2, 3, 3, 4, 5, 255]),
+  }
+}
+
+fn check_drawn_job(seed: Int) {
+  var rng = random.new(seed), pipeline = Pipeline<Numbers, Step>.new(), expected = 0
+
+  // Each stream is kept with its number of events.
+  var streams = List<(Stream, Int)>()
+  for _ in 0..=rng.below(3) {
+    count = pick(edit rng, [0, 7, 2000, 2000])
+    streams.push((pipeline.add_source("source", Numbers { count }), count))
+  }
+
+  for _ in 0..=rng.below(5) {
+    rng.shuffle(edit streams)
+    inputs = copy streams.first_items(1 + rng.below(3))
+    count = inputs.sum(input => input.1)
+    step = pick<Step>(edit rng, [:pass, :count(0)])
+    routing: Routing<Int> = if rng.below(2) == 0 { :by_key(itself) } else { :evenly }
+    copies = pick(edit rng, [1, 1, 1, 2, 4])
+    stream = pipeline.add_stage("stage", inputs.map(input => input.0), step, copies, routing)
+    if step is :pass { streams.push((stream, count)) } else { expected += count }
+  }
+
+  check_run(pipeline, draw_options(edit rng), expected)
+}
+
+// `pass` and `count` share a thread, and are often late for one checkpoint after another.
+fn check_late_neighbors(interval: Duration, alignment_limit: Duration) {
   var pipeline = Pipeline<Numbers, Step>.new()
   a = pipeline.add_source("a", Numbers { count: 2000 })
   b = pipeline.add_source("b", Numbers { count: 7 })
@@ -49,16 +96,23 @@ fn check_run(options: Options) {
   pipeline.add_stage("drop", [b], :drop, copies: 4)
   pipeline.add_stage("count", [b, a, pass], :count(0))
 
-  with Tally = Total {} {
-    barriers.run(pipeline, options, (_, counts) => Tally.add(counts), _ => false)
-    if Tally.get() != 4014 { panic("the count was {Tally.get()}") }
-  }
+  options = Options { interval, alignment_limit, batch_size: 1, max_threads: 5 }
+  for _ in 0..runs { check_run(pipeline, options, 4014) }
+
+  Console.print("{runs} runs with an interval of {interval} and a limit of {alignment_limit}")
 }
 
 fn main() {
-  for (interval, alignment_limit) in [(1ms, 50us), (1ms, 200us), (100ms, 50us)] {
-    options = Options { interval, alignment_limit, batch_size: 1, max_threads: 5 }
-    for _ in 0..runs { check_run(options) }
-    Console.print("{runs} runs with an interval of {interval} and a limit of {alignment_limit}")
+  for seed in 0..runs {
+    check_drawn_job(seed) catch problem {
+      Log.line("the job with seed {seed} went wrong")
+      fail problem
+    }
+  }
+
+  Console.print("{runs} drawn jobs")
+
+  for (interval, limit) in [(1ms, 50us), (1ms, 200us), (100ms, 50us)] {
+    check_late_neighbors(interval, limit)
   }
 }
