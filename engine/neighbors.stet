@@ -23,13 +23,10 @@ pub fn Neighbors.new(node: Size, take stages: List<Neighbor>) -> Neighbors<Event
 
 // Waits until the node may take its next step, or returns false if it's canceled.
 pub fn Neighbors.give_way(edit self) -> Bool {
+  // Every wake leads to a whole new look, since by then this node may be late itself, and the stage
+  // may be waiting for it. The stage saves on this thread, so it can't do so just before the wait.
   while @find_late() is some(stage) {
-    has_saved = stage.changed.wait_until(() => {
-      now = Clock.monotonic()
-      now <= Exchange<Event>.deadline(stage.node, now)
-    })
-
-    if not has_saved { return false }
+    if stage.changed.wait() is not :woke { return false }
   }
 
   true
@@ -43,8 +40,8 @@ pub inline fn Neighbors.while_busy<Event: Copy + Owned, E>(self, work: fn() fail
   if not @stages.is_empty() { Exchange<Event>.set_busy(@node, false) }
 }
 
-// Returns a stage that should save first. A node that's late itself waits for no other, so two
-// never wait for each other.
+// Returns a stage that should save first. A node that's late itself starts to wait for no other,
+// so waits never form a circle.
 fn Neighbors.find_late(edit self) -> Neighbor? {
   if @stages.is_empty() { return none }
 
