@@ -5,7 +5,8 @@ import random { Rng }
 
 import barriers { Emitter, Options, Pipeline, Routing, Source, Stage, Stream, Supply }
 
-const runs = 2000
+// An argument can ask for more, as slow/always_finishes.sh does.
+const default_runs = 300
 
 type Numbers { count: Int }
 
@@ -88,7 +89,7 @@ fn check_drawn_job(seed: Int) {
 }
 
 // `pass` and `count` share a thread, and are often late for one checkpoint after another.
-fn check_late_neighbors(interval: Duration, alignment_limit: Duration) {
+fn check_late_neighbors(interval: Duration, alignment_limit: Duration, runs: Int) {
   var pipeline = Pipeline<Numbers, Step>.new()
   a = pipeline.add_source("a", Numbers { count: 2000 })
   b = pipeline.add_source("b", Numbers { count: 7 })
@@ -103,6 +104,12 @@ fn check_late_neighbors(interval: Duration, alignment_limit: Duration) {
 }
 
 fn main() {
+  runs = if Env.args() is [count] {
+    count.to_int() else panic("give a number")
+  } else {
+    default_runs
+  }
+
   for seed in 0..runs {
     check_drawn_job(seed) catch problem {
       Log.line("the job with seed {seed} went wrong")
@@ -113,6 +120,6 @@ fn main() {
   Console.print("{runs} drawn jobs")
 
   for (interval, limit) in [(1ms, 50us), (1ms, 200us), (100ms, 50us)] {
-    check_late_neighbors(interval, limit)
+    check_late_neighbors(interval, limit, runs)
   }
 }
