@@ -35,6 +35,8 @@ There are none.
 - Once a call of `release` has lasted for `release_limit`, waiting or computing, no source begins a
   read until it returns. A read that's under way finishes, and stages go on with what they have.
   Shorter releases hold nobody up. The limit may be zero or `forever`, but not negative.
+- A source that was held makes one read before it takes the next marker, so that a series of slow
+  releases can't stop it for good.
 - Every streak ends when a checkpoint completes that began at least `forget_crashes_after` after the
   latest return of `should_recover`. Getting further ends a node's own streak, and with `forever`
   nothing else does. Zero or less is refused.

@@ -37,7 +37,8 @@ pub type Crash = job.Crash
 // threads, so call it from main's own task.
 //
 // `release` is called once for each complete checkpoint, in order, with the output that the stages
-// handed over for it. If it fails, so does the run.
+// handed over for it. If it fails, so does the run. If it outlasts `release_limit`, the sources
+// wait for it.
 //
 // `should_recover` is called after each crash, while nothing is running, so it may sleep to back
 // off. If it returns true, every source and stage goes back to the last complete checkpoint.

@@ -4,6 +4,7 @@ import cores
 import runtime
 import tasks { Notify }
 
+import ./brake { Brake, ReleaseTimer }
 import ./channel { Batch }
 import ./checkpoint { Checkpoint }
 import ./control { Control, LockedCoordinator }
@@ -29,7 +30,14 @@ pub data Options {
   batch_size: Positive = 1024,
   // Each source and each copy of a stage has a thread of its own, unless they outnumber this.
   max_threads: Positive = cores.most_threads,
-} where interval > 0s and alignment_limit >= 0s and max_threads <= cores.most_threads
+  // Once a call of `release` has lasted this long, no source begins a read until it returns. With
+  // `forever`, sources are never held.
+  release_limit: Duration = 1s,
+}
+  where interval > 0s
+    and alignment_limit >= 0s
+    and max_threads <= cores.most_threads
+    and release_limit >= 0s
 
 // A source or a stage has panicked or failed, and all the others have been stopped.
 pub data Crash {
@@ -96,7 +104,8 @@ fn run_until_crash<S: Stage, In: Source of S.Event, E: Copy>(
   release: concurrent fn(Checkpoint<S>, [S.Output]) fails E,
 ) -> NodeCrash? {
   thread_count = min(job.nodes.size, job.options.max_threads)
-  with Exchange = List.filled_by(job.nodes.size, index => job.new_inbox(index)) {
+  with Exchange = List.filled_by(job.nodes.size, index => job.new_inbox(index)),
+      Brake = ReleaseTimer.new(job.options.release_limit) {
     cores.each(thread_count + 1, thread => {
       if thread == thread_count { job.coordinate(release) }
 
@@ -190,7 +199,9 @@ fn Job.coordinate<In: Source, S: Stage, E>(
           if node.role is :source(_) { exchange.send_marker<S.Event>(index, 0) }
         }
         :release(checkpoint, output) => {
+          Brake.note_began()
           release(checkpoint, output)
+          Brake.note_returned()
           if checkpoint.is_final() { fail Finished {} }
         }
         :stop(crash) => fail crash

@@ -5,6 +5,7 @@
 
 import tasks { Notify }
 
+import ./brake { Brake }
 import ./channel { Batch }
 import ./checkpoint { Snapshot }
 import ./control { Control }
@@ -34,6 +35,8 @@ type Worker<S: Stage> {
   // still have it.
   full_outlets: List<Outlet>,
   last_sent: MonotonicTime = MonotonicTime.distant_past(),
+  // No release can be overdue before this, so most reads need no look at the brake.
+  brake_off_until: MonotonicTime = MonotonicTime.distant_past(),
   // What has been saved, and waits for its overtaken batches.
   unreported: Report<Snapshot<S>, S.Output>? = none,
 }
@@ -130,17 +133,15 @@ fn Worker.run_source<S: Stage, In: Source of S.Event>(
         :save(alignment) => @save(alignment, is_live, () => (none, []))
         :report(overtaken) => @report(overtaken)
         :wait(_) => {
-          delay = if is_live and @full_outlets.is_empty() {
-            idle_until - Clock.monotonic()
-          } else {
-            forever
-          }
-
+          now = Clock.monotonic()
+          delay = if is_live and @full_outlets.is_empty() { idle_until - now } else { forever }
           if delay > 0s {
             @flush()
             _ = watch.wait(delay)
             return
           }
+
+          if now >= @brake_off_until and not @heed_brake(now) { return }
 
           match source.read(@position, batch_size) {
             :events(events) => @pass_on(events, batch_size)
@@ -158,6 +159,19 @@ fn Worker.run_source<S: Stage, In: Source of S.Event>(
 
 // Returns false if the node has been canceled.
 fn Worker.wait_for_turn(edit self) -> Bool { tasks.yield_now() and @neighbors.give_way() }
+
+// Waits for any overdue release to return, or returns false if the source is canceled. No marker
+// comes meanwhile. The source has to read before it looks for one, or a series of slow releases
+// could keep it from ever reading.
+fn Worker.heed_brake(edit self, now: MonotonicTime) -> Bool {
+  if Brake.off_until(now) is some(time) {
+    @brake_off_until = time
+    return true
+  }
+
+  @flush()
+  brake.wait_until_off() and @wait_for_turn()
+}
 
 fn Worker.next_step(edit self) -> Step<S.Event> {
   @full_outlets.retain(outlet => not Exchange<S.Event>.has_room(outlet.node, outlet.input))

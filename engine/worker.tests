@@ -1,5 +1,6 @@
 import sim
 
+import ./brake { ReleaseTimer }
 import ./control { LockedCoordinator }
 import ./coordinator { Coordinator }
 import ./exchange { LockedInbox }
@@ -41,6 +42,7 @@ test "a stage sends its events and its marker before it copies its state, and ti
   coordinator.note_node_started()
   with Exchange = List.filled_by(2, _ => new_inbox()),
       Control = LockedCoordinator<Relay> { coordinator, changed: Notify.new() },
+      Brake = ReleaseTimer.new(1s),
       Freezer = SlowFreezer {} {
     expect Control<Relay>.next_duty() is :start_checkpoint
     _ = exchange.send<Int>(0, 0, Frozen.of([7]))

@@ -61,6 +61,7 @@ fn draw_options(edit rng: Rng) -> Options {
     channel_capacity: pick(edit rng, [1, 100, 4096, 61_440]),
     batch_size: pick(edit rng, [1, 1, 1, 7, 1024]),
     max_threads: pick(edit rng, [1, 2, 2, 3, 3, 4, 5, 255]),
+    release_limit: pick(edit rng, [0s, 1s, forever]),
   }
 }
 

@@ -125,6 +125,7 @@ test "the default options are the README's" {
     channel_capacity: 61_440,
     batch_size: 1024,
     max_threads: 255,
+    release_limit: 1s,
   }
 }
 

@@ -113,6 +113,37 @@ test "sources that share a stage's thread give way to it too" {
   simulate(only: [], () => expect_short_alignment([1, 1], 3, 2ms, slow_sources: 3))
 }
 
+test "sources that a slow release has held give way to a late stage before they read" {
+  sim.set_max_delay(0ms)
+  var pipeline = Pipeline<Numbers, Load>.new()
+
+  // The first source is never held, so its marker comes as soon as the release has returned.
+  sources =
+    [0, 9, 9, 9].map(count => pipeline.add_source("slow", Numbers { count, read_time: 3ms }))
+  pipeline.add_stage("light", sources, :computes(0ms))
+
+  options = Options {
+    interval: 5ms,
+    alignment_limit: 2ms,
+    batch_size: 1,
+    max_threads: 1,
+    release_limit: 0s,
+  }
+
+  simulate(
+    only: [],
+    () => barriers.run(
+      pipeline,
+      options,
+      (checkpoint, _) => {
+        expect checkpoint.snapshots[4].alignment.time <= 2ms + 3ms
+        _ = tasks.sleep(50ms)
+      },
+      _ => false,
+    ),
+  )
+}
+
 type Few = Int where 1 <= it <= 5
 type Layers = List<Few> where it.size <= 3
 
