@@ -13,6 +13,7 @@ pub port Control<S: Stage> {
   note_crash(take crash: NodeCrash)
   next_duty() -> Duty<S>
   last_checkpoint() -> Checkpoint<S>?
+  calm_time() -> Duration
   restart()
 }
 
@@ -48,6 +49,8 @@ pub LockedCoordinator<S> is Control<S> {
   fn next_duty(edit self) -> Duty<S> { @coordinator.next(Clock.monotonic()) }
 
   fn last_checkpoint(self) -> Checkpoint<S>? { @coordinator.last_checkpoint() }
+
+  fn calm_time(self) -> Duration { @coordinator.calm_time }
 
   fn restart(edit self) { @coordinator.restart(Clock.monotonic()) }
 }

@@ -30,6 +30,10 @@ pub type Coordinator<S: Stage> {
   last_start: MonotonicTime,
   // When the nodes will have had as long to work as the last checkpoint may have stopped them.
   rested_at: MonotonicTime = MonotonicTime.distant_past(),
+  // When the job last recovered, or else began.
+  recovered_at: MonotonicTime,
+  // How long after that the last complete checkpoint began, or 0 if none has completed since.
+  pub readonly calm_time: Duration = 0s,
   is_under_way: Bool = false,
   first_crash: NodeCrash? = none,
 }
@@ -61,6 +65,10 @@ pub type Coordinator<S: Stage> {
     @ended_source_count == old @ended_source_count
   }
 
+  // Time counts as calm only by way of a checkpoint, and only since the latest recovery.
+  claim every method except [restart] { @recovered_at == old @recovered_at }
+  claim every method except [next, restart] { @calm_time == old @calm_time }
+
 spec fn Coordinator.restores_as(self, before: Coordinator<S>) -> Bool {
   identical(@ledger.restorable, before.ledger.restorable)
     and @ledger.last_id == before.ledger.last_id
@@ -77,8 +85,15 @@ pub fn Coordinator.new(
   claim result.started_node_count == 0 and result.ended_source_count == 0
   claim result.source_count == source_count and result.interval == interval
   claim result.last_start == now and result.rested_at <= now
+  claim result.recovered_at == now and result.calm_time == 0s
 
-  Coordinator { ledger: Ledger.new(node_count), source_count, interval, last_start: now }
+  Coordinator {
+    ledger: Ledger.new(node_count),
+    source_count,
+    interval,
+    last_start: now,
+    recovered_at: now,
+  }
 }
 
 pub fn Coordinator.record(edit self, node: Size, take report: NodeReport<S>) {
@@ -113,11 +128,14 @@ pub fn Coordinator.note_crash(edit self, take crash: NodeCrash) {
 pub fn Coordinator.restart(edit self, now: MonotonicTime) {
   claim @ledger.has_no_reports() and not @is_under_way and @first_crash is none
   claim @started_node_count == 0 and @ended_source_count == 0 and @last_start == now
+  claim @recovered_at == now and @calm_time == 0s
 
   @ledger.abandon()
   @started_node_count = 0
   @ended_source_count = 0
   @last_start = now
+  @recovered_at = now
+  @calm_time = 0s
   @is_under_way = false
   @first_crash = none
 }
@@ -163,11 +181,16 @@ pub fn Coordinator.next(edit self, now: MonotonicTime) -> Duty<S> {
     @rested_at == old @rested_at
   }
 
+  // A checkpoint vouches for the time until it began, and only once it's complete.
+  claim @calm_time
+    == if result is :release(_, _) { @last_start - @recovered_at } else { old @calm_time }
+
   if @first_crash is some(crash) { return :stop(crash) }
 
   if @is_under_way {
     output = @ledger.complete() else return :wait(forever)
     @is_under_way = false
+    @calm_time = @last_start - @recovered_at
     checkpoint = @last_checkpoint() else panic("one has just been completed")
 
     // The pauses on one thread add up, but to no more than the whole checkpoint took.

@@ -15,6 +15,7 @@ import ./flow
 import ./freezer { Freezer, SharedFreezer }
 import ./neighbors { Neighbor }
 import ./pipeline { Fault, Node, Pipeline, Source, Stage }
+import ./streaks { Streaks }
 import ./worker
 
 pub data Options {
@@ -33,11 +34,15 @@ pub data Options {
   // Once a call of `release` has lasted this long, no source begins a read until it returns. With
   // `forever`, sources are never held.
   release_limit: Duration = 1s,
+  // Every streak of crashes ends when a checkpoint completes that began at least this long after
+  // the latest recovery. With `forever`, only getting further ends one.
+  forget_crashes_after: Duration = 1m,
 }
   where interval > 0s
     and alignment_limit >= 0s
     and max_threads <= cores.most_threads
     and release_limit >= 0s
+    and forget_crashes_after > 0s
 
 // A source or a stage has panicked or failed, and all the others have been stopped.
 pub data Crash {
@@ -45,16 +50,15 @@ pub data Crash {
   reason: Text,
   // The checkpoint that a recovery goes back to, or 0 for the beginning.
   checkpoint_id: Size,
-  // How many times it has crashed since a checkpoint last found it further on, including this time.
-  // An event that always crashes its stage makes this grow without end.
+  // How many times it has crashed, including this time, since a checkpoint last found it further on
+  // or ended a calm spell. An event that always crashes its stage makes this grow without end, if
+  // each replay reaches it within `forget_crashes_after`.
   streak: Int,
 }
 
 Crash is Shown {
   fn text(self) -> Text { "{@name} crashed: {@reason}" }
 }
-
-type Streak { position: Size = 0, count: Int = 0 }
 
 // The coordinator's thread fails with this or a NodeCrash, since a failure is what cancels the
 // other threads. No other thread fails, so a crash never interrupts a release.
@@ -63,7 +67,7 @@ data Finished {}
 type Job<In: Source, S: Stage> {
   nodes: [Node<In, S>],
   options: Options,
-  streaks: List<Streak>,
+  streaks: Streaks,
   // These wake the coordinator's thread, and each node.
   coordinator_changed: Notify,
   node_changed: List<Notify>,
@@ -81,7 +85,7 @@ pub fn run<S: Stage, In: Source of S.Event, E: Copy>(
   var job = Job<In, S> {
     nodes,
     options,
-    streaks: List.filled(nodes.size, Streak {}),
+    streaks: Streaks.new(nodes.size, options.forget_crashes_after),
     coordinator_changed: Notify.new(),
     node_changed: nodes.map(_ => Notify.new()),
   }
@@ -158,15 +162,13 @@ fn describe(report: tasks.StopReport) -> Text {
 
 fn Job.count_crash(edit self, crash: NodeCrash) -> Crash {
   position = control.last_snapshot<S>(crash.node)?.position else 0
-  edit streak = @streaks[crash.node]
-  if streak.position != position { streak = Streak { position } }
-  streak.count += 1
+  streak = @streaks.count_crash(crash.node, position, Control<S>.calm_time())
 
   Crash {
     name: @nodes[crash.node].name,
     reason: crash.reason,
     checkpoint_id: Control<S>.last_checkpoint()?.id else 0,
-    streak: streak.count,
+    streak,
   }
 }
 

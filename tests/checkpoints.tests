@@ -126,6 +126,7 @@ test "the default options are the README's" {
     batch_size: 1024,
     max_threads: 255,
     release_limit: 1s,
+    forget_crashes_after: 1m,
   }
 }
 
