@@ -28,9 +28,7 @@ fn ReleaseTimer.off_until(self, now: MonotonicTime) -> MonotonicTime? {
   // Neither the release that's under way nor a later one is overdue before then.
   claim if result is some(until) {
     every start: MonotonicTime, time: MonotonicTime {
-      if (start == @began_at or (@began_at is none and start >= now)) and now <= time < until {
-        time - start < @limit
-      }
+      if start >= (@began_at else now) and now <= time < until { time - start < @limit }
     }
   }
 
