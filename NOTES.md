@@ -37,9 +37,9 @@ There are none.
   Shorter releases hold nobody up. The limit may be zero or `forever`, but not negative.
 - A source that was held makes one read before it takes the next marker, so that a series of slow
   releases can't stop it for good.
-- Every streak ends when a checkpoint completes that began at least `forget_crashes_after` after the
-  latest return of `should_recover`. Getting further ends a node's own streak, and with `forever`
-  nothing else does. Zero or less is refused.
+- A calm spell ends every streak. There has been one when a checkpoint completes that began at least
+  `forget_crashes_after` after the latest return of `should_recover`. Getting further ends a node's
+  own streak, and with `forever` nothing else does. Zero or less is refused.
 - One checkpoint is under way at a time, and the next doesn't start until `release` has returned.
 - `release` is called for every complete checkpoint, even one with no output. Output is in the order
   that the stages were added.
