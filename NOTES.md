@@ -14,12 +14,21 @@ There are none.
    in flight. For each channel, it saves fewer events than the channel's capacity, plus one batch,
    plus what one batch gave rise to. With the default options, and stages that emit at most one
    event for each, that's under 63,488 a channel, whatever the stream does and however often it
-   crashes. This, with the automatic capacity, is what SPEC.md's "small" means.
+   crashes. This, with the automatic capacity, is what SPEC.md's "small" means. Events that a
+   resumed run puts back keep the bounds of the run that saved them, until they've drained.
 7. A job whose own sources, stages and release neither fail nor hang always finishes once its
    sources end, with any options, and reports no crash.
 8. However long a release takes, the output that piles up behind it stops growing soon after
    `release_limit`, and every event still counts exactly once.
 9. Crashes with no calm spell between them, and no progress, make a streak grow without end.
+10. However often a job is stopped or killed, and resumed from the last checkpoint that was stored
+    with its output, each event counts exactly once, and the stored output has no repeat and no gap.
+11. A checkpoint is resumed whole, or refused. No saved state or event is dropped, or given to the
+    wrong copy. A refusal is a failure and never a panic, and comes before anything is read,
+    processed or released.
+12. Bytes that are cut short, extended or changed in any one byte are refused.
+13. A job that's asked to stop always returns, unless its own parts fail or hang. Each source begins
+    one more read at most, recoveries included.
 
 ## Other rules
 - Alignment begins when a checkpoint's first marker enters one of the stage's channels, even behind
@@ -30,8 +39,8 @@ There are none.
   it.
 - If a fast stage suddenly turns slow, checkpoints save its longer backlog until that has drained.
   `channel_capacity: 4096` rules that out.
-- Checkpoints are kept in memory. A stage that hangs hasn't failed, so all output stops, and nobody
-  is told. A source is trusted to give the same events when it's replayed.
+- The package keeps checkpoints only in memory. A stage that hangs hasn't failed, so all output
+  stops, and nobody is told. A source is trusted to give the same events when it's replayed.
 - Once a call of `release` has lasted for `release_limit`, waiting or computing, no source begins a
   read until it returns. A read that's under way finishes, and stages go on with what they have.
   Shorter releases hold nobody up. The limit may be zero or `forever`, but not negative.
@@ -45,8 +54,8 @@ There are none.
   that the stages were added.
 - After a checkpoint is complete, there's a rest before the next. It's as long as all its pauses
   together, or as the checkpoint took, if that's less.
-- Once every source has ended, checkpoints wait only for that rest, and the run ends at the first
-  that overtook nothing.
+- Once every source has ended, or a stop has been asked for, checkpoints wait only for that rest. The
+  run ends at the first in which every source had ended or stopped, and that overtook nothing.
 - Events keep their order within a channel. The order between channels may differ after a recovery.
 - A stage's inputs take turns, a batch at a time, and a recovery goes on from the checkpoint's turn.
 - A channel can exceed its capacity by the margin in rule 6. Events that a recovery puts back take up
@@ -64,3 +73,15 @@ There are none.
 - After a recovery, the next checkpoint starts a whole interval later. None starts until every stage
   has copied its state in.
 - A failure of `release`, or a cancel, ends the run with no recovery. A panic there ends the program.
+- A name is used twice if any two sources, stages or copies have it. A stage with several copies uses
+  its own name as well as theirs.
+- A resumed stage goes on from the same input's turn, wherever that input now is among its inputs.
+- A refusal names a stage as it was added, and not one of its copies. If there are several reasons,
+  it gives the first, in the order that the saved pipeline was built.
+- A checkpoint that no run could have made, such as one that's been given a snapshot twice, is
+  refused too.
+- A resumed run releases at least one new checkpoint, even if it has nothing to read.
+- A source has ended only once it has said so in this run. So a run that's stopped before then counts
+  as stopped, even with nothing left to read. A crash doesn't undo an end that a checkpoint has.
+- A stop can't be taken back, and stands for any later run that's given the same switch.
+- A state or an event that nests too deeply to be read back is refused when the bytes are made.
