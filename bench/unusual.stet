@@ -39,8 +39,8 @@ fn measure(title: Str, load: Load) {
   var pipeline = Pipeline<Notes, Repeater>.new()
   notes = pipeline.add_source("notes", load.notes)
   repeated = pipeline.add_stage("repeat", [notes], Repeater { times: load.times })
-  for _ in 0..load.readers {
-    pipeline.add_stage("drop", [repeated], Repeater { times: 0 }, load.copies, load.routing)
+  for at in 0..load.readers {
+    pipeline.add_stage("drop {at}", [repeated], Repeater { times: 0 }, load.copies, load.routing)
   }
 
   start = Clock.monotonic()

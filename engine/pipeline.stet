@@ -61,6 +61,8 @@ pub data Node<In: Source, S: Stage> {
 pub type Pipeline<In: Source, S: Stage> {
   internal readonly nodes: List<Node<In, S>>,
   streams: List<Stream> = [],
+  // The name of each source, stage and copy.
+  names: Set<Text> = Set(),
 }
   // Each outlet leads to an input that expects its node, and each input is fed by just one outlet.
   claim every sender, node in @nodes {
@@ -80,6 +82,7 @@ spec fn Node.feeds_once(self, node: Int, input: Int) -> Bool {
 pub fn Pipeline.new() -> Pipeline<In, S> { Pipeline { nodes: [] } }
 
 pub fn Pipeline.add_source(edit self, name: Str, take source: In) -> Stream {
+  @reserve_name(name)
   @nodes.push(Node { name, role: :source(source) })
   stream = Stream { name, first_node: @nodes.size - 1, node_count: 1 }
   @streams.push(stream)
@@ -104,6 +107,8 @@ pub fn Pipeline.add_stage(
     }
   }
 
+  if copies > 1 { @reserve_name(name) }
+
   senders =
     inputs.flat_map(input => List.filled_by(input.node_count, at => Size(input.first_node + at)))
   for sender in senders { @nodes[sender].readers.push(Reader { copies, routing }) }
@@ -118,10 +123,18 @@ pub fn Pipeline.add_stage(
   stream
 }
 
+// A checkpoint's parts are found by name when a job resumes.
+fn Pipeline.reserve_name(edit self, name: Str) {
+  if not @names.add(name) {
+    panic("a pipeline can't use a name twice, counting those of its copies")
+  }
+}
+
 // Adds one copy of a stage, with a channel from each of its senders.
 fn Pipeline.add_copy(edit self, take name: Text, take state: S, take senders: List<Size>) {
   require senders.all(sender => sender < @nodes.size)
 
+  @reserve_name(name)
   node = @nodes.size
   spec before = @nodes
   for input, sender in senders {

@@ -53,6 +53,34 @@ test "a stage that would read a source twice, by another pipeline's stream, is r
   }) fails tasks.StopReport { reason: :panic, .. }
 }
 
+// Adds a source if it has no copies, and otherwise a stage.
+fn add_named(edit pipeline: Pipeline<Nothing, Nothing>, name: Str, copies: Size) {
+  if copies == 0 {
+    _ = pipeline.add_source(name, Nothing {})
+  } else {
+    pipeline.add_stage(name, [pipeline.streams[0]], Nothing {}, copies)
+  }
+}
+
+test "a name is refused just if it's used twice, counting the names of copies" {
+  sim.allow_panics(1)
+  added = List.filled_by(2, _ => (each("a", "a[0]", "a[1]", "a[2]", "a[0][1]"), each(0..=2)))
+  names = added.flat_map(((name, copies)) => {
+    List.filled_by(if copies > 1 { copies } else { 0 }, at => "{name}[{at}]") + [Text(name)]
+  })
+
+  was_refused = tasks.isolated(() => {
+    var pipeline = Pipeline<Nothing, Nothing>.new()
+    _ = pipeline.add_source("orders", Nothing {})
+    for (name, copies) in added { add_named(edit pipeline, name, copies) }
+    false
+  }) catch tasks.StopReport(report) {
+    report.reason is :panic
+  }
+
+  expect was_refused == (Set.of(names).size < names.size)
+}
+
 type Copies = Int where 1 <= it <= 3
 type Layers = List<Copies> where it.size <= 4
 
@@ -60,7 +88,7 @@ type Layers = List<Copies> where it.size <= 4
 fn add_chain(edit pipeline: Pipeline<Nothing, Nothing>, name: Str, layers: Layers) -> List<Stream> {
   var streams: List<Stream> = [pipeline.add_source(name, Nothing {})]
   for at, copies in layers {
-    streams.push(pipeline.add_stage(name, [streams[at]], Nothing {}, copies))
+    streams.push(pipeline.add_stage("{name} {at}", [streams[at]], Nothing {}, copies))
   }
 
   streams

@@ -70,19 +70,19 @@ fn check_drawn_job(seed: Int) {
 
   // Each stream is kept with its number of events.
   var streams = List<(Stream, Int)>()
-  for _ in 0..=rng.below(3) {
+  for at in 0..=rng.below(3) {
     count = pick(edit rng, [0, 7, 2000, 2000])
-    streams.push((pipeline.add_source("source", Numbers { count }), count))
+    streams.push((pipeline.add_source("source {at}", Numbers { count }), count))
   }
 
-  for _ in 0..=rng.below(5) {
+  for at in 0..=rng.below(5) {
     rng.shuffle(edit streams)
     inputs = copy streams.first_items(1 + rng.below(3))
     count = inputs.sum(input => input.1)
     step = pick<Step>(edit rng, [:pass, :count(0)])
     routing: Routing<Int> = if rng.below(2) == 0 { :by_key(itself) } else { :evenly }
     copies = pick(edit rng, [1, 1, 1, 2, 4])
-    stream = pipeline.add_stage("stage", inputs.map(input => input.0), step, copies, routing)
+    stream = pipeline.add_stage("stage {at}", inputs.map(input => input.0), step, copies, routing)
     if step is :pass { streams.push((stream, count)) } else { expected += count }
   }
 

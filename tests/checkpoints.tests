@@ -136,7 +136,7 @@ test "a lone event travels on without waiting for a marker" {
 
   // The second event comes while the stages doze, or hold back their batches, after the first.
   start = Clock.monotonic()
-  sources = [0ms, each(1..8) * 1ms, 60ms].map(time => pipeline.add_source("source", Quiet {
+  sources = [0ms, each(1..8) * 1ms, 60ms].map(time => pipeline.add_source("source {time}", Quiet {
     until: start + time,
   }))
 

@@ -67,13 +67,13 @@ test "any job in which nothing fails finishes, with any options and in any order
   // Each stream is kept with its number of events.
   var streams = List<(Stream, Int)>(), expected = 0
   for count in [0, 2, 20] {
-    streams.push((pipeline.add_source("source", Numbers { count }), count))
+    streams.push((pipeline.add_source("source {count}", Numbers { count }), count))
   }
 
-  for shape in shapes {
+  for at, shape in shapes {
     inputs = Set.of([shape.back.0, shape.back.1]).map(back => streams[streams.size - back])
     counter = Counter { event_time: shape.event_time * 1ms, save_time: shape.save_time * 1ms }
-    stream = pipeline.add_stage("stage", inputs.map(input => input.0), counter, shape.copies)
+    stream = pipeline.add_stage("stage {at}", inputs.map(input => input.0), counter, shape.copies)
     count = inputs.sum(input => input.1)
     streams.push((stream, count))
     expected += count

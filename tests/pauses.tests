@@ -34,7 +34,7 @@ test "each stage pauses for its own save, and none waits for the one before it" 
   var pipeline = Pipeline<Ticks, SlowSaver>.new()
   var stream = pipeline.add_source("ticks", Ticks { count: 200 })
   for save_time in [30ms, 7ms, 0ms] {
-    stream = pipeline.add_stage("saver", [stream], SlowSaver { save_time })
+    stream = pipeline.add_stage("saver {save_time}", [stream], SlowSaver { save_time })
   }
 
   barriers.run(
@@ -86,13 +86,16 @@ fn expect_short_alignment(
   sim.set_max_delay(0ms)
   var pipeline = Pipeline<Numbers, Load>.new()
   var stream = pipeline.add_source("numbers", Numbers { count: 40 * batch_size })
-  for copies in layers {
-    stream = pipeline.add_stage("busy", [stream], :computes(1ms), copies)
+  for at, copies in layers {
+    stream = pipeline.add_stage("busy {at}", [stream], :computes(1ms), copies)
   }
 
   // Nothing reads these, so they're always ready for another turn.
-  for _ in 0..slow_sources {
-    _ = pipeline.add_source("slow", Numbers { count: 40 * batch_size, read_time: batch_size * 1ms })
+  for at in 0..slow_sources {
+    _ = pipeline.add_source("slow {at}", Numbers {
+      count: 40 * batch_size,
+      read_time: batch_size * 1ms,
+    })
   }
 
   barriers.run(
@@ -118,8 +121,10 @@ test "sources that a slow release has held give way to a late stage before they 
   var pipeline = Pipeline<Numbers, Load>.new()
 
   // The first source is never held, so its marker comes as soon as the release has returned.
-  sources =
-    [0, 9, 9, 9].map(count => pipeline.add_source("slow", Numbers { count, read_time: 3ms }))
+  sources = List.filled_by(4, at => {
+    pipeline.add_source("slow {at}", Numbers { count: if at == 0 { 0 } else { 9 }, read_time: 3ms })
+  })
+
   pipeline.add_stage("light", sources, :computes(0ms))
 
   options = Options {
@@ -189,8 +194,8 @@ fn time_hoarders(layers: [Int], save_time: Duration, options: Options) -> Durati
   sim.set_max_delay(0ms)
   var pipeline = Pipeline<Numbers, Hoarder>.new()
   var stream = pipeline.add_source("numbers", Numbers { count: 200 })
-  for copies in layers {
-    stream = pipeline.add_stage("hoarder", [stream], Hoarder { save_time }, copies)
+  for at, copies in layers {
+    stream = pipeline.add_stage("hoarder {at}", [stream], Hoarder { save_time }, copies)
   }
 
   start = Clock.monotonic()

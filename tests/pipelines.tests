@@ -33,11 +33,12 @@ test "in any pipeline, each stage handles just its inputs' events, and checkpoin
   // These have the events that each stream carries, and each stage's copies and their events.
   var streams = List<(Stream, List<Int>)>(), stages = List<(Int, List<Int>)>()
   for first in [0, 100, 200] {
-    source = pipeline.add_source("source", Numbers { first, end: first + 6, delay: first * 10us })
+    source =
+      pipeline.add_source("source {first}", Numbers { first, end: first + 6, delay: first * 10us })
     streams.push((source, numbers(first, first + 6)))
   }
 
-  for shape in shapes {
+  for at, shape in shapes {
     inputs = Set.of([shape.back.0, shape.back.1]).map(back => streams[streams.size - back])
     probe = Probe {
       collects: true,
@@ -46,7 +47,8 @@ test "in any pipeline, each stage handles just its inputs' events, and checkpoin
     }
 
     routing: Routing<Int> = if shape.is_keyed { :by_key(itself) } else { :evenly }
-    stream = pipeline.add_stage("stage", inputs.map(input => input.0), probe, shape.copies, routing)
+    stream =
+      pipeline.add_stage("stage {at}", inputs.map(input => input.0), probe, shape.copies, routing)
     events = inputs.flat_map(input => input.1)
     stages.push((shape.copies, events))
     streams.push((stream, if shape.doubles { events + events } else { events }))

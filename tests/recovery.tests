@@ -216,7 +216,7 @@ test "wherever a poison event is, the job soon stops getting further, and the st
 ) {
   var pipeline = Pipeline<Numbers, Probe>.new()
   var inputs = List.filled_by(source_count, at => {
-    pipeline.add_source("source", Numbers { first: at * 100_000, end: (at + 1) * 100_000 })
+    pipeline.add_source("source {at}", Numbers { first: at * 100_000, end: (at + 1) * 100_000 })
   })
 
   if is_relayed {

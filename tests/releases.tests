@@ -95,7 +95,7 @@ fn run_stalling(
 ) -> List<Crash> {
   sim.set_max_delay(0ms)
   var pipeline = Pipeline<Backlog, Echo>.new(), crashes = List<Crash>()
-  streams = sources.map(source => pipeline.add_source("backlog", source))
+  streams = sources.map(source => pipeline.add_source("backlog {source.first}", source))
   pipeline.add_stage("echo", streams, stage)
 
   barriers.run(

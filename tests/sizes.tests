@@ -16,7 +16,7 @@ test "channels don't grow from one recovery to the next" {
   sim.set_max_delay(0ms)
   var pipeline = Pipeline<Numbers, Probe>.new()
   sources = [0, 100, 200].map(first => {
-    pipeline.add_source("source", Numbers { first, end: first + 100 })
+    pipeline.add_source("source {first}", Numbers { first, end: first + 100 })
   })
 
   pipeline.add_stage("slow", sources, Probe { collects: true, delay: 4ms })

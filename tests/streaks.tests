@@ -54,7 +54,7 @@ fn streaks_of(
 ) -> List<Int> {
   sim.set_max_delay(0ms)
   var pipeline = Pipeline<Feed, Fussy>.new(), streaks = List<Int>()
-  streams = feeds.map(feed => pipeline.add_source("feed", feed))
+  streams = List.filled_by(feeds.size, at => pipeline.add_source("feed {at}", feeds[at]))
   pipeline.add_stage("fussy", streams, stage)
 
   with Recoveries = RecoveryLog { last: Clock.monotonic() } {
