@@ -2,7 +2,7 @@
 
 import ./channel { Batch }
 import ./inbox { Alignment }
-import ./pipeline { Stage }
+import ./pipeline { Stage, Wiring }
 
 // The part of a checkpoint that one source, or one copy of a stage, saved.
 pub data Snapshot<S: Stage> {
@@ -21,6 +21,8 @@ pub data Snapshot<S: Stage> {
   alignment: Alignment,
   // How long it stopped to save.
   pause: Duration,
+  // What a run that resumes from this has to match, and who sent each input's events.
+  wiring: Wiring = Wiring {},
 }
 
 pub fn Snapshot.overtaken_count(self) -> Int {

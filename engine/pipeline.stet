@@ -46,9 +46,20 @@ pub type Role<In: Source, S: Stage> = source(In) | stage(S)
 // The far end of a channel.
 pub data Outlet { node: Size, input: Size }
 
+// How a source or a copy of a stage was added, in terms that a changed pipeline can be matched to.
+pub data Wiring {
+  // The name that it was added under, which a stage's copies share.
+  stream: Text = "",
+  copies: Positive = 1,
+  is_keyed: Bool = false,
+  // The name of the source or the copy that feeds each input.
+  senders: List<Text> = [],
+}
+
 // A source, or one copy of a stage.
 pub data Node<In: Source, S: Stage> {
   name: Text,
+  wiring: Wiring = Wiring {},
   role: Role<In, S>,
   // The node that feeds each input.
   senders: List<Size> = [],
@@ -83,7 +94,7 @@ pub fn Pipeline.new() -> Pipeline<In, S> { Pipeline { nodes: [] } }
 
 pub fn Pipeline.add_source(edit self, name: Str, take source: In) -> Stream {
   @reserve_name(name)
-  @nodes.push(Node { name, role: :source(source) })
+  @nodes.push(Node { name, wiring: Wiring { stream: name }, role: :source(source) })
   stream = Stream { name, first_node: @nodes.size - 1, node_count: 1 }
   @streams.push(stream)
   stream
@@ -113,11 +124,18 @@ pub fn Pipeline.add_stage(
     inputs.flat_map(input => List.filled_by(input.node_count, at => Size(input.first_node + at)))
   for sender in senders { @nodes[sender].readers.push(Reader { copies, routing }) }
 
+  wiring = Wiring {
+    stream: name,
+    copies,
+    is_keyed: routing is :by_key(_),
+    senders: senders.map(sender => @nodes[sender].name),
+  }
+
   stream = Stream { name, first_node: @nodes.size, node_count: copies }
   @streams.push(stream)
   for index in 0..copies {
     copy_name = if copies == 1 { Text(name) } else { "{name}[{index}]" }
-    @add_copy(copy_name, copy initial, senders)
+    @add_copy(copy_name, wiring, copy initial, senders)
   }
 
   stream
@@ -131,7 +149,13 @@ fn Pipeline.reserve_name(edit self, name: Str) {
 }
 
 // Adds one copy of a stage, with a channel from each of its senders.
-fn Pipeline.add_copy(edit self, take name: Text, take state: S, take senders: List<Size>) {
+fn Pipeline.add_copy(
+  edit self,
+  take name: Text,
+  take wiring: Wiring,
+  take state: S,
+  take senders: List<Size>,
+) {
   require senders.all(sender => sender < @nodes.size)
 
   @reserve_name(name)
@@ -153,5 +177,5 @@ fn Pipeline.add_copy(edit self, take name: Text, take state: S, take senders: Li
     @nodes[sender].outlets.push(Outlet { node, input })
   }
 
-  @nodes.push(Node { name, role: :stage(state), senders })
+  @nodes.push(Node { name, wiring, role: :stage(state), senders })
 }

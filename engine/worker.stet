@@ -15,7 +15,7 @@ import ./freezer { Freezer }
 import ./inbox { Alignment, Step }
 import ./ledger { Report }
 import ./neighbors { Neighbor, Neighbors }
-import ./pipeline { Fault, Node, Outlet, Source, Stage }
+import ./pipeline { Fault, Node, Outlet, Source, Stage, Wiring }
 
 // A batch is still in the cache of the core that made it, so it's fetched this many events ahead.
 const prefetch_distance = 64
@@ -27,6 +27,7 @@ const longest_hold = 5ms
 type Worker<S: Stage> {
   index: Size,
   name: Text,
+  wiring: Wiring,
   position: Size,
   emitter: Emitter<S.Event>,
   neighbors: Neighbors<S.Event>,
@@ -57,6 +58,7 @@ pub fn run<S: Stage, In: Source of S.Event>(
   var worker = Worker<S> {
     index,
     name: node.name,
+    wiring: node.wiring,
     position: control.last_snapshot<S>(index)?.position else 0,
     emitter: Emitter.new(node.readers, batch_size),
     neighbors: Neighbors.new(index, neighbors),
@@ -216,6 +218,7 @@ fn Worker.save(
     turn: Exchange<S.Event>.turn(@index),
     alignment,
     pause,
+    wiring: @wiring,
   }
 
   @unreported = Report { part, output }
