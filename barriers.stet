@@ -13,6 +13,7 @@ import ./engine/emitter
 import ./engine/inbox
 import ./engine/job
 import ./engine/pipeline as graph
+import ./engine/resuming
 
 pub type Positive = emitter.Positive
 
@@ -33,6 +34,8 @@ pub type Snapshot<S: Stage> = checkpoint.Snapshot<S>
 pub type Wiring = graph.Wiring
 pub type Alignment = inbox.Alignment
 pub type Crash = job.Crash
+pub type Refusal = resuming.Refusal
+pub type Mismatch = resuming.Mismatch
 
 // Runs a pipeline until its sources have ended and all of its output has been released. This starts
 // threads, so call it from main's own task.
@@ -51,4 +54,19 @@ pub fn run<S: Stage, In: Source of S.Event, E: Copy>(
   should_recover: fn(Crash) -> Bool,
 ) fails E | Crash | tasks.CancelReason uses tasks, Clock {
   job.run(pipeline, options, release, should_recover)
+}
+
+// Does the same as `run`, but goes on from `saved`, if there is one. That's a checkpoint that an
+// earlier run released, and it isn't released again.
+//
+// Sources and stages are matched to it by name, and new ones start from their beginning. If any of
+// it would be lost or misplaced, this fails with a Refusal before anything runs.
+pub fn run_from<S: Stage, In: Source of S.Event, E: Copy>(
+  pipeline: Pipeline<In, S>,
+  take saved: Checkpoint<S>?,
+  options: Options = Options {},
+  release: concurrent fn(Checkpoint<S>, [S.Output]) fails E,
+  should_recover: fn(Crash) -> Bool,
+) fails E | Refusal | Crash | tasks.CancelReason uses tasks, Clock {
+  job.run_from(pipeline, saved, options, release, should_recover)
 }

@@ -74,13 +74,17 @@ spec fn Coordinator.restores_as(self, before: Coordinator<S>) -> Bool {
     and @ledger.last_id == before.ledger.last_id
 }
 
+// If the job resumes from a checkpoint, `start` is that one, with a snapshot for each node.
 pub fn Coordinator.new(
   node_count: Positive,
   source_count: Size,
   interval: Duration,
   now: MonotonicTime,
+  take start: Checkpoint<S>? = none,
 ) -> Coordinator<S> {
-  claim result.ledger.restorable is none and result.ledger.last_id == 0
+  require (start?.snapshots.size else node_count) == node_count
+  claim identical(result.ledger.restorable, (old start)?.snapshots)
+  claim result.ledger.last_id == ((old start)?.id else 0)
   claim result.ledger.reports.size == node_count and not result.is_under_way
   claim result.started_node_count == 0 and result.ended_source_count == 0
   claim result.source_count == source_count and result.interval == interval
@@ -88,7 +92,10 @@ pub fn Coordinator.new(
   claim result.recovered_at == now and result.calm_time == 0s
 
   Coordinator {
-    ledger: Ledger.new(node_count),
+    ledger: match take start {
+      some(checkpoint) => Ledger.resumed(checkpoint.id, take checkpoint.snapshots)
+      none => Ledger.new(node_count)
+    },
     source_count,
     interval,
     last_start: now,

@@ -15,6 +15,7 @@ import ./flow
 import ./freezer { Freezer, SharedFreezer }
 import ./neighbors { Neighbor }
 import ./pipeline { Fault, Node, Pipeline, Source, Stage }
+import ./resuming
 import ./streaks { Streaks }
 import ./worker
 
@@ -79,6 +80,33 @@ pub fn run<S: Stage, In: Source of S.Event, E: Copy>(
   release: concurrent fn(Checkpoint<S>, [S.Output]) fails E,
   should_recover: fn(Crash) -> Bool,
 ) {
+  run_fitted(pipeline, none, options, release, should_recover)
+}
+
+pub fn run_from<S: Stage, In: Source of S.Event, E: Copy>(
+  pipeline: Pipeline<In, S>,
+  take saved: Checkpoint<S>?,
+  options: Options,
+  release: concurrent fn(Checkpoint<S>, [S.Output]) fails E,
+  should_recover: fn(Crash) -> Bool,
+) {
+  start = match take saved {
+    some(checkpoint) => some(resuming.fit(checkpoint, pipeline.nodes))
+    none => none
+  }
+
+  run_fitted(pipeline, start, options, release, should_recover)
+}
+
+// `start` has a snapshot for each node. It's moved to the coordinator, so that its states don't
+// stay in memory once another checkpoint has replaced it.
+fn run_fitted<S: Stage, In: Source of S.Event, E: Copy>(
+  pipeline: Pipeline<In, S>,
+  take start: Checkpoint<S>?,
+  options: Options,
+  release: concurrent fn(Checkpoint<S>, [S.Output]) fails E,
+  should_recover: fn(Crash) -> Bool,
+) {
   require not pipeline.nodes.is_empty()
 
   nodes = pipeline.nodes
@@ -91,7 +119,8 @@ pub fn run<S: Stage, In: Source of S.Event, E: Copy>(
   }
 
   source_count = nodes.count(node => node.role is :source(_))
-  coordinator = Coordinator<S>.new(nodes.size, source_count, options.interval, Clock.monotonic())
+  coordinator =
+    Coordinator<S>.new(nodes.size, source_count, options.interval, Clock.monotonic(), start)
   with Control = LockedCoordinator<S> { coordinator, changed: job.coordinator_changed } {
     while run_until_crash(job, release) is some(node_crash) {
       crash = job.count_crash(node_crash)

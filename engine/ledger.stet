@@ -23,6 +23,15 @@ pub fn Ledger.new(node_count: Positive) -> Ledger<Part, Output> {
   Ledger { reports: List.filled(node_count, none) }
 }
 
+// Returns a ledger whose last complete checkpoint is one from an earlier run.
+pub fn Ledger.resumed(last_id: Size, take parts: List<Part>) -> Ledger<Part, Output> {
+  require not parts.is_empty()
+  claim result.last_id == last_id and identical(result.restorable, some(old parts))
+  claim result.has_no_reports()
+
+  Ledger { last_id, reports: List.filled(parts.size, none), restorable: parts }
+}
+
 pub spec fn Ledger.has_no_reports(self) -> Bool {
   every report in @reports { report is none }
 }

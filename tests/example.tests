@@ -1,0 +1,91 @@
+// README.md's first job, with a record of all that its runs do.
+
+import tasks
+
+import barriers { Checkpoint, Emitter, Fault, Pipeline, Routing, Source, Stage, Supply }
+
+pub data History {
+  read_count: Int = 0,
+  processed_count: Int = 0,
+  releases: List<(Checkpoint<Step>, List<Int>)> = [],
+  // A stage crashes when it would be the next to process this many in all.
+  crash_at: Int? = none,
+}
+
+pub locked port Record = History { note_read, should_crash, note_release, get }
+
+fn History.note_read(edit self) { @read_count += 1 }
+
+fn History.should_crash(edit self) -> Bool {
+  @processed_count += 1
+  @processed_count == @crash_at
+}
+
+fn History.note_release(edit self, checkpoint: Checkpoint<Step>, output: [Int]) {
+  @releases.push((checkpoint, copy output))
+}
+
+fn History.get(self) -> History { self }
+
+pub fn History.ids(self) -> List<Int> { @releases.map(release => release.0.id) }
+
+pub fn History.last_checkpoint(self) -> Checkpoint<Step> { @releases[@releases.size - 1].0 }
+
+pub fn History.last_totals(self) -> List<Int> { @releases[@releases.size - 1].1 }
+
+pub data Order { minutes: Int }
+
+pub data Orders { total: Int, read_time: Duration = 0s }
+
+pub Orders is Source {
+  fn read(self, position: Size, limit: Size) -> Supply<Order> {
+    Record.note_read()
+    if position == @total { return :ended }
+    if @read_time > 0s { _ = tasks.sleep(@read_time) }
+    count = min(limit, @total - position)
+    :events(List.filled_by(count, at => Order { minutes: (position + at) % 50 }))
+  }
+}
+
+pub type Step = keep_late | count(Int)
+
+pub Step is Stage {
+  fn process(edit self, order: Order, edit downstream: Emitter<Order>) {
+    if Record.should_crash() { fail Fault { reason: "planned" } }
+    match edit self {
+      :keep_late => if order.minutes >= 40 { downstream.emit(order) }
+      :count(total) => total += 1
+    }
+  }
+
+  fn take_output(edit self) -> List<Int> {
+    if self is :count(total) { [total] } else { [] }
+  }
+}
+
+pub fn late_orders(
+  take source: Orders,
+  copies: Int = 2,
+  routing: Routing<Order> = :evenly,
+  has_count: Bool = true,
+) -> Pipeline<Orders, Step> {
+  var pipeline = Pipeline<Orders, Step>.new()
+  orders = pipeline.add_source("orders", source)
+  late = pipeline.add_stage("keep_late", [orders], :keep_late, copies, routing)
+  if has_count { pipeline.add_stage("count", [late], :count(0)) }
+  pipeline
+}
+
+// Returns the last checkpoint of a job of 1,000 orders, which leaves no mark on the caller's
+// Record.
+pub fn after_1000_orders() -> Checkpoint<Step> {
+  with Record = History {} {
+    barriers.run(
+      late_orders(Orders { total: 1000 }),
+      release: Record.note_release,
+      should_recover: _ => false,
+    )
+    expect Record.get().last_totals() == [200]
+    Record.get().last_checkpoint()
+  }
+}

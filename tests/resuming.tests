@@ -1,0 +1,106 @@
+// Resumes README.md's first job from its checkpoints.
+
+import sim
+
+import barriers { Checkpoint, Crash, Mismatch, Options, Pipeline, Refusal }
+
+import ./example { History, Order, Orders, Record, Step, after_1000_orders, late_orders }
+
+with Record = History {}
+
+// Returns the crashes that it recovered from.
+fn resume(
+  pipeline: Pipeline<Orders, Step>,
+  saved: Checkpoint<Step>?,
+  options: Options = Options {},
+) -> List<Crash> {
+  var crashes = List<Crash>()
+  barriers.run_from(pipeline, saved, options, Record.note_release, crash => {
+    crashes.push(crash)
+    true
+  })
+
+  crashes
+}
+
+test "with no checkpoint, a run starts from the beginning" {
+  _ = resume(late_orders(Orders { total: 1000 }), none)
+  expect Record.get().ids()[0] == 1 and Record.get().last_totals() == [200]
+}
+
+test "a finished job that's resumed processes nothing, and finishes with the same total" {
+  saved = after_1000_orders()
+  _ = resume(late_orders(Orders { total: 1000 }), saved)
+
+  history = Record.get()
+  expect history.processed_count == 0 and history.last_totals() == [200]
+  expect history.ids() == [saved.id + 1] and history.last_checkpoint().is_final()
+}
+
+test "a source that had ended is read on, if its feed has grown" {
+  _ = resume(late_orders(Orders { total: 1500 }), after_1000_orders())
+  expect Record.get().last_totals() == [300]
+}
+
+test "a crash before any release goes back to the checkpoint that the run resumed from" {
+  sim.set_max_delay(0ms)
+  pipeline = late_orders(Orders { total: 1000, read_time: 10ms })
+  options = Options { interval: 20ms, batch_size: 16 }
+  seventh = with Record = History {} {
+    _ = resume(pipeline, none, options)
+    Record.get().releases[6].0
+  }
+
+  with Record = History { crash_at: 5 } {
+    crashes = resume(pipeline, seventh, options)
+    expect crashes.map(crash => (crash.checkpoint_id, crash.streak)) == [(7, 1)]
+
+    history = Record.get()
+    expect history.ids() == List.filled_by(history.releases.size, at => 8 + at)
+    expect history.last_totals() == [200]
+  }
+}
+
+test "a new source starts at 0, and a new stage gets only what's emitted from then on" {
+  var pipeline = Pipeline<Orders, Step>.new()
+  partner = pipeline.add_source("partner", Orders { total: 500 })
+  orders = pipeline.add_source("orders", Orders { total: 1500 })
+  late = pipeline.add_stage("keep_late", [partner, orders], :keep_late, copies: 2)
+  pipeline.add_stage("count", [late], :count(0))
+  pipeline.add_stage("all", [orders], :count(0))
+
+  // What's new has to start afresh again if it crashes before it's in any checkpoint.
+  with Record = History { crash_at: each(none, 300) } {
+    _ = resume(pipeline, after_1000_orders())
+    expect Record.get().last_totals() == [400, 500]
+  }
+}
+
+test "an old stage with a new input gets only what that emits from then on" {
+  var pipeline = Pipeline<Orders, Step>.new()
+  orders = pipeline.add_source("orders", Orders { total: 1500 })
+  late = pipeline.add_stage("keep_late", [orders], :keep_late, copies: 2)
+  pipeline.add_stage("count", [orders, late], :count(0))
+
+  _ = resume(pipeline, after_1000_orders())
+  expect Record.get().last_totals() == [300 + 500]
+}
+
+fn minutes_of(order: Order) -> Int { order.minutes }
+
+test "a pipeline that doesn't fit is refused before anything runs" {
+  orders = Orders { total: 1500 }
+  (pipeline, name, reason) = each(
+    (late_orders(orders, has_count: false), "count", Mismatch.missing),
+    (late_orders(orders, copies: 3), "keep_late", Mismatch.changed_copies),
+    (late_orders(orders, routing: :by_key(minutes_of)), "keep_late", Mismatch.changed_routing),
+    (Pipeline<Orders, Step>.new(), "orders", Mismatch.missing),
+  )
+
+  expect resume(pipeline, after_1000_orders()) fails Refusal { name: named, reason: given }
+    and named == name
+    and given == reason
+
+  history = Record.get()
+  expect history.read_count == 0 and history.processed_count == 0 and history.releases.is_empty()
+}
