@@ -82,6 +82,7 @@ There are none.
   refused too.
 - A resumed run releases at least one new checkpoint, even if it has nothing to read.
 - A source has ended only once it has said so in this run. So a run that's stopped before then counts
-  as stopped, even with nothing left to read. A crash doesn't undo an end that a checkpoint has.
+  as stopped, even with nothing left to read. A crash doesn't undo an end that's in the checkpoint
+  which it goes back to.
 - A stop can't be taken back, and stands for any later run that's given the same switch.
 - A state or an event that nests too deeply to be read back is refused when the bytes are made.

@@ -6,7 +6,7 @@
 
 pub module
 
-import tasks
+import tasks { Notify }
 
 import ./engine/checkpoint
 import ./engine/emitter
@@ -36,6 +36,7 @@ pub type Alignment = inbox.Alignment
 pub type Crash = job.Crash
 pub type Refusal = resuming.Refusal
 pub type Mismatch = resuming.Mismatch
+pub type Ending = job.Ending
 
 // Runs a pipeline until its sources have ended and all of its output has been released. This starts
 // threads, so call it from main's own task.
@@ -53,7 +54,8 @@ pub fn run<S: Stage, In: Source of S.Event, E: Copy>(
   release: concurrent fn(Checkpoint<S>, [S.Output]) fails E,
   should_recover: fn(Crash) -> Bool,
 ) fails E | Crash | tasks.CancelReason uses tasks, Clock {
-  job.run(pipeline, options, release, should_recover)
+  // With no switch to look at, a read takes no extra lock.
+  _ = job.run(pipeline, none, () => false, Notify.new(), options, release, should_recover)
 }
 
 // Does the same as `run`, but goes on from `saved`, if there is one. That's a checkpoint that an
@@ -61,12 +63,54 @@ pub fn run<S: Stage, In: Source of S.Event, E: Copy>(
 //
 // Sources and stages are matched to it by name, and new ones start from their beginning. If any of
 // it would be lost or misplaced, this fails with a Refusal before anything runs.
+//
+// Once `stop` has been asked, each source begins one more read at most, and the stages work off
+// their backlogs. The run returns after releasing a checkpoint that has no events in flight.
 pub fn run_from<S: Stage, In: Source of S.Event, E: Copy>(
   pipeline: Pipeline<In, S>,
   take saved: Checkpoint<S>?,
+  stop: port StopSwitch,
   options: Options = Options {},
   release: concurrent fn(Checkpoint<S>, [S.Output]) fails E,
   should_recover: fn(Crash) -> Bool,
-) fails E | Refusal | Crash | tasks.CancelReason uses tasks, Clock {
-  job.run_from(pipeline, saved, options, release, should_recover)
+) -> Ending fails E | Refusal | Crash | tasks.CancelReason uses tasks, Clock {
+  start = match take saved {
+    some(checkpoint) => some(resuming.fit(checkpoint, pipeline))
+    none => none
+  }
+
+  job.run(pipeline, start, () => stop.is_asked(), stop.notify(), options, release, should_recover)
 }
+
+// How a caller asks a run to stop. Make a locked port from this type, provide it around a run, and
+// pass it to `run_from`:
+//
+//     locked port Stop = barriers.StopSwitch
+//
+//     with Stop = barriers.StopSwitch.new() { … }
+pub port type StopSwitch { was_asked: Bool = false, changed: Notify }
+  // A stop can't be taken back.
+  claim every method { @was_asked or not old @was_asked }
+
+pub fn StopSwitch.new() -> StopSwitch uses tasks {
+  claim not result.was_asked
+
+  StopSwitch { changed: Notify.new() }
+}
+
+// Asks the run to stop, and returns at once. Any task or thread may call this, at any time.
+pub fn StopSwitch.ask(edit self) uses tasks {
+  claim @was_asked
+
+  @was_asked = true
+  @changed.wake_all()
+}
+
+pub fn StopSwitch.is_asked(self) -> Bool {
+  claim result == @was_asked
+
+  @was_asked
+}
+
+// Returns what's woken when a stop is asked for.
+internal fn StopSwitch.notify(self) -> Notify { @changed }

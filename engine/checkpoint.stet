@@ -13,6 +13,8 @@ pub data Snapshot<S: Stage> {
   state: Frozen<S>?,
   // Whether it's a source that may have more events.
   is_live_source: Bool,
+  // Whether it's a live source that this run won't read again, since it has been asked to stop.
+  is_stopped_source: Bool = false,
   // For each input, the batches that were sent before the marker and aren't in the state.
   overtaken: List<List<Batch<S.Event>>>,
   // The input whose turn was next. If a recovery always began with the first, crashes could keep
@@ -44,7 +46,7 @@ internal fn Checkpoint.total_pause(self) -> Duration { @snapshots.sum(snapshot =
 
 // Returns whether every source had ended, and all of their events had been processed.
 pub fn Checkpoint.is_final(self) -> Bool {
-  // A run never ends with an event that's still to be read, or that's only saved.
+  // A job never finishes with an event that's still to be read, or that's only saved.
   claim result == every snapshot in @snapshots {
     not snapshot.is_live_source and every batches in snapshot.overtaken {
       every batch in batches { batch.size == 0 }
@@ -52,4 +54,19 @@ pub fn Checkpoint.is_final(self) -> Bool {
   }
 
   @snapshots.all(snapshot => not snapshot.is_live_source) and @overtaken_count() == 0
+}
+
+// Returns whether every source had stopped or ended, and all that they had given had been
+// processed. A run returns once it has released such a checkpoint.
+pub fn Checkpoint.ends_run(self) -> Bool {
+  // A run never ends with a source that it may still read, or with an event that's only saved.
+  claim result == every snapshot in @snapshots {
+    (snapshot.is_stopped_source or not snapshot.is_live_source)
+      and every batches in snapshot.overtaken {
+        every batch in batches { batch.size == 0 }
+      }
+  }
+
+  @snapshots.all(snapshot => snapshot.is_stopped_source or not snapshot.is_live_source)
+    and @overtaken_count() == 0
 }

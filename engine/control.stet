@@ -11,7 +11,7 @@ pub port Control<S: Stage> {
   note_node_started()
   note_source_ended()
   note_crash(take crash: NodeCrash)
-  next_duty() -> Duty<S>
+  next_duty(is_stopping: Bool) -> Duty<S>
   last_checkpoint() -> Checkpoint<S>?
   calm_time() -> Duration
   restart()
@@ -46,7 +46,9 @@ pub LockedCoordinator<S> is Control<S> {
     @changed.wake_all()
   }
 
-  fn next_duty(edit self) -> Duty<S> { @coordinator.next(Clock.monotonic()) }
+  fn next_duty(edit self, is_stopping: Bool) -> Duty<S> {
+    @coordinator.next(Clock.monotonic(), is_stopping)
+  }
 
   fn last_checkpoint(self) -> Checkpoint<S>? { @coordinator.last_checkpoint() }
 

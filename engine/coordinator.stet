@@ -147,7 +147,7 @@ pub fn Coordinator.restart(edit self, now: MonotonicTime) {
   @first_crash = none
 }
 
-pub fn Coordinator.next(edit self, now: MonotonicTime) -> Duty<S> {
+pub fn Coordinator.next(edit self, now: MonotonicTime, is_stopping: Bool = false) -> Duty<S> {
   spec reports = old @ledger.reports
   spec has_crashed = old @first_crash is not none
 
@@ -173,7 +173,9 @@ pub fn Coordinator.next(edit self, now: MonotonicTime) -> Duty<S> {
 
   // One checkpoint is under way at a time, and the next starts as soon as it's due.
   spec is_due = now >= old @rested_at
-    and (now >= old @last_start + old @interval or old @ended_source_count >= old @source_count)
+    and (now >= old @last_start + old @interval
+      or old @ended_source_count >= old @source_count
+      or is_stopping)
   spec are_all_running = not has_crashed and old @started_node_count >= reports.size
   claim (result is :start_checkpoint) == (is_due and are_all_running and not old @is_under_way)
   claim @is_under_way
@@ -208,9 +210,13 @@ pub fn Coordinator.next(edit self, now: MonotonicTime) -> Duty<S> {
   // A stage that's still copying its state back would overrun its alignment limit.
   if @started_node_count < @ledger.reports.size { return :wait(forever) }
 
-  // Once the sources have ended, the interval would only hold back the last of the output.
+  // Once the sources have ended or stopped, the interval would only hold back the last of the
+  // output.
   var due = @rested_at
-  if @ended_source_count < @source_count { due = max(due, @last_start + @interval) }
+  if @ended_source_count < @source_count and not is_stopping {
+    due = max(due, @last_start + @interval)
+  }
+
   if now < due { return :wait(due - now) }
 
   @is_under_way = true

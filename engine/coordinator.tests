@@ -52,6 +52,12 @@ test "a checkpoint starts at once when the last source has ended" {
   expect coordinator.next(at(0s)) is :start_checkpoint
 }
 
+test "a checkpoint starts at once when a stop has been asked for" {
+  var coordinator = two_sources()
+  expect coordinator.next(at(0s), is_stopping: false) is :wait(_)
+  expect coordinator.next(at(0s), is_stopping: true) is :start_checkpoint
+}
+
 test "no checkpoint starts until every node has its state back" {
   var coordinator = two_sources()
   coordinator.restart(at(0s))

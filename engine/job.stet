@@ -15,7 +15,6 @@ import ./flow
 import ./freezer { Freezer, SharedFreezer }
 import ./neighbors { Neighbor }
 import ./pipeline { Fault, Node, Pipeline, Source, Stage }
-import ./resuming
 import ./streaks { Streaks }
 import ./worker
 
@@ -61,6 +60,9 @@ Crash is Shown {
   fn text(self) -> Text { "{@name} crashed: {@reason}" }
 }
 
+// Why a run returned. It has finished only if every source had ended.
+pub type Ending = finished | stopped
+
 // The coordinator's thread fails with this or a NodeCrash, since a failure is what cancels the
 // other threads. No other thread fails, so a crash never interrupts a release.
 data Finished {}
@@ -74,39 +76,20 @@ type Job<In: Source, S: Stage> {
   node_changed: List<Notify>,
 }
 
-pub fn run<S: Stage, In: Source of S.Event, E: Copy>(
-  pipeline: Pipeline<In, S>,
-  options: Options,
-  release: concurrent fn(Checkpoint<S>, [S.Output]) fails E,
-  should_recover: fn(Crash) -> Bool,
-) {
-  run_fitted(pipeline, none, options, release, should_recover)
-}
-
-pub fn run_from<S: Stage, In: Source of S.Event, E: Copy>(
-  pipeline: Pipeline<In, S>,
-  take saved: Checkpoint<S>?,
-  options: Options,
-  release: concurrent fn(Checkpoint<S>, [S.Output]) fails E,
-  should_recover: fn(Crash) -> Bool,
-) {
-  start = match take saved {
-    some(checkpoint) => some(resuming.fit(checkpoint, pipeline.nodes))
-    none => none
-  }
-
-  run_fitted(pipeline, start, options, release, should_recover)
-}
-
 // `start` has a snapshot for each node. It's moved to the coordinator, so that its states don't
 // stay in memory once another checkpoint has replaced it.
-fn run_fitted<S: Stage, In: Source of S.Event, E: Copy>(
+//
+// Once `is_stopping` is true, it has to stay so, and `coordinator_changed` has to be woken. The
+// coordinator's markers then wake any source that's idle.
+pub fn run<S: Stage, In: Source of S.Event, E: Copy>(
   pipeline: Pipeline<In, S>,
   take start: Checkpoint<S>?,
+  is_stopping: concurrent nonblocking fn() -> Bool,
+  coordinator_changed: Notify,
   options: Options,
   release: concurrent fn(Checkpoint<S>, [S.Output]) fails E,
   should_recover: fn(Crash) -> Bool,
-) {
+) -> Ending {
   require not pipeline.nodes.is_empty()
 
   nodes = pipeline.nodes
@@ -114,7 +97,7 @@ fn run_fitted<S: Stage, In: Source of S.Event, E: Copy>(
     nodes,
     options,
     streaks: Streaks.new(nodes.size, options.forget_crashes_after),
-    coordinator_changed: Notify.new(),
+    coordinator_changed,
     node_changed: nodes.map(_ => Notify.new()),
   }
 
@@ -122,31 +105,35 @@ fn run_fitted<S: Stage, In: Source of S.Event, E: Copy>(
   coordinator =
     Coordinator<S>.new(nodes.size, source_count, options.interval, Clock.monotonic(), start)
   with Control = LockedCoordinator<S> { coordinator, changed: job.coordinator_changed } {
-    while run_until_crash(job, release) is some(node_crash) {
+    while run_until_crash(job, is_stopping, release) is some(node_crash) {
       crash = job.count_crash(node_crash)
       if not should_recover(crash) { fail crash }
       Control<S>.restart()
     }
+
+    last = Control<S>.last_checkpoint() else panic("a run ends only after a release")
+    if last.is_final() { :finished } else { :stopped }
   }
 }
 
-// Runs the nodes from the last complete checkpoint, and returns none if they finish. Each call has
-// new channels, so nothing that was in flight at a crash can reach the nodes after it.
+// Runs the nodes from the last complete checkpoint, and returns none if they finish or stop. Each
+// call has new channels, so nothing that was in flight at a crash can reach the nodes after it.
 fn run_until_crash<S: Stage, In: Source of S.Event, E: Copy>(
   job: Job<In, S>,
+  is_stopping: concurrent nonblocking fn() -> Bool,
   release: concurrent fn(Checkpoint<S>, [S.Output]) fails E,
 ) -> NodeCrash? {
   thread_count = min(job.nodes.size, job.options.max_threads)
   with Exchange = List.filled_by(job.nodes.size, index => job.new_inbox(index)),
       Brake = ReleaseTimer.new(job.options.release_limit) {
     cores.each(thread_count + 1, thread => {
-      if thread == thread_count { job.coordinate(release) }
+      if thread == thread_count { job.coordinate(is_stopping, release) }
 
       node_count = (job.nodes.size - thread).ceil_div(thread_count)
       indexes = List.filled_by(node_count, turn => Size(turn * thread_count + thread))
       neighbors = job.neighbors_among(indexes)
       with Freezer = SharedFreezer<S>.new() {
-        tasks.each_index(node_count, turn => run_node(job, indexes[turn], neighbors))
+        tasks.each_index(node_count, turn => run_node(job, indexes[turn], neighbors, is_stopping))
       }
     }) catch ending {
       match ending {
@@ -168,9 +155,21 @@ fn Job.neighbors_among(self, indexes: [Size]) -> List<Neighbor> {
   stages.map(node => Neighbor { node, changed: @node_changed[node] })
 }
 
-fn run_node<S: Stage, In: Source of S.Event>(job: Job<In, S>, index: Size, neighbors: [Neighbor]) {
+fn run_node<S: Stage, In: Source of S.Event>(
+  job: Job<In, S>,
+  index: Size,
+  neighbors: [Neighbor],
+  is_stopping: concurrent nonblocking fn() -> Bool,
+) {
   tasks.isolated(() => {
-    worker.run(job.nodes[index], index, job.options.batch_size, job.node_changed[index], neighbors)
+    worker.run(
+      job.nodes[index],
+      index,
+      job.options.batch_size,
+      job.node_changed[index],
+      neighbors,
+      is_stopping,
+    )
   }) catch problem {
     // A source or a stage may well fail because its wait was canceled, and that's no crash.
     if tasks.is_canceled() { return }
@@ -221,11 +220,12 @@ fn Job.new_inbox(self, index: Size) -> LockedInbox<S.Event> {
 
 fn Job.coordinate<In: Source, S: Stage, E>(
   self,
+  is_stopping: nonblocking fn() -> Bool,
   release: fn(Checkpoint<S>, [S.Output]) fails E,
 ) -> never {
   while tasks.yield_now() {
     @coordinator_changed.watch(watch => {
-      match Control<S>.next_duty() {
+      match Control<S>.next_duty(is_stopping()) {
         :start_checkpoint => for index, node in @nodes {
           if node.role is :source(_) { exchange.send_marker<S.Event>(index, 0) }
         }
@@ -233,7 +233,7 @@ fn Job.coordinate<In: Source, S: Stage, E>(
           Brake.note_began()
           release(checkpoint, output)
           Brake.note_returned()
-          if checkpoint.is_final() { fail Finished {} }
+          if checkpoint.ends_run() { fail Finished {} }
         }
         :stop(crash) => fail crash
         :wait(time) => _ = watch.wait(time)

@@ -4,7 +4,7 @@
 import ./channel { Batch }
 import ./checkpoint { Checkpoint, Snapshot }
 import ./inbox { Alignment }
-import ./pipeline { Node, Source, Stage }
+import ./pipeline { Node, Pipeline, Source, Stage }
 
 // Why a saved source or stage can't be resumed.
 pub type Mismatch =
@@ -37,11 +37,13 @@ Refusal is Shown {
   }
 }
 
-// Returns the checkpoint as these nodes would have saved it, with a snapshot for each in turn.
+// Returns the checkpoint as this pipeline would have saved it, with a snapshot for each node in
+// turn.
 pub fn fit<S: Stage, In: Source of S.Event>(
   take checkpoint: Checkpoint<S>,
-  nodes: [Node<In, S>],
+  pipeline: Pipeline<In, S>,
 ) -> Checkpoint<S> fails Refusal {
+  nodes = pipeline.nodes
   snapshots = checkpoint.snapshots
   for at, saved in snapshots {
     name = saved.wiring.stream

@@ -1,5 +1,5 @@
 import ./emitter { Emitter, Routing }
-import ./pipeline { Pipeline, Stream, Supply }
+import ./pipeline { Stream, Supply }
 
 type Nothing {}
 
@@ -19,7 +19,7 @@ data Part { name: Str, inputs: List<Str> = [], copies: Int = 1, is_keyed: Bool =
 
 fn size_of(event: Text) -> Int { event.size }
 
-fn nodes_of(parts: [Part]) -> List<Node<Nothing, Label>> {
+fn pipeline_of(parts: [Part]) -> Pipeline<Nothing, Label> {
   var pipeline = Pipeline<Nothing, Label>.new(), streams = Map<Text, Stream>()
   for part in parts {
     inputs = part.inputs.map(input => streams.get(input) else panic("it was added earlier"))
@@ -31,12 +31,12 @@ fn nodes_of(parts: [Part]) -> List<Node<Nothing, Label>> {
     }
   }
 
-  pipeline.nodes
+  pipeline
 }
 
 // Each state and event says where it belongs. No events are saved from the source "quiet".
 fn checkpoint_of(parts: [Part], turn: Size = 0) -> Checkpoint<Label> {
-  snapshots = nodes_of(parts).map(node => {
+  snapshots = pipeline_of(parts).nodes.map(node => {
     var snapshot = Snapshot<Label> {
       ..fresh(node),
       position: node.name.size,
@@ -69,7 +69,7 @@ const count = Part { name: "count", inputs: ["late", "app"], is_keyed: true }
 test "states and events follow their names, and what's new starts afresh" {
   fitted = fit(
     checkpoint_of([app, quiet, late, count]),
-    nodes_of([
+    pipeline_of([
       Part { name: "web" },
       quiet,
       app,
@@ -95,12 +95,12 @@ test "states and events follow their names, and what's new starts afresh" {
 
 test "the turn stays with its input" {
   (before, after) = each((0, 1), (1, 2), (2, 0), (3, 1))
-  nodes = nodes_of([app, quiet, late, Part { ..count, inputs: ["app", "late"] }])
-  expect fit(checkpoint_of([app, quiet, late, count], before), nodes).snapshots[4].turn == after
+  pipeline = pipeline_of([app, quiet, late, Part { ..count, inputs: ["app", "late"] }])
+  expect fit(checkpoint_of([app, quiet, late, count], before), pipeline).snapshots[4].turn == after
 }
 
 fn refusal_of(checkpoint: Checkpoint<Label>, parts: [Part]) -> (Text, Mismatch)? {
-  _ = fit(checkpoint, nodes_of(parts)) catch refusal { return (refusal.name, refusal.reason) }
+  _ = fit(checkpoint, pipeline_of(parts)) catch refusal { return (refusal.name, refusal.reason) }
   none
 }
 

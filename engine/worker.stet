@@ -51,6 +51,7 @@ pub fn run<S: Stage, In: Source of S.Event>(
   batch_size: Positive,
   changed: Notify,
   take neighbors: List<Neighbor>,
+  is_stopping: nonblocking fn() -> Bool,
 ) {
   // A stage counts as started only once it has its state, so that no marker waits for the copy.
   claim never uses Control.note_node_started except [Worker.run_source, Worker.run_stage]
@@ -67,7 +68,7 @@ pub fn run<S: Stage, In: Source of S.Event>(
   }
 
   match node.role {
-    :source(source) => worker.run_source(source, batch_size, changed)
+    :source(source) => worker.run_source(source, batch_size, changed, is_stopping)
     :stage(initial) => {
       stage = if control.last_snapshot<S>(index) is some(snapshot) {
         copy (snapshot.state else panic("a stage saves its state")).value
@@ -92,7 +93,7 @@ fn Worker.run_stage(edit self, take stage: S, changed: Notify) {
           @position += batch.size
           @send_due()
         }
-        :save(alignment) => @save(alignment, false, () => {
+        :save(alignment) => @save(alignment, () => {
           output = stage.take_output()
           (some(Freezer<S>.freeze(stage)), output)
         })
@@ -124,7 +125,16 @@ fn Worker.run_source<S: Stage, In: Source of S.Event>(
   source: In,
   batch_size: Positive,
   changed: Notify,
+  is_stopping: nonblocking fn() -> Bool,
 ) {
+  // A source that's stopped may not be read after a recovery, so it can't say again that it has
+  // ended.
+  ended_at = if control.last_snapshot<S>(@index) is some(saved) and not saved.is_live_source {
+    some(saved.position)
+  } else {
+    none
+  }
+
   Control<S>.note_node_started()
 
   var is_live = true, idle_until = MonotonicTime.distant_past()
@@ -132,11 +142,16 @@ fn Worker.run_source<S: Stage, In: Source of S.Event>(
     changed.watch(watch => {
       match take @next_step() {
         :process(_, _) => panic("nothing sends events to a source")
-        :save(alignment) => @save(alignment, is_live, () => (none, []))
+        :save(alignment) => {
+          is_stopped = is_live and is_stopping()
+          if is_stopped and ended_at == @position { is_live = false }
+          @save(alignment, () => (none, []), is_live, is_live and is_stopped)
+        }
         :report(overtaken) => @report(overtaken)
         :wait(_) => {
           now = Clock.monotonic()
-          delay = if is_live and @full_outlets.is_empty() { idle_until - now } else { forever }
+          may_read = is_live and @full_outlets.is_empty() and not is_stopping()
+          delay = if may_read { idle_until - now } else { forever }
           if delay > 0s {
             @flush()
             _ = watch.wait(delay)
@@ -196,8 +211,9 @@ fn Worker.pass_on(edit self, take events: List<S.Event>, limit: Positive) {
 fn Worker.save(
   edit self,
   alignment: Alignment,
-  is_live_source: Bool,
   capture: fn() -> (Frozen<S>?, List<S.Output>) fails Fault,
+  is_live_source: Bool = false,
+  is_stopped_source: Bool = false,
 ) {
   start = Clock.monotonic()
 
@@ -214,6 +230,7 @@ fn Worker.save(
     position: @position,
     state,
     is_live_source,
+    is_stopped_source,
     overtaken: [],
     turn: Exchange<S.Event>.turn(@index),
     alignment,

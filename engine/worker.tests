@@ -44,13 +44,13 @@ test "a stage sends its events and its marker before it copies its state, and ti
       Control = LockedCoordinator<Relay> { coordinator, changed: Notify.new() },
       Brake = ReleaseTimer.new(1s),
       Freezer = SlowFreezer {} {
-    expect Control<Relay>.next_duty() is :start_checkpoint
+    expect Control<Relay>.next_duty(false) is :start_checkpoint
     _ = exchange.send<Int>(0, 0, Frozen.of([7]))
     exchange.send_marker<Int>(0, 0)
     start = Clock.monotonic()
-    _ = tasks.limit_waits(100ms, () => run(node, 0, 4, Notify.new(), []))
+    _ = tasks.limit_waits(100ms, () => run(node, 0, 4, Notify.new(), [], () => false))
 
-    expect Control<Relay>.next_duty() is :release(checkpoint, _)
+    expect Control<Relay>.next_duty(false) is :release(checkpoint, _)
       and checkpoint.snapshots[0].pause == 30ms
 
     // The next stage's alignment began when the marker reached it.

@@ -2,24 +2,27 @@
 
 import sim
 
-import barriers { Checkpoint, Crash, Mismatch, Options, Pipeline, Refusal }
+import barriers { Checkpoint, Crash, Mismatch, Options, Pipeline, Refusal, StopSwitch }
 
 import ./example { History, Order, Orders, Record, Step, after_1000_orders, late_orders }
 
-with Record = History {}
+locked port Stop = StopSwitch
 
-// Returns the crashes that it recovered from.
+with Record = History {}, Stop = StopSwitch.new()
+
+// Runs a job until it finishes, and returns the crashes that it recovered from.
 fn resume(
   pipeline: Pipeline<Orders, Step>,
   saved: Checkpoint<Step>?,
   options: Options = Options {},
 ) -> List<Crash> {
   var crashes = List<Crash>()
-  barriers.run_from(pipeline, saved, options, Record.note_release, crash => {
+  ending = barriers.run_from(pipeline, saved, Stop, options, Record.note_release, crash => {
     crashes.push(crash)
     true
   })
 
+  expect ending is :finished
   crashes
 }
 
@@ -40,6 +43,21 @@ test "a finished job that's resumed processes nothing, and finishes with the sam
 test "a source that had ended is read on, if its feed has grown" {
   _ = resume(late_orders(Orders { total: 1500 }), after_1000_orders())
   expect Record.get().last_totals() == [300]
+}
+
+test "a run that's asked to stop before it starts reads nothing, and keeps its total" {
+  Stop.ask()
+  pipeline = late_orders(Orders { total: each(1000, 1500) })
+  ending = barriers.run_from(
+    pipeline,
+    after_1000_orders(),
+    Stop,
+    release: Record.note_release,
+    should_recover: _ => false,
+  )
+
+  expect ending is :stopped
+  expect Record.get().read_count == 0 and Record.get().last_totals() == [200]
 }
 
 test "a crash before any release goes back to the checkpoint that the run resumed from" {
