@@ -31,6 +31,7 @@ pub type Options = job.Options
 
 pub type Checkpoint<S: Stage> = checkpoint.Checkpoint<S>
 pub type Snapshot<S: Stage> = checkpoint.Snapshot<S>
+pub type BadBytes = checkpoint.BadBytes
 pub type Wiring = graph.Wiring
 pub type Alignment = inbox.Alignment
 pub type Crash = job.Crash

@@ -228,5 +228,5 @@ pub fn Coordinator.last_checkpoint(self) -> Checkpoint<S>? {
   claim identical(result?.snapshots, @ledger.restorable)
   claim if result is some(checkpoint) { checkpoint.id == @ledger.last_id }
 
-  Checkpoint { id: @ledger.last_id, snapshots: try @ledger.restorable }
+  Checkpoint<S> { id: @ledger.last_id, snapshots: try @ledger.restorable }
 }

@@ -57,8 +57,8 @@ fn checkpoint_of(parts: [Part], turn: Size = 0) -> Checkpoint<Label> {
   Checkpoint<Label> { id: 7, snapshots }
 }
 
-fn Snapshot.events(self) -> List<List<S.Event>> {
-  @overtaken.map(batches => batches.flat_map(batch => batch.value))
+fn events_in(snapshot: Snapshot<Label>) -> List<List<Text>> {
+  snapshot.overtaken.map(batches => batches.flat_map(batch => batch.value))
 }
 
 const app = Part { name: "app" }
@@ -80,7 +80,7 @@ test "states and events follow their names, and what's new starts afresh" {
   )
 
   expect fitted.id == 7
-  expect fitted.snapshots.map(each => (each.position, each.state?.text, each.events())) == [
+  expect fitted.snapshots.map(each => (each.position, each.state?.text, events_in(each.value))) == [
     (0, none, [[]]),
     (5, none, [[]]),
     (3, none, [[]]),
