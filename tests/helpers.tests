@@ -1,5 +1,6 @@
 // A pipeline whose events are all different, so that one that's lost or repeated can be seen.
 
+import bytes { Bytes }
 import tasks
 
 import barriers { Checkpoint, Emitter, Fault, Options, Pipeline, Source, Stage, Supply }
@@ -36,7 +37,7 @@ pub Numbers is Source {
 }
 
 // Passes its events on. One that collects also remembers them, and gives each as output once.
-pub data Probe {
+pub data Probe is Bytes {
   collects: Bool = false,
   delay: Duration = 0s,
   // How many times it emits each event.

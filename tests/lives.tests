@@ -1,0 +1,152 @@
+// Runs one job through a generated series of processes, each of which is stopped or killed. All
+// that passes from one to the next is what a release has stored.
+
+import sim
+import tasks
+
+import barriers { Checkpoint, Options, Pipeline, StopSwitch }
+
+import ./helpers { CrashPlan, Crashes, Numbers, Probe, numbers }
+
+locked port Stop = StopSwitch
+locked port Store = Stored { add, get }
+
+data Stored { ids: List<Int> = [], output: List<Int> = [], sealed: List<u8>? = none }
+
+fn Stored.add(edit self, id: Int, output: [Int], sealed: [u8]) {
+  @ids.push(id)
+  @output.extend(output)
+  @sealed = copy sealed
+}
+
+fn Stored.get(self) -> Stored { self }
+
+with Store = Stored {}
+
+type Few = Int where 1 <= it <= 4
+type Millis = Int where 0 <= it <= 6
+type Lifetime = Int where 0 <= it <= 50
+type Call = Int where 1 <= it <= 40
+
+// A run is stopped or killed after some time, or killed in one of its releases, just before or just
+// after that has stored its checkpoint.
+type Fate = stopped(Lifetime) | killed(Lifetime) | killed_before(Few) | killed_after(Few) | spared
+
+data Life {
+  fate: Fate,
+  crashing_call: Call?,
+  are_sources_swapped: Bool,
+  are_inputs_swapped: Bool,
+  interval: Few,
+  alignment_limit: Millis?,
+  channel_capacity: Few,
+  batch_size: Few,
+  max_threads: Few,
+  release_limit: Millis?,
+}
+
+type Lives = List<Life> where 1 <= it.size <= 6
+
+fn Life.options(self) -> Options {
+  Options {
+    interval: @interval * 4ms,
+    alignment_limit: @alignment_limit.map(Duration.from_ms) else forever,
+    channel_capacity: @channel_capacity,
+    batch_size: @batch_size,
+    max_threads: @max_threads,
+    release_limit: @release_limit.map(Duration.from_ms) else forever,
+  }
+}
+
+const count = 30
+
+fn last_digit(event: Int) -> Int { event % 10 }
+
+fn Life.pipeline(self) -> Pipeline<Numbers, Probe> {
+  var pipeline = Pipeline<Numbers, Probe>.new()
+  firsts = if @are_sources_swapped { [1000, 0] } else { [0, 1000] }
+  sources = Map.of(firsts, first => {
+    (first, pipeline.add_source("from {first}", Numbers { first, end: first + count }))
+  })
+
+  low = sources.get(0) else panic("it was added")
+  high = sources.get(1000) else panic("it was added")
+  relay = pipeline.add_stage("relay", [low], Probe { delay: 2ms }, copies: 2)
+  inputs = if @are_inputs_swapped { [high, relay] } else { [relay, high] }
+  pipeline.add_stage(
+    "collect",
+    inputs,
+    Probe { collects: true, delay: 4ms },
+    2,
+    :by_key(last_digit),
+  )
+  pipeline
+}
+
+data Killed {}
+
+fn Life.run(self) {
+  saved = Store.get().sealed.map(sealed => Checkpoint<Probe>.from_bytes(sealed))
+  last_id = saved?.id else 0
+  _ = barriers.run_from(
+    @pipeline(),
+    saved,
+    Stop,
+    @options(),
+    (checkpoint, output) => {
+      if @fate is :killed_before(nth) and checkpoint.id == last_id + nth { fail Killed {} }
+      Store.add(checkpoint.id, output, checkpoint.to_bytes())
+      if @fate is :killed_after(nth) and checkpoint.id == last_id + nth { fail Killed {} }
+    },
+    crash => crash.reason.starts_with("planned") and crash.checkpoint_id == Store.get().ids.size,
+  )
+}
+
+fn Life.live(self) {
+  calls: List<Int> = if @crashing_call is some(call) { [call] } else { [] }
+  with Stop = StopSwitch.new(), Crashes = CrashPlan { calls } {
+    match @fate {
+      :stopped(time) => {
+        _ = tasks.all(
+          () => @run(),
+          () => {
+            _ = tasks.sleep(time * 1ms)
+            Stop.ask()
+          },
+        )
+
+        // All that the sources have given is in the output.
+        sources = last_stored().snapshots[..2]
+        expect Store.get().output.size == sources.sum(source => source.position)
+      }
+      :killed(time) => tasks.limit_waits(time * 1ms, () => @run()) catch tasks.CancelReason(_) {}
+      :killed_before(_) | :killed_after(_) | :spared => @run() catch Killed(_) {}
+    }
+  }
+}
+
+fn last_stored() -> Checkpoint<Probe> {
+  Checkpoint<Probe>.from_bytes(Store.get().sealed else panic("a run has returned"))
+}
+
+test "however a job is stopped, killed and resumed, its stored output has each event once" (
+  lives: Lives,
+) {
+  sim.set_max_delay(1ms)
+  sim.allow_panics(lives.size + 1)
+  simulate(only: [], () => {
+    for life in lives { life.live() }
+    Life { ..lives[0], fate: :spared }.live()
+  })
+
+  stored = Store.get()
+  expect stored.ids == numbers(1, stored.ids.size + 1)
+  expect stored.output.sorted() == numbers(0, count) + numbers(1000, 1000 + count)
+
+  // One copy has had all of each key's events, and those that came by one channel are in order.
+  states = last_stored().snapshots.last_items(2).filter_map(snapshot => snapshot.state)
+  expect states.all(probe => probe.seen.filter(event => event >= 1000).is_sorted())
+  for key in 0..10 {
+    expect states.map(probe => probe.seen.count(event => event % 10 == key)).sorted() == [0, 6]
+  }
+}
