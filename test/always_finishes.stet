@@ -1,9 +1,14 @@
 // Checks on real threads that a job in which nothing fails always finishes, and reports no crash.
+// One that's asked to stop has to return too, and to have the same count once it has been resumed.
 // The simulator can't stand in for this, since it makes nodes take turns far more often.
 
+import bytes { Bytes }
 import random { Rng }
+import tasks
 
-import barriers { Emitter, Options, Pipeline, Routing, Source, Stage, Stream, Supply }
+import barriers {
+  Checkpoint, Emitter, Options, Pipeline, Routing, Source, Stage, StopSwitch, Stream, Supply,
+}
 
 // An argument can ask for more, as slow/always_finishes.sh does.
 const default_runs = 300
@@ -17,7 +22,7 @@ Numbers is Source {
   }
 }
 
-type Step = pass | drop | count(Int)
+type Step is Bytes = pass | drop | count(Int)
 
 Step is Stage {
   fn process(edit self, event: Int, edit downstream: Emitter<Int>) {
@@ -48,6 +53,52 @@ fn itself(event: Int) -> Int { event }
 fn check_run(pipeline: Pipeline<Numbers, Step>, options: Options, expected: Int) {
   with Tally = Total {} {
     barriers.run(pipeline, options, (_, counts) => Tally.add(counts), _ => false)
+    if Tally.get() != expected { fail WrongCount { count: Tally.get(), expected } }
+  }
+}
+
+locked port Stop = StopSwitch
+locked port Store = Stored { put, get }
+
+type Stored { sealed: List<u8>? = none }
+
+fn Stored.put(edit self, take sealed: List<u8>) { @sealed = sealed }
+
+fn Stored.get(self) -> List<u8>? { @sealed }
+
+fn resume(pipeline: Pipeline<Numbers, Step>, options: Options) {
+  saved = Store.get().map(sealed => Checkpoint<Step>.from_bytes(sealed))
+  _ = barriers.run_from(
+    pipeline,
+    saved,
+    Stop,
+    options,
+    (checkpoint, counts) => {
+      Tally.add(counts)
+      if checkpoint.ends_run() { Store.put(checkpoint.to_bytes()) }
+    },
+    _ => false,
+  )
+}
+
+// Stops a job twice from another task, and then lets it finish. Each run has options of its own.
+fn check_stopped_runs(edit rng: Rng, pipeline: Pipeline<Numbers, Step>, expected: Int) {
+  with Tally = Total {}, Store = Stored {} {
+    for _ in 0..2 {
+      options = draw_options(edit rng)
+      delay = rng.below(2000) * 1us
+      with Stop = StopSwitch.new() {
+        _ = tasks.all(
+          () => resume(pipeline, options),
+          () => {
+            _ = tasks.sleep(delay)
+            Stop.ask()
+          },
+        )
+      }
+    }
+
+    with Stop = StopSwitch.new() { resume(pipeline, draw_options(edit rng)) }
     if Tally.get() != expected { fail WrongCount { count: Tally.get(), expected } }
   }
 }
@@ -87,6 +138,7 @@ fn check_drawn_job(seed: Int) {
   }
 
   check_run(pipeline, draw_options(edit rng), expected)
+  check_stopped_runs(edit rng, pipeline, expected)
 }
 
 // `pass` and `count` share a thread, and are often late for one checkpoint after another.
