@@ -38,4 +38,36 @@ proof fn others_are_unaffected<Event: Copy + Owned>(
       at == changed or identical(route.pending(index, ready), route.pending(index, earlier))
     }
   }
+
+  prove every at, route in routes {
+    at == changed
+      or route.batcher.end_outlet() <= routes[changed].batcher.first_outlet
+      or routes[changed].batcher.end_outlet() <= route.batcher.first_outlet
+  }
+
+  prove every first: Int, end: Int {
+    batcher = routes[changed].batcher
+    if end <= batcher.first_outlet or batcher.end_outlet() <= first {
+      identical(events_for(ready, first, end), events_for(earlier, first, end))
+    }
+  } by {
+    other_outlets_are_unaffected(routes[changed].batcher, earlier, ready, first, end)
+  }
+}
+
+proof fn other_outlets_are_unaffected<Event: Copy + Owned>(
+  batcher: Batcher<Event>,
+  earlier: [Addressed<Event>],
+  ready: [Addressed<Event>],
+  first: Int,
+  end: Int,
+) {
+  require batcher.has_extended(earlier, ready)
+  claim if end <= batcher.first_outlet or batcher.end_outlet() <= first {
+    identical(events_for(ready, first, end), events_for(earlier, first, end))
+  }
+
+  if ready.size > earlier.size {
+    other_outlets_are_unaffected(batcher, earlier, ready[..ready.size - 1], first, end)
+  }
 }
