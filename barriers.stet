@@ -107,11 +107,7 @@ pub fn StopSwitch.ask(edit self) uses tasks {
   @changed.wake_all()
 }
 
-pub fn StopSwitch.is_asked(self) -> Bool {
-  claim result == @was_asked
-
-  @was_asked
-}
+pub fn StopSwitch.is_asked(self) -> Bool { @was_asked }
 
 // Returns what's woken when a stop is asked for.
 internal fn StopSwitch.notify(self) -> Notify { @changed }

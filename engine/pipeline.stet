@@ -86,6 +86,24 @@ pub type Pipeline<In: Source, S: Stage> {
     }
   }
 
+  // No two nodes have the same name, so no saved state could go to both.
+  claim every index, node in @nodes {
+    @names.has(node.name) and every earlier in 0..index { @nodes[earlier].name != node.name }
+  }
+
+  // The name that a checkpoint keeps for each input is that of the node which feeds it.
+  claim every node in @nodes { names_match(node.wiring.senders, node.senders, @nodes) }
+
+spec fn names_match<In: Source, S: Stage>(
+  names: [Text],
+  senders: [Size],
+  nodes: [Node<In, S>],
+) -> Bool {
+  names.size == senders.size and every input, sender in senders {
+    sender < nodes.size and nodes[sender].name == names[input]
+  }
+}
+
 spec fn Node.feeds_once(self, node: Int, input: Int) -> Bool {
   @outlets.count(outlet => outlet.node == node and outlet.input == input) == 1
 }
@@ -157,25 +175,67 @@ fn Pipeline.add_copy(
   take senders: List<Size>,
 ) {
   require senders.all(sender => sender < @nodes.size)
+  proved require names_match(wiring.senders, senders, @nodes)
 
   @reserve_name(name)
-  node = @nodes.size
-  spec before = @nodes
-  for input, sender in senders {
-    invariant every at, each in @nodes {
-      every outlet in each.outlets {
-        if outlet.node == node {
-          outlet.input < input and senders[outlet.input] == at
-        } else {
-          outlet.node < node and before[outlet.node].senders.get(outlet.input) == at
-        }
-      }
+  add_outlets(edit @nodes, senders)
+
+  // These steps keep the proof short, since a user's release makes it again for their own types.
+  spec earlier = @nodes
+  prove every index, node in earlier {
+    every input, sender in node.senders {
+      sender < index and earlier[sender].feeds_once(index, input)
     }
-
-    invariant every slot in 0..input { @nodes[senders[slot]].feeds_once(node, slot) }
-
-    @nodes[sender].outlets.push(Outlet { node, input })
   }
 
   @nodes.push(Node { name, wiring, role: :stage(state), senders })
+  prove every at, node in earlier {
+    @nodes[at].outlets == node.outlets and @nodes[at].senders == node.senders
+  }
+}
+
+// Gives each sender an outlet to the node that's about to be added.
+fn add_outlets<In: Source, S: Stage>(edit nodes: List<Node<In, S>>, senders: [Size]) {
+  proved require every sender in senders { sender < nodes.size }
+  proved require every each in nodes {
+    every outlet in each.outlets { outlet.node < nodes.size }
+  }
+
+  claim has_new_outlets(nodes, old nodes, senders)
+
+  node = nodes.size
+  for input, sender in senders {
+    invariant has_new_outlets(nodes, old nodes, senders[..input])
+
+    nodes[sender].outlets.push(Outlet { node, input })
+  }
+}
+
+// Whether the only change is one outlet from each sender to its input of the next node.
+spec fn has_new_outlets<In: Source, S: Stage>(
+  nodes: [Node<In, S>],
+  before: [Node<In, S>],
+  senders: [Size],
+) -> Bool {
+  nodes.size == before.size
+    and (every input, sender in senders {
+      sender < nodes.size and nodes[sender].feeds_once(nodes.size, input)
+    })
+    and every at, each in nodes {
+      each.name == before[at].name
+        and each.wiring == before[at].wiring
+        and each.senders == before[at].senders
+        and (every node in 0..nodes.size {
+          every input: Int {
+            each.feeds_once(node, input) == before[at].feeds_once(node, input)
+          }
+        })
+        and every outlet in each.outlets {
+          if outlet.node == nodes.size {
+            senders.get(outlet.input) == at
+          } else {
+            before[at].outlets.has(outlet)
+          }
+        }
+    }
 }

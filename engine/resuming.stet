@@ -43,6 +43,38 @@ pub fn fit<S: Stage, In: Source of S.Event>(
   take checkpoint: Checkpoint<S>,
   pipeline: Pipeline<In, S>,
 ) -> Checkpoint<S> fails Refusal {
+  claim if succeeds {
+    result.id == old checkpoint.id and result.snapshots.size == pipeline.nodes.size
+  }
+
+  // A checkpoint that a run could have made is resumed just if each part has a node like its own.
+  claim succeeds
+    == (is_whole(old checkpoint.snapshots, pipeline.nodes)
+      and every saved in old checkpoint.snapshots {
+        any node in pipeline.nodes { is_like(node, saved.value) }
+      })
+
+  // That node starts with all that was saved for it, and with nothing else.
+  claim if succeeds {
+    every saved in (old checkpoint).snapshots {
+      every index, node in pipeline.nodes {
+        if node.name == saved.name {
+          is_like(node, saved.value)
+            and carries_on(result.snapshots[index].value, saved.value, node.wiring.senders)
+        }
+      }
+    }
+  }
+
+  // Any other node starts from its beginning.
+  claim if succeeds {
+    every index, node in pipeline.nodes {
+      if every saved in (old checkpoint).snapshots { saved.name != node.name } {
+        is_at_beginning(result.snapshots[index].value, node)
+      }
+    }
+  }
+
   nodes = pipeline.nodes
   snapshots = checkpoint.snapshots
   for at, saved in snapshots {
@@ -68,13 +100,93 @@ pub fn fit<S: Stage, In: Source of S.Event>(
   }
 }
 
+// Whether the snapshots agree with each other, and leave out none of a saved stage's copies.
+spec fn is_whole<S: Stage, In: Source of S.Event>(
+  snapshots: [Frozen<Snapshot<S>>],
+  nodes: [Node<In, S>],
+) -> Bool {
+  (every at in 0..snapshots.size { agrees(snapshots, at) }) and every node in nodes {
+    if any saved in snapshots { saved.wiring.stream == node.wiring.stream } {
+      has_name(snapshots, node.name)
+    }
+  }
+}
+
+spec fn has_name<S: Stage>(snapshots: [Frozen<Snapshot<S>>], name: Str) -> Bool {
+  any saved in snapshots { saved.name == name }
+}
+
+// Whether a snapshot is the first of its name, and has one known sender for each channel.
+spec fn agrees<S: Stage>(snapshots: [Frozen<Snapshot<S>>], at: Int) -> Bool {
+  require 0 <= at < snapshots.size
+
+  saved = snapshots[at]
+  (every earlier in 0..at { snapshots[earlier].name != saved.name })
+    and has_distinct_inputs(saved.value)
+    and every sender in saved.wiring.senders { has_name(snapshots, sender) }
+}
+
+spec fn has_distinct_inputs<S: Stage>(saved: Snapshot<S>) -> Bool {
+  senders = saved.wiring.senders
+  if saved.state is none {
+    senders.is_empty() and every batches in saved.overtaken { batches.is_empty() }
+  } else {
+    saved.overtaken.size == senders.size and every input in 0..senders.size {
+      every earlier in 0..input { senders[earlier] != senders[input] }
+    }
+  }
+}
+
+// Whether a node is what saved this snapshot, and still reads each node that it has events from.
+spec fn is_like<S: Stage, In: Source of S.Event>(node: Node<In, S>, saved: Snapshot<S>) -> Bool {
+  node.name == saved.name
+    and node.wiring.stream == saved.wiring.stream
+    and (node.role is :stage(_)) == (saved.state is not none)
+    and node.wiring.copies == saved.wiring.copies
+    and node.wiring.is_keyed == saved.wiring.is_keyed
+    and every input, batches in saved.overtaken {
+      batches.is_empty()
+        or (input < saved.wiring.senders.size
+          and node.wiring.senders.has(saved.wiring.senders[input]))
+    }
+}
+
+// Whether a node with these senders has a saved position and state, and in each channel just the
+// batches that were saved from that channel's sender.
+spec fn carries_on<S: Stage>(start: Snapshot<S>, saved: Snapshot<S>, senders: [Text]) -> Bool {
+  start.position == saved.position
+    and identical(start.state, saved.state)
+    and start.overtaken.size >= senders.size
+    and every input, batches in start.overtaken {
+      if input < senders.size and saved.wiring.senders.has(senders[input]) {
+        every was, sender in saved.wiring.senders {
+          if sender == senders[input] { identical(saved.overtaken.get(was), some(batches)) }
+        }
+      } else {
+        batches.is_empty()
+      }
+    }
+}
+
+spec fn is_at_beginning<S: Stage, In: Source of S.Event>(
+  start: Snapshot<S>,
+  node: Node<In, S>,
+) -> Bool {
+  start.position == 0
+    and (every batches in start.overtaken { batches.is_empty() })
+    and match node.role {
+      :source(_) => start.state is none
+      :stage(initial) => start.state is some(state) and identical(state.value, initial)
+    }
+}
+
 fn find<S: Stage>(snapshots: [Frozen<Snapshot<S>>], name: Str) -> Int? {
   snapshots.find_where(saved => saved.name == name)
 }
 
-// Returns whether one snapshot has a name of its own, and one known sender for each channel.
 fn is_consistent<S: Stage>(snapshots: [Frozen<Snapshot<S>>], at: Size) -> Bool {
   require at < snapshots.size
+  claim result == agrees(snapshots, at)
 
   saved = snapshots[at]
   senders = saved.wiring.senders
@@ -92,6 +204,13 @@ fn mismatch<S: Stage, In: Source of S.Event>(
   saved: Snapshot<S>,
   nodes: [Node<In, S>],
 ) -> Mismatch? {
+  proved require has_distinct_inputs(saved)
+  proved require every index, node in nodes {
+    every earlier in 0..index { nodes[earlier].name != node.name }
+  }
+
+  claim (result is none) == any node in nodes { is_like(node, saved) }
+
   before = saved.wiring
 
   // A copy's name changes with the number of copies, and then any other shows what has changed.
@@ -115,10 +234,15 @@ fn mismatch<S: Stage, In: Source of S.Event>(
 
 // Returns what a node that the checkpoint doesn't have starts from.
 fn fresh<S: Stage, In: Source of S.Event>(node: Node<In, S>) -> Snapshot<S> {
+  claim is_at_beginning(result, node)
+
   start_of(node, 0, if node.role is :stage(initial) { Frozen.of(copy initial) } else { none })
 }
 
 fn resumed<S: Stage, In: Source of S.Event>(saved: Snapshot<S>, node: Node<In, S>) -> Snapshot<S> {
+  proved require has_distinct_inputs(saved)
+  claim carries_on(result, saved, node.wiring.senders)
+
   var snapshot = start_of(node, saved.position, saved.state)
   for input, sender in node.wiring.senders {
     was = saved.wiring.senders.find(sender) else continue
@@ -136,15 +260,14 @@ fn start_of<S: Stage, In: Source of S.Event>(
   take state: Frozen<S>?,
 ) -> Snapshot<S> {
   // A source has one channel, for the coordinator's markers.
-  is_source = node.role is :source(_)
-  channel_count = if is_source { 1 } else { node.wiring.senders.size }
+  channel_count = max(node.wiring.senders.size, 1)
 
   Snapshot<S> {
     name: node.name,
     wiring: node.wiring,
     position,
     state,
-    is_live_source: is_source,
+    is_live_source: node.role is :source(_),
     overtaken: List.filled(channel_count, List<Batch<S.Event>>()),
     alignment: Alignment { time: 0s, did_overtake: false },
     pause: 0s,
