@@ -39,12 +39,6 @@ proof fn others_are_unaffected<Event: Copy + Owned>(
     }
   }
 
-  prove every at, route in routes {
-    at == changed
-      or route.batcher.end_outlet() <= routes[changed].batcher.first_outlet
-      or routes[changed].batcher.end_outlet() <= route.batcher.first_outlet
-  }
-
   prove every first: Int, end: Int {
     batcher = routes[changed].batcher
     if end <= batcher.first_outlet or batcher.end_outlet() <= first {

@@ -179,19 +179,7 @@ fn Pipeline.add_copy(
 
   @reserve_name(name)
   add_outlets(edit @nodes, senders)
-
-  // These steps keep the proof short, since a user's release makes it again for their own types.
-  spec earlier = @nodes
-  prove every index, node in earlier {
-    every input, sender in node.senders {
-      sender < index and earlier[sender].feeds_once(index, input)
-    }
-  }
-
   @nodes.push(Node { name, wiring, role: :stage(state), senders })
-  prove every at, node in earlier {
-    @nodes[at].outlets == node.outlets and @nodes[at].senders == node.senders
-  }
 }
 
 // Gives each sender an outlet to the node that's about to be added.
