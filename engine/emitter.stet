@@ -292,6 +292,8 @@ fn Route.add_copies(edit self, events: [Event], edit ready: Ready<Event>) {
   }
 }
 
+// This can't change, or a job that resumes after an upgrade would find its keys in the wrong
+// copies.
 fn copy_for_key(key: Int, copies: Positive) -> Size {
   claim result < copies
 

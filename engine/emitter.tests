@@ -39,6 +39,12 @@ test "keys with a common factor are spread over the copies" {
   for index in 0..4 { expect shares.count(share => share == index) >= 80 }
 }
 
+test "a key goes to the copy that has it in checkpoints that are already stored" {
+  keys = [0, 1, 2, 7, 1000, -1, 1 << 40]
+  expect keys.map(key => copy_for_key(key, 3)) == [0, 1, 0, 0, 0, 1, 0]
+  expect keys.map(key => copy_for_key(key, 100)) == [0, 61, 23, 32, 3, 38, 29]
+}
+
 // The plain version sorts each event as it's emitted.
 type PlainEmitter {
   routes: List<PlainRoute>,
