@@ -73,9 +73,9 @@ fn release(checkpoint: Checkpoint<Timer>, _output: [Text]) {
 
 fn check_run(timers: [Timer]) {
   var pipeline = Pipeline<Endless, Timer>.new()
-  for timer in timers {
-    source = pipeline.add_source("endless", Endless {})
-    pipeline.add_stage("timer", [source], timer)
+  for at, timer in timers {
+    source = pipeline.add_source("endless {at}", Endless {})
+    pipeline.add_stage("timer {at}", [source], timer)
   }
 
   with Audit = Record {} {
