@@ -1,7 +1,10 @@
 # Notes
 
 ## Open questions
-There are none.
+- May a retired stage's saved events be thrown away, if nothing that remains was downstream of it?
+  The owner has allowed only its position and state to go, and rule 11 keeps every saved event. So
+  for now any retired stage with saved events is refused, and the job has to be stopped first. For a
+  filter, that's needed in any case, or the counts behind it would miss those orders.
 
 ## Rules that must always hold
 1. No order is counted twice, and none is missed, however often stages crash.
@@ -23,12 +26,14 @@ There are none.
 9. Crashes with no calm spell between them, and no progress, make a streak grow without end.
 10. However often a job is stopped or killed, and resumed from the last checkpoint that was stored
     with its output, each event counts exactly once, and the stored output has no repeat and no gap.
-11. A checkpoint is resumed whole, or refused. No saved state or event is dropped, or given to the
-    wrong copy. A refusal is a failure and never a panic, and comes before anything is read,
-    processed or released.
+11. A checkpoint is resumed whole, or refused, but for the positions and states of what's retired.
+    No other saved state, and no saved event, is dropped or given to the wrong copy. A refusal is a
+    failure and never a panic, and comes before anything is read, processed or released.
 12. Bytes that are cut short, extended or changed in any one byte are refused.
 13. A job that's asked to stop always returns, unless its own parts fail or hang. Each source begins
     one more read at most, recoveries included.
+14. Only what's listed is retired. Any other saved source or stage that's missing is refused, and
+    each one that remains goes on from its own position and state.
 
 ## Other rules
 - Alignment begins when a checkpoint's first marker enters one of the stage's channels, even behind
@@ -77,9 +82,13 @@ There are none.
   its own name as well as theirs.
 - A resumed stage goes on from the same input's turn, wherever that input now is among its inputs.
 - A refusal names a stage as it was added, and not one of its copies. If there are several reasons,
-  it gives the first, in the order that the saved pipeline was built.
+  it gives the first, in the order that the saved pipeline was built. But a retired name that's still
+  in the pipeline comes before those, and of several, it's the first that was added.
 - A checkpoint that no run could have made, such as one that's been given a snapshot twice, is
-  refused too.
+  refused too, even if the fault is in a part that's retired.
+- A new source or stage takes nothing over from a retired one, even if one of them is named like a
+  copy of the other, as in "count[0]".
+- A pipeline can't be empty, even if all that was saved is retired. That's a mistake, and panics.
 - A resumed run releases at least one new checkpoint, even if it has nothing to read.
 - A source has ended only once it has said so in this run. So a run that's stopped before then counts
   as stopped, even with nothing left to read. A crash doesn't undo an end that's in the checkpoint
