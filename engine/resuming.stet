@@ -16,6 +16,8 @@ pub type Mismatch =
   | changed_routing
   // It has saved events from the node with this name, which it no longer reads.
   | dropped_input(Text)
+  // It's retired, but has saved events, which nothing would ever process.
+  | retired_with_events
   // No run could have made this checkpoint, so its caller has built or edited it.
   | inconsistent
 
@@ -30,6 +32,7 @@ Refusal is Shown {
       :changed_copies => "its number of copies has changed"
       :changed_routing => "whether it's routed by key has changed"
       :dropped_input(sender) => "it has saved events from {sender}, which it no longer reads"
+      :retired_with_events => "it's retired, but has saved events that it hasn't processed"
       :inconsistent => "the checkpoint's parts don't agree with each other"
     }
 
@@ -38,10 +41,11 @@ Refusal is Shown {
 }
 
 // Returns the checkpoint as this pipeline would have saved it, with a snapshot for each node in
-// turn.
+// turn. What was added under a name in `retired` is left out.
 pub fn fit<S: Stage, In: Source of S.Event>(
   take checkpoint: Checkpoint<S>,
   pipeline: Pipeline<In, S>,
+  retired: [Text] = [],
 ) -> Checkpoint<S> fails Refusal {
   claim if succeeds {
     result.id == old checkpoint.id and result.snapshots.size == pipeline.nodes.size
@@ -77,24 +81,32 @@ pub fn fit<S: Stage, In: Source of S.Event>(
 
   nodes = pipeline.nodes
   snapshots = checkpoint.snapshots
+  remaining = snapshots.filter(saved => not retired.has(saved.wiring.stream))
   for at, saved in snapshots {
     name = saved.wiring.stream
     if not is_consistent(snapshots, at) { fail Refusal { name, reason: :inconsistent } }
-    if mismatch(saved.value, nodes) is some(reason) { fail Refusal { name, reason } }
+    if retired.has(name) {
+      // Their sender is past these events, so whatever counts them downstream would miss them.
+      if saved.overtaken.any(batches => not batches.is_empty()) {
+        fail Refusal { name, reason: :retired_with_events }
+      }
+    } else if mismatch(saved.value, nodes, remaining) is some(reason) {
+      fail Refusal { name, reason }
+    }
   }
 
   // A copy that's left out would start afresh among others that don't.
   for node in nodes {
     name = node.wiring.stream
-    if find(snapshots, node.name) is none and snapshots.any(saved => saved.wiring.stream == name) {
+    if find(remaining, node.name) is none and remaining.any(saved => saved.wiring.stream == name) {
       fail Refusal { name, reason: :inconsistent }
     }
   }
 
   Checkpoint<S> {
     id: checkpoint.id,
-    snapshots: nodes.map(node => Frozen.of(match find(snapshots, node.name) {
-      some(at) => resumed(snapshots[at].value, node)
+    snapshots: nodes.map(node => Frozen.of(match find(remaining, node.name) {
+      some(at) => resumed(remaining[at].value, node)
       none => fresh(node)
     })),
   }
@@ -203,6 +215,7 @@ fn is_consistent<S: Stage>(snapshots: [Frozen<Snapshot<S>>], at: Size) -> Bool {
 fn mismatch<S: Stage, In: Source of S.Event>(
   saved: Snapshot<S>,
   nodes: [Node<In, S>],
+  remaining: [Frozen<Snapshot<S>>],
 ) -> Mismatch? {
   proved require has_distinct_inputs(saved)
   proved require every index, node in nodes {
@@ -224,7 +237,10 @@ fn mismatch<S: Stage, In: Source of S.Event>(
   if node.name != saved.name { return :inconsistent }
 
   for input, sender in before.senders {
-    if not saved.overtaken[input].is_empty() and not node.wiring.senders.has(sender) {
+    if saved.overtaken[input].is_empty() { continue }
+
+    // A new node may have the name of a retired stage's copy.
+    if not node.wiring.senders.has(sender) or find(remaining, sender) is none {
       return :dropped_input(sender)
     }
   }

@@ -99,8 +99,15 @@ test "the turn stays with its input" {
   expect fit(checkpoint_of([app, quiet, late, count], before), pipeline).snapshots[4].turn == after
 }
 
-fn refusal_of(checkpoint: Checkpoint<Label>, parts: [Part]) -> (Text, Mismatch)? {
-  _ = fit(checkpoint, pipeline_of(parts)) catch refusal { return (refusal.name, refusal.reason) }
+fn refusal_of(
+  checkpoint: Checkpoint<Label>,
+  parts: [Part],
+  retired: [Text] = [],
+) -> (Text, Mismatch)? {
+  _ = fit(checkpoint, pipeline_of(parts), retired) catch refusal {
+    return (refusal.name, refusal.reason)
+  }
+
   none
 }
 
@@ -153,7 +160,86 @@ test "a checkpoint that has been edited out of shape is refused" {
   expect refusal_of(checkpoint, parts) is some((_, :inconsistent))
 }
 
+// Returns a checkpoint with no saved events, as after a stop.
+fn drained(parts: [Part]) -> Checkpoint<Label> {
+  var checkpoint = checkpoint_of(parts)
+  for edit snapshot in checkpoint.snapshots {
+    snapshot.edit_value(saved => for edit batches in saved.overtaken { batches.clear() })
+  }
+
+  checkpoint
+}
+
+fn starts_in(checkpoint: Checkpoint<Label>) -> List<(Text, Int, Text?)> {
+  checkpoint.snapshots.map(each => (each.name, each.position, each.state?.text))
+}
+
+const count_of_app = Part { ..count, inputs: ["app"] }
+
+test "what's retired is left out, with all its copies, and the rest keep what's theirs" {
+  report = Part { name: "report", inputs: ["quiet"], copies: 2 }
+  retired: List<Text> = each(["quiet", "report"], ["report", "unknown", "quiet", "report"])
+  fitted = fit(
+    checkpoint_of([quiet, report, app, Part { ..count, inputs: ["quiet", "app"] }]),
+    pipeline_of([app, count_of_app]),
+    retired,
+  )
+
+  expect starts_in(fitted) == [("app", 3, none), ("count", 5, "count")]
+  expect events_in(fitted.snapshots[1].value) == [["app to count"]]
+}
+
+test "only what's listed, by the name that it was added under, is retired" {
+  saved = drained([app, quiet, late, count])
+  expect refusal_of(saved, [app, count_of_app], ["late", "quiet"]) is none
+  expect refusal_of(saved, [app, count_of_app], ["late"]) == ("quiet", :missing)
+  expect refusal_of(saved, [app, count_of_app], ["quiet"]) == ("late", :missing)
+  expect refusal_of(saved, [app, count_of_app], ["quiet", "late[0]", "late[1]"])
+    == ("late", :missing)
+  expect fit(saved, pipeline_of([app, quiet, late, count]), ["late[0]"])
+    == fit(saved, pipeline_of([app, quiet, late, count]))
+}
+
+test "no saved event is lost with a stage or a source that's retired" {
+  saved = checkpoint_of([app, quiet, late, count])
+  expect refusal_of(saved, [app, quiet, count_of_app], ["late"]) == ("late", :retired_with_events)
+  expect refusal_of(saved, [app, quiet, late], ["count"]) == ("count", :retired_with_events)
+  expect refusal_of(saved, [quiet, Part { ..late, inputs: ["quiet"] }], ["app", "count"])
+    == ("late", :dropped_input("app"))
+
+  // One event, in the last channel of the last copy, is enough.
+  var nearly = drained([app, quiet, late])
+  nearly.snapshots[3].edit_value(stage => stage.overtaken[1].push(Frozen.of(["last"])))
+  expect refusal_of(nearly, [app, quiet], ["late"]) == ("late", :retired_with_events)
+}
+
+test "a new stage takes nothing over from a retired one that shares a copy's name" {
+  copies = Part { ..late, inputs: ["quiet"] }
+  lookalike = Part { ..copies, name: "late[0]", copies: 1 }
+  (before, after) = each((copies, lookalike), (lookalike, copies))
+
+  fitted = fit(checkpoint_of([quiet, before]), pipeline_of([quiet, after]), [before.name])
+  expect starts_in(fitted)[1] == ("late[0]", 0, "initial")
+
+  saved = checkpoint_of([quiet, before, Part { ..count, inputs: [before.name] }])
+  expect refusal_of(saved, [quiet, after, Part { ..count, inputs: [after.name] }], [before.name])
+    == ("count", :dropped_input("late[0]"))
+}
+
+test "retiring doesn't excuse a checkpoint that has been edited out of shape" {
+  var checkpoint = drained([app, quiet, late, count])
+  edit snapshots = checkpoint.snapshots
+  match each(0..2) {
+    0 => snapshots.push(snapshots[4])
+    else => snapshots[3].edit_value(stage => { stage.wiring.stream = "count" })
+  }
+
+  expect refusal_of(checkpoint, [app, quiet, late], ["count"]) is some((_, :inconsistent))
+}
+
 test "a refusal says what can't be resumed, and why" {
   expect "{Refusal { name: "count", reason: :dropped_input("app") }}"
     == "can't resume count: it has saved events from app, which it no longer reads"
+  expect "{Refusal { name: "late", reason: :retired_with_events }}"
+    == "can't resume late: it's retired, but has saved events that it hasn't processed"
 }
