@@ -65,6 +65,11 @@ pub fn run<S: Stage, In: Source of S.Event, E: Copy>(
 // Sources and stages are matched to it by name, and new ones start from their beginning. If any of
 // it would be lost or misplaced, this fails with a Refusal before anything runs.
 //
+// `retired` lists sources and stages that are gone on purpose, by the names that they were added
+// under. Their saved positions and states are thrown away. It's refused if the pipeline still has
+// one, or if there are saved events on their way to or from one, which there never are after a
+// stop.
+//
 // Once `stop` has been asked, each source begins one more read at most, and the stages work off
 // their backlogs. The run returns after releasing a checkpoint that has no events in flight.
 pub fn run_from<S: Stage, In: Source of S.Event, E: Copy>(
@@ -74,9 +79,11 @@ pub fn run_from<S: Stage, In: Source of S.Event, E: Copy>(
   options: Options = Options {},
   release: concurrent fn(Checkpoint<S>, [S.Output]) fails E,
   should_recover: fn(Crash) -> Bool,
+  retired: [Text] = [],
 ) -> Ending fails E | Refusal | Crash | tasks.CancelReason uses tasks, Clock {
+  resuming.check_retired(pipeline, retired)
   start = match take saved {
-    some(checkpoint) => some(resuming.fit(checkpoint, pipeline))
+    some(checkpoint) => some(resuming.fit(checkpoint, pipeline, retired))
     none => none
   }
 

@@ -16,12 +16,15 @@ pub type Mismatch =
   | changed_routing
   // It has saved events from the node with this name, which it no longer reads.
   | dropped_input(Text)
+  // It's retired, but the pipeline has a source or a stage that was added under its name.
+  | retired_but_present
   // It's retired, but has saved events, which nothing would ever process.
   | retired_with_events
   // No run could have made this checkpoint, so its caller has built or edited it.
   | inconsistent
 
-// A checkpoint doesn't fit a pipeline. The name is that of a source or a stage, and not of a copy.
+// A pipeline doesn't fit a checkpoint, or the list of what's retired. The name is that of a source
+// or a stage, and not of a copy.
 pub data Refusal { name: Text, reason: Mismatch }
 
 Refusal is Shown {
@@ -32,11 +35,21 @@ Refusal is Shown {
       :changed_copies => "its number of copies has changed"
       :changed_routing => "whether it's routed by key has changed"
       :dropped_input(sender) => "it has saved events from {sender}, which it no longer reads"
+      :retired_but_present => "it's retired, but the pipeline still has it"
       :retired_with_events => "it's retired, but has saved events that it hasn't processed"
       :inconsistent => "the checkpoint's parts don't agree with each other"
     }
 
     "can't resume {@name}: {why}"
+  }
+}
+
+// Refuses a pipeline that has something retired, which would lose its state at every restart.
+pub fn check_retired<S: Stage, In: Source of S.Event>(pipeline: Pipeline<In, S>, retired: [Text])
+    fails Refusal {
+  for node in pipeline.nodes {
+    name = node.wiring.stream
+    if retired.has(name) { fail Refusal { name, reason: :retired_but_present } }
   }
 }
 

@@ -237,9 +237,25 @@ test "retiring doesn't excuse a checkpoint that has been edited out of shape" {
   expect refusal_of(checkpoint, [app, quiet, late], ["count"]) is some((_, :inconsistent))
 }
 
+test "the first retired name that's still in the pipeline is refused, and a copy's name isn't" {
+  pipeline = pipeline_of([app, quiet, late, count])
+  check_retired(pipeline, ["late[0]", "unknown"])
+  expect check_retired(pipeline, ["app"]) fails Refusal {
+    name: "app",
+    reason: :retired_but_present,
+  }
+
+  expect check_retired(pipeline, ["count", "late"]) fails Refusal {
+    name: "late",
+    reason: :retired_but_present,
+  }
+}
+
 test "a refusal says what can't be resumed, and why" {
   expect "{Refusal { name: "count", reason: :dropped_input("app") }}"
     == "can't resume count: it has saved events from app, which it no longer reads"
+  expect "{Refusal { name: "late", reason: :retired_but_present }}"
+    == "can't resume late: it's retired, but the pipeline still has it"
   expect "{Refusal { name: "late", reason: :retired_with_events }}"
     == "can't resume late: it's retired, but has saved events that it hasn't processed"
 }

@@ -10,14 +10,21 @@ pub data History {
   releases: List<(Checkpoint<Step>, List<Int>)> = [],
   // A stage crashes when it would be the next to process this many in all.
   crash_at: Int? = none,
+  // The first stage to get an event while it has this state crashes too.
+  crash_in: Step? = none,
 }
 
 pub locked port Record = History { note_read, should_crash, note_release, get }
 
 fn History.note_read(edit self) { @read_count += 1 }
 
-fn History.should_crash(edit self) -> Bool {
+fn History.should_crash(edit self, state: Step) -> Bool {
   @processed_count += 1
+  if @crash_in == state {
+    @crash_in = none
+    return true
+  }
+
   @processed_count == @crash_at
 }
 
@@ -47,13 +54,14 @@ pub Orders is Source {
   }
 }
 
-pub type Step = keep_late | count(Int)
+pub type Step = keep_late | very_late | count(Int)
 
 pub Step is Stage {
   fn process(edit self, order: Order, edit downstream: Emitter<Order>) {
-    if Record.should_crash() { fail Fault { reason: "planned" } }
+    if Record.should_crash(self) { fail Fault { reason: "planned" } }
     match edit self {
       :keep_late => if order.minutes >= 40 { downstream.emit(order) }
+      :very_late => if order.minutes >= 45 { downstream.emit(order) }
       :count(total) => total += 1
     }
   }
