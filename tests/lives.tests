@@ -1,10 +1,11 @@
 // Runs one job through a generated series of processes, each of which is stopped or killed. All
-// that passes from one to the next is what a release has stored.
+// that passes from one to the next is what a release has stored. A process may also retire the
+// job's relay, and have another in its place.
 
 import sim
 import tasks
 
-import barriers { Checkpoint, Options, Pipeline, StopSwitch }
+import barriers { Checkpoint, Options, Pipeline, Refusal, StopSwitch }
 
 import ./helpers { CrashPlan, Crashes, Numbers, Probe, numbers }
 
@@ -32,8 +33,12 @@ type Call = Int where 1 <= it <= 40
 // after that has stored its checkpoint.
 type Fate = stopped(Lifetime) | killed(Lifetime) | killed_before(Few) | killed_after(Few) | spared
 
+type Relay = relay | forwarder
+
 data Life {
   fate: Fate,
+  // The other one is listed as retired.
+  relay: Relay,
   crashing_call: Call?,
   are_sources_swapped: Bool,
   are_inputs_swapped: Bool,
@@ -71,7 +76,7 @@ fn Life.pipeline(self) -> Pipeline<Numbers, Probe> {
 
   low = sources.get(0) else panic("it was added")
   high = sources.get(1000) else panic("it was added")
-  relay = pipeline.add_stage("relay", [low], Probe { delay: 2ms }, copies: 2)
+  relay = pipeline.add_stage(@relay.name, [low], Probe { delay: 2ms }, copies: 2)
   inputs = if @are_inputs_swapped { [high, relay] } else { [relay, high] }
   pipeline.add_stage(
     "collect",
@@ -85,8 +90,30 @@ fn Life.pipeline(self) -> Pipeline<Numbers, Probe> {
 
 data Killed {}
 
+fn Life.retired(self) -> Relay {
+  if @relay is :relay { :forwarder } else { :relay }
+}
+
+// Whether any saved event is on its way to or from a copy of this relay.
+fn has_events_at(checkpoint: Checkpoint<Probe>, relay: Relay) -> Bool {
+  checkpoint.snapshots.any(snapshot => any input, sender in snapshot.wiring.senders {
+    not snapshot.overtaken[input].is_empty()
+      and (snapshot.name.starts_with(relay.name) or sender.starts_with(relay.name))
+  })
+}
+
+// If the old relay can't be retired yet, the job goes on with it.
 fn Life.run(self) {
   saved = Store.get().sealed.map(sealed => Checkpoint<Probe>.from_bytes(sealed))
+  if saved is some(checkpoint) and has_events_at(checkpoint, @retired()) {
+    expect @run_from(saved) fails Refusal { reason: :retired_with_events | :dropped_input(_), .. }
+    Life { ..self, relay: @retired() }.run_from(saved)
+  } else {
+    @run_from(saved)
+  }
+}
+
+fn Life.run_from(self, saved: Checkpoint<Probe>?) {
   last_id = saved?.id else 0
   _ = barriers.run_from(
     @pipeline(),
@@ -99,6 +126,7 @@ fn Life.run(self) {
       if @fate is :killed_after(nth) and checkpoint.id == last_id + nth { fail Killed {} }
     },
     crash => crash.reason.starts_with("planned") and crash.checkpoint_id == Store.get().ids.size,
+    [@retired().name],
   )
 }
 
@@ -149,4 +177,37 @@ test "however a job is stopped, killed and resumed, its stored output has each e
   for key in 0..10 {
     expect states.map(probe => probe.seen.count(event => event % 10 == key)).sorted() == [0, 6]
   }
+}
+
+test "a relay that's killed with a backlog can be retired only after a stop, and nothing is lost" {
+  sim.set_max_delay(0ms)
+  before = Life {
+    fate: :killed_after(1),
+    relay: :relay,
+    crashing_call: none,
+    are_sources_swapped: false,
+    are_inputs_swapped: false,
+    interval: 1,
+    alignment_limit: 0,
+    channel_capacity: 4,
+    batch_size: 1,
+    max_threads: 4,
+    release_limit: none,
+  }
+
+  after = Life { ..before, fate: :spared, relay: :forwarder }
+  before.live()
+  with Stop = StopSwitch.new(), Crashes = CrashPlan {} {
+    expect after.run_from(last_stored()) fails Refusal {
+      name: "relay",
+      reason: :retired_with_events,
+    }
+  }
+
+  Life { ..before, fate: :stopped(0) }.live()
+  expect Store.get().output.size < 2 * count
+
+  after.live()
+  expect last_stored().snapshots[2].name == "forwarder[0]"
+  expect Store.get().output.sorted() == numbers(0, count) + numbers(1000, 1000 + count)
 }
