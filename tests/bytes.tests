@@ -14,7 +14,7 @@ import ./helpers { numbers }
 locked port Stop = StopSwitch
 
 // Keeps the output up to the first checkpoint that has overtaken events, and that one's bytes.
-locked port Store = Stored { keep_until_overtaken, add, get }
+locked port Store = Stored { keep_until_overtaken, keep, add, get }
 
 data Stored { output: List<Int> = [], sealed: List<u8> = [] }
 
@@ -24,6 +24,8 @@ fn Stored.keep_until_overtaken(edit self, checkpoint: Checkpoint<Echo>, output: 
   @add(output)
   if checkpoint.overtaken_count() > 0 { @sealed = checkpoint.to_bytes() }
 }
+
+fn Stored.keep(edit self, take sealed: List<u8>) { @sealed = sealed }
 
 fn Stored.add(edit self, output: [Int]) { @output.extend(output) }
 
@@ -197,6 +199,43 @@ test "a state or an event that the new program can't read is refused, and named"
 test "with no events saved, their type may change" {
   sealed = sample<Int, Int>(200, []).to_bytes()
   expect Checkpoint<Holder<Int, Text>>.from_bytes(sealed) == sample<Int, Text>(200, [])
+}
+
+type WithReport is Bytes = report(Text) | count(Int)
+type WithoutReport is Bytes = count(Int)
+
+// Returns the bytes of the last checkpoint of a run that has these stages.
+fn bytes_after(
+  stages: [(Text, WithReport)],
+  saved: Checkpoint<Holder<WithReport, Int>>?,
+  retired: [Text],
+) -> List<u8> {
+  var pipeline = Pipeline<Numbers, Holder<WithReport, Int>>.new()
+  source = pipeline.add_source("numbers", Numbers { count: 10 })
+  for (name, state) in stages {
+    pipeline.add_stage(name, [source], Holder<WithReport, Int> { state })
+  }
+
+  _ = barriers.run_from(
+    pipeline,
+    saved,
+    Stop,
+    Options {},
+    (checkpoint, _) => Store.keep(checkpoint.to_bytes()),
+    _ => false,
+    retired,
+  )
+  Store.get().sealed
+}
+
+test "a retired stage's state has to be readable for one deploy, and not after that" {
+  before = bytes_after([("report", :report("unread")), ("count", :count(7))], none, [])
+  expect Checkpoint<Holder<WithoutReport, Int>>.from_bytes(before) fails :unreadable_state("report")
+
+  saved = Checkpoint<Holder<WithReport, Int>>.from_bytes(before)
+  after = bytes_after([("count", :count(0))], saved, ["report"])
+  snapshots = Checkpoint<Holder<WithoutReport, Int>>.from_bytes(after).snapshots
+  expect snapshots.map(snapshot => snapshot.state?.state) == [none, WithoutReport.count(7)]
 }
 
 data Minutes is Bytes { delay: u8 }
