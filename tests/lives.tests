@@ -94,19 +94,29 @@ fn Life.retired(self) -> Relay {
   if @relay is :relay { :forwarder } else { :relay }
 }
 
-// Whether any saved event is on its way to or from a copy of this relay.
-fn has_events_at(checkpoint: Checkpoint<Probe>, relay: Relay) -> Bool {
-  checkpoint.snapshots.any(snapshot => any input, sender in snapshot.wiring.senders {
-    not snapshot.overtaken[input].is_empty()
-      and (snapshot.name.starts_with(relay.name) or sender.starts_with(relay.name))
-  })
+// Returns the refusal for the first saved event that's on its way to or from a copy of this relay.
+fn objection_to_retiring(checkpoint: Checkpoint<Probe>, relay: Relay) -> Refusal? {
+  for snapshot in checkpoint.snapshots {
+    for input, sender in snapshot.wiring.senders {
+      if snapshot.overtaken[input].is_empty() { continue }
+      if snapshot.name.starts_with(relay.name) {
+        return Refusal { name: relay.name, reason: :retired_with_events }
+      }
+
+      if sender.starts_with(relay.name) {
+        return Refusal { name: "collect", reason: :dropped_input(sender) }
+      }
+    }
+  }
+
+  none
 }
 
 // If the old relay can't be retired yet, the job goes on with it.
 fn Life.run(self) {
   saved = Store.get().sealed.map(sealed => Checkpoint<Probe>.from_bytes(sealed))
-  if saved is some(checkpoint) and has_events_at(checkpoint, @retired()) {
-    expect @run_from(saved) fails Refusal { reason: :retired_with_events | :dropped_input(_), .. }
+  if saved is some(checkpoint) and objection_to_retiring(checkpoint, @retired()) is some(expected) {
+    expect @run_from(saved) fails Refusal(refusal) and refusal == expected
     Life { ..self, relay: @retired() }.run_from(saved)
   } else {
     @run_from(saved)
