@@ -47,6 +47,8 @@ Refusal is Shown {
 // Refuses a pipeline that has something retired, which would lose its state at every restart.
 pub fn check_retired<S: Stage, In: Source of S.Event>(pipeline: Pipeline<In, S>, retired: [Text])
     fails Refusal {
+  claim fails == any node in pipeline.nodes { retired.has(node.wiring.stream) }
+
   for node in pipeline.nodes {
     name = node.wiring.stream
     if retired.has(name) { fail Refusal { name, reason: :retired_but_present } }
@@ -64,18 +66,27 @@ pub fn fit<S: Stage, In: Source of S.Event>(
     result.id == old checkpoint.id and result.snapshots.size == pipeline.nodes.size
   }
 
-  // A checkpoint that a run could have made is resumed just if each part has a node like its own.
+  // A checkpoint that a run could have made is resumed just if each part that isn't retired has a
+  // node like its own, and no saved event is on its way to or from a part that is.
   claim succeeds
-    == (is_whole(old checkpoint.snapshots, pipeline.nodes)
+    == (is_whole(old checkpoint.snapshots, pipeline.nodes, retired)
       and every saved in old checkpoint.snapshots {
-        any node in pipeline.nodes { is_like(node, saved.value) }
+        if retired.has(saved.wiring.stream) {
+          every batches in saved.overtaken { batches.is_empty() }
+        } else {
+          (any node in pipeline.nodes { is_like(node, saved.value) })
+            and every input, sender in saved.wiring.senders {
+              saved.overtaken[input].is_empty()
+                or remains(old checkpoint.snapshots, sender, retired)
+            }
+        }
       })
 
   // That node starts with all that was saved for it, and with nothing else.
   claim if succeeds {
     every saved in (old checkpoint).snapshots {
       every index, node in pipeline.nodes {
-        if node.name == saved.name {
+        if node.name == saved.name and not retired.has(saved.wiring.stream) {
           is_like(node, saved.value)
             and carries_on(result.snapshots[index].value, saved.value, node.wiring.senders)
         }
@@ -83,12 +94,29 @@ pub fn fit<S: Stage, In: Source of S.Event>(
     }
   }
 
-  // Any other node starts from its beginning.
+  // Any other node starts from its beginning, even if a retired part had its name.
   claim if succeeds {
     every index, node in pipeline.nodes {
-      if every saved in (old checkpoint).snapshots { saved.name != node.name } {
+      if not remains((old checkpoint).snapshots, node.name, retired) {
         is_at_beginning(result.snapshots[index].value, node)
       }
+    }
+  }
+
+  // Whatever is retired, no saved event is lost: a node of the same name starts with it.
+  claim if succeeds {
+    every saved in (old checkpoint).snapshots {
+      (every batches in saved.overtaken { batches.is_empty() })
+        or any index, node in pipeline.nodes {
+          node.name == saved.name and has_events_of(result.snapshots[index].value, saved.value)
+        }
+    }
+  }
+
+  // What a crash goes back to has the pipeline's parts, and no others.
+  claim if succeeds {
+    every index, node in pipeline.nodes {
+      result.snapshots[index].name == node.name and result.snapshots[index].wiring == node.wiring
     }
   }
 
@@ -125,16 +153,23 @@ pub fn fit<S: Stage, In: Source of S.Event>(
   }
 }
 
-// Whether the snapshots agree with each other, and leave out none of a saved stage's copies.
+// Whether the snapshots agree with each other, and leave out no copy of a stage that remains.
 spec fn is_whole<S: Stage, In: Source of S.Event>(
   snapshots: [Frozen<Snapshot<S>>],
   nodes: [Node<In, S>],
+  retired: [Text],
 ) -> Bool {
   (every at in 0..snapshots.size { agrees(snapshots, at) }) and every node in nodes {
-    if any saved in snapshots { saved.wiring.stream == node.wiring.stream } {
-      has_name(snapshots, node.name)
+    if not retired.has(node.wiring.stream)
+        and any saved in snapshots { saved.wiring.stream == node.wiring.stream } {
+      remains(snapshots, node.name, retired)
     }
   }
+}
+
+// Whether a source or a copy of this name was saved, and isn't retired.
+spec fn remains<S: Stage>(snapshots: [Frozen<Snapshot<S>>], name: Str, retired: [Text]) -> Bool {
+  any saved in snapshots { saved.name == name and not retired.has(saved.wiring.stream) }
 }
 
 spec fn has_name<S: Stage>(snapshots: [Frozen<Snapshot<S>>], name: Str) -> Bool {
@@ -193,6 +228,13 @@ spec fn carries_on<S: Stage>(start: Snapshot<S>, saved: Snapshot<S>, senders: [T
     }
 }
 
+// Whether each backlog that was saved is in one of the channels.
+spec fn has_events_of<S: Stage>(start: Snapshot<S>, saved: Snapshot<S>) -> Bool {
+  every batches in saved.overtaken {
+    batches.is_empty() or any kept in start.overtaken { identical(kept, batches) }
+  }
+}
+
 spec fn is_at_beginning<S: Stage, In: Source of S.Event>(
   start: Snapshot<S>,
   node: Node<In, S>,
@@ -235,7 +277,11 @@ fn mismatch<S: Stage, In: Source of S.Event>(
     every earlier in 0..index { nodes[earlier].name != node.name }
   }
 
-  claim (result is none) == any node in nodes { is_like(node, saved) }
+  claim (result is none)
+    == ((any node in nodes { is_like(node, saved) })
+      and every input, sender in saved.wiring.senders {
+        saved.overtaken[input].is_empty() or has_name(remaining, sender)
+      })
 
   before = saved.wiring
 
@@ -264,6 +310,7 @@ fn mismatch<S: Stage, In: Source of S.Event>(
 // Returns what a node that the checkpoint doesn't have starts from.
 fn fresh<S: Stage, In: Source of S.Event>(node: Node<In, S>) -> Snapshot<S> {
   claim is_at_beginning(result, node)
+  claim result.name == node.name and result.wiring == node.wiring
 
   start_of(node, 0, if node.role is :stage(initial) { Frozen.of(copy initial) } else { none })
 }
@@ -271,6 +318,8 @@ fn fresh<S: Stage, In: Source of S.Event>(node: Node<In, S>) -> Snapshot<S> {
 fn resumed<S: Stage, In: Source of S.Event>(saved: Snapshot<S>, node: Node<In, S>) -> Snapshot<S> {
   proved require has_distinct_inputs(saved)
   claim carries_on(result, saved, node.wiring.senders)
+  claim result.name == node.name and result.wiring == node.wiring
+  claim if is_like(node, saved) { has_events_of(result, saved) }
 
   var snapshot = start_of(node, saved.position, saved.state)
   for input, sender in node.wiring.senders {
