@@ -62,3 +62,80 @@ the stage has another live input.**
 - 1,500 crashes with 16 MB of state, in 71 MB of memory, and a stage that overflows its stack.
 - Bytes of empty records, optionals, NaN, a Map of a million keys, a record that's upgraded inside a
   variant, and a state of 2.2 GB.
+
+## 2027-01-08, a second look at the same code (5697df8)
+All of this was on real threads and four cores, with the default options unless it says otherwise.
+
+### Bugs
+**1. With much output, each checkpoint is about twice the last, until memory runs out, even though
+`release` returns at once.**
+- Input: `orders` is README.md's source, with an id in each order and 2 billion of them, all ready to
+  read, as in a backfill. Two copies of `alerts` read it. For each order of 40 minutes or more, they
+  push `"order {id} is {minutes} minutes late"` on a List, which `take_output` hands over and
+  empties. They have no other state. `release` only prints the number of lines.
+- Right answer: releases, pauses and memory level off, and nothing crashes. SPEC.md says that pauses
+  and checkpoints must stay small, and rule 7 that such a job reports no crash. README.md says to
+  allow memory for what the job makes in `release_limit`, which is under 20 million lines here.
+- What it did, with `STET_MEMORY=16G`: the first five releases had **3.6, 8.4, 17, 32 and 71 million
+  lines**. The fifth came 8 s after the fourth, with a pause of **3.1 s**. The job peaked at 14.7 GB,
+  and **crashed twice for lack of memory**. After a recovery, the growth began again.
+- With 2 GB it crashed 24 times. One, three and four copies ran out of memory too, and so did a
+  `release_limit` of 10 ms or zero. No line was lost or gained: the total was 400 million. With
+  alerts for only one order in 50, it stayed level, at 173 MB and a release every 100 ms.
+
+**2. A table that's kept in a `Frozen`, as README.md advises, takes minutes to change.**
+- Input: a stage keeps a million restaurants' promised times in a `Frozen<Map<Int, Int>>`, and looks
+  each order up in it. Of 10 million events, 30,000 in a row each change one entry, by `edit_value`.
+  So the table changes in one burst, and in 0.3% of the events.
+- Right answer: about a second. The same code takes 0.5 s in a plain loop that keeps a copy of the
+  state every 500,000 events. The same job takes 0.3 s with a plain Map. README.md says to keep
+  "tables that seldom change in a `Frozen`", and gives no cost for a change.
+- What it did: it took **163 s**, with up to 8 s between releases. With 1,000 changes it took 5 s.
+  That's about 5 ms for each entry, and not for each checkpoint. The counts were right.
+
+**3. The first source doesn't have a thread of its own, so the caller's other tasks stop the job.**
+- Input: one source, which gives an order a millisecond, and one stage. The run is the first function
+  of `tasks.cancel_when`, as in demo/durable.stet. The second computes for 3 s, as a report might.
+- Right answer: a release every 100 ms, since README.md says that each source has its own thread.
+- What it did: **nothing was read or released for those 3 s**. It goes the other way too. Beside a
+  first source that computes for 1 s in each read, a task that sleeps 400 ms first woke after 2 s.
+  When that source was added second, the task woke on time.
+
+**4. A crash does undo a source's end, so a job that has finished can return `:stopped`.**
+- Input: `count` reads 20 million orders, and sleeps 1 ms at each 32nd of the last 25,000.
+  Checkpoint 1 has the source as ended, and 23,808 saved events. `count` crashes once after
+  checkpoint 1 and once after checkpoint 2, and a stop is asked for at the second crash.
+- Right answer: `:finished`, as it is with just one crash. The source said `:ended` in this run, and
+  NOTES.md says that a crash doesn't undo an end that's in the checkpoint which it goes back to.
+- What it did: checkpoint 2 had the source as live again, and the run returned **`:stopped`**, with
+  all 20 million counted. The harm is small: a caller would restart a job that has nothing left.
+
+### For the owner to decide
+- **A backfill makes a live feed's counts over a minute late.** `count` takes 20 us an event, and
+  reads `app`, with an order a millisecond, and `history`, with 6 million that are ready. `app` needs
+  2% of its time, but got 53 orders a second through, and fell **76 s** behind before it caught up
+  and began to slip again. NOTES.md does say that inputs take turns a batch at a time, but `app`'s
+  batches have one order and `history`'s have 1,024. Adding a source on a deploy leads to just this.
+- **Output also piles up while one source waits in a read,** and `release_limit` doesn't hold the
+  others. With reads of 1.5 s in one source, another's output took 5.0 GB, and not 1.1 GB.
+- **Bytes don't share a `Frozen` table.** Sixteen copies with one table made 95 MB of bytes for a
+  checkpoint, and not 6 MB. Reading them back took 670 MB of memory, and not 80 MB.
+- **Two processes can resume from one store,** as when deploys overlap. Two of demo/durable.stet on
+  one file both finished, and stored 50 checkpoint numbers twice. README.md's limits don't say that
+  the store has to prevent this.
+- Twelve zones with the keys 1000, 2000 and so on all went to the first of two copies.
+- With 256 open files allowed, a stage of 128 copies ends the process at its start, and one of 120
+  runs. With 1,024, the most threads fit.
+
+### What else I tried, and found right
+- A user's project that adds the package, reads its orders from a file, routes by key, and goes
+  through `stet accept` and `stet release`. It resumed after the file grew. A renamed field of its
+  state was caught by `stet check`, and without saved/ by `from_bytes`.
+- 5,000 runs that were cut off by a deadline at a random time, during crashes and waits. Each failed
+  with `:timed_out` within 2 ms, and released no state with an event half handled.
+- 195,000 crashes and 790,000 checkpoints in one run, with an exact count, in 3 MB of memory. Also
+  1,000 real panics just after a `Frozen` in the state was edited, and a stop from `should_recover`.
+- A state that's a chain of 3 million boxes, and one that outgrows the memory limit, which is a
+  crash and builds a streak. With a Map of 2 million texts, the stage stopped for just its pauses.
+- One CPU, `STET_CORES=1`, and an idle job, which takes under 1% of a core.
+- demo/durable.stet with a file that's empty, cut short or a link to nothing. It refuses each.
