@@ -1,10 +1,7 @@
 # Notes
 
 ## Open questions
-- May a retired stage's saved events be thrown away, if nothing that remains was downstream of it?
-  The owner has allowed only its position and state to go, and rule 11 keeps every saved event. So
-  for now any retired stage with saved events is refused, and the job has to be stopped first. For a
-  filter, that's needed in any case, or the counts behind it would miss those orders.
+None.
 
 ## Rules that must always hold
 1. No order is counted twice, and none is missed, however often stages crash.
