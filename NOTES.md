@@ -31,6 +31,7 @@ None.
     one more read at most, recoveries included.
 14. Only what's listed is retired. Any other saved source or stage that's missing is refused, and
     each one that remains goes on from its own position and state.
+15. A resumed job never misses or repeats a saved event in a stage that remains.
 
 ## Other rules
 - Alignment begins when a checkpoint's first marker enters one of the stage's channels, even behind
@@ -81,8 +82,11 @@ None.
 - A refusal names a stage as it was added, and not one of its copies. If there are several reasons,
   it gives the first, in the order that the saved pipeline was built. But a retired name that's still
   in the pipeline comes before those, and of several, it's the first that was added.
-- A checkpoint that no run could have made, such as one that's been given a snapshot twice, is
-  refused too, even if the fault is in a part that's retired.
+  `:rerouted_events` comes after all of them.
+- Routes are compared for each stage that has saved events, so one's loss isn't made up for by
+  another's gain. What the stages along a route do with an event isn't looked at.
+- A checkpoint that no run could have made, such as one that's been given a snapshot twice, or a
+  stage before its input, is refused too, even if the fault is in a part that's retired.
 - A new source or stage takes nothing over from a retired one, even if one of them is named like a
   copy of the other, as in "count[0]".
 - A pipeline can't be empty, even if all that was saved is retired. That's a mistake, and panics.

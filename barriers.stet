@@ -63,7 +63,7 @@ pub fn run<S: Stage, In: Source of S.Event, E: Copy>(
 // earlier run released, and it isn't released again.
 //
 // Sources and stages are matched to it by name, and new ones start from their beginning. If any of
-// it would be lost or misplaced, this fails with a Refusal before anything runs.
+// it would be lost, repeated or misplaced, this fails with a Refusal before anything runs.
 //
 // `retired` lists sources and stages that are gone on purpose, by the names that they were added
 // under. Their saved positions and states are thrown away. It's refused if the pipeline still has
@@ -83,7 +83,11 @@ pub fn run_from<S: Stage, In: Source of S.Event, E: Copy>(
 ) -> Ending fails E | Refusal | Crash | tasks.CancelReason uses tasks, Clock {
   resuming.check_retired(pipeline, retired)
   start = match take saved {
-    some(checkpoint) => some(resuming.fit(checkpoint, pipeline, retired))
+    some(checkpoint) => {
+      fitted = resuming.fit(checkpoint, pipeline, retired)
+      resuming.check_routes(checkpoint.snapshots, pipeline, retired)
+      some(fitted)
+    }
     none => none
   }
 

@@ -5,6 +5,7 @@ import ./channel { Batch }
 import ./checkpoint { Checkpoint, Snapshot }
 import ./inbox { Alignment }
 import ./pipeline { Node, Pipeline, Source, Stage }
+import ./routes { Layout, Remaining }
 
 // Why a saved source or stage can't be resumed.
 pub type Mismatch =
@@ -20,6 +21,9 @@ pub type Mismatch =
   | retired_but_present
   // It's retired, but has saved events, which nothing would ever process.
   | retired_with_events
+  // Saved events would reach it by more or fewer routes than before, so it would miss or repeat
+  // them.
+  | rerouted_events
   // No run could have made this checkpoint, so its caller has built or edited it.
   | inconsistent
 
@@ -37,6 +41,7 @@ Refusal is Shown {
       :dropped_input(sender) => "it has saved events from {sender}, which it no longer reads"
       :retired_but_present => "it's retired, but the pipeline still has it"
       :retired_with_events => "it's retired, but has saved events that it hasn't processed"
+      :rerouted_events => "saved events would now reach it by more or fewer routes"
       :inconsistent => "the checkpoint's parts don't agree with each other"
     }
 
@@ -150,6 +155,38 @@ pub fn fit<S: Stage, In: Source of S.Event>(
       some(at) => resumed(remaining[at].value, node)
       none => fresh(node)
     })),
+  }
+}
+
+// Refuses a pipeline in which a stage that remains would miss or repeat the events that are saved
+// further upstream. The snapshots have to be ones that `fit` accepts.
+pub fn check_routes<S: Stage, In: Source of S.Event>(
+  snapshots: [Frozen<Snapshot<S>>],
+  pipeline: Pipeline<In, S>,
+  retired: [Text],
+) fails Refusal {
+  var before = Layout.new(), after = Layout.new(), has_events = Map<Text, Bool>()
+  for saved in snapshots {
+    name = saved.wiring.stream
+    if not before.add(saved.name, saved.wiring) { fail Refusal { name, reason: :inconsistent } }
+    if retired.has(name) { continue }
+
+    edit any_copy_has = has_events.get_or_insert(name, false)
+    if saved.overtaken_count() > 0 { any_copy_has = true }
+  }
+
+  for node in pipeline.nodes {
+    if not after.add(node.name, node.wiring) { panic("a stage reads only what came before it") }
+  }
+
+  stages = has_events.map((name, has) => Remaining {
+    before: before.place_of(name),
+    after: after.place_of(name),
+    has_events: has,
+  })
+
+  if routes.find_rerouted(stages, before, after) is some(at) {
+    fail Refusal { name: has_events.keys()[at], reason: :rerouted_events }
   }
 }
 

@@ -104,7 +104,10 @@ fn refusal_of(
   parts: [Part],
   retired: [Text] = [],
 ) -> (Text, Mismatch)? {
-  _ = fit(checkpoint, pipeline_of(parts), retired) catch refusal {
+  {
+    _ = fit(checkpoint, pipeline_of(parts), retired)
+    check_routes(checkpoint.snapshots, pipeline_of(parts), retired)
+  } catch refusal {
     return (refusal.name, refusal.reason)
   }
 
@@ -147,13 +150,14 @@ test "a checkpoint that has been edited out of shape is refused" {
   parts = [app, quiet, late]
   var checkpoint = checkpoint_of(parts)
   edit snapshots = checkpoint.snapshots
-  match each(0..7) {
+  match each(0..8) {
     0 => snapshots.push(snapshots[0])
     1 => _ = snapshots.remove(0)
     2 => _ = snapshots.remove(3)
     3 => snapshots[0].edit_value(source => source.overtaken[0].push(Frozen.of(["stray"])))
     4 => snapshots[2].edit_value(stage => stage.overtaken.truncate(1))
     5 => snapshots[2].edit_value(stage => { stage.wiring.senders[1] = "app" })
+    6 => snapshots.swap(0, 2)
     else => snapshots[2].edit_value(stage => { stage.name = "late[2]" })
   }
 
@@ -251,6 +255,49 @@ test "the first retired name that's still in the pipeline is refused, and a copy
   }
 }
 
+// Returns a checkpoint that has a saved event for just these copies, in their first channels.
+fn with_events_for(parts: [Part], copies: [Str]) -> Checkpoint<Label> {
+  var checkpoint = drained(parts)
+  for edit snapshot in checkpoint.snapshots {
+    if copies.has(snapshot.name) {
+      snapshot.edit_value(saved => saved.overtaken[0].push(Frozen.of(["saved"])))
+    }
+  }
+
+  checkpoint
+}
+
+fn reading(name: Str, inputs: [Str]) -> Part { Part { name, inputs: copy inputs } }
+
+test "of the stages that any copy's events would reach differently, the first saved is named" {
+  other = reading("other", ["app"])
+  saved = [app, quiet, late, other, reading("first", ["other"]), reading("second", ["late"])]
+  moved = [app, quiet, late, other, reading("second", ["app"]), reading("first", ["app"])]
+  expect refusal_of(with_events_for(saved, ["late[1]", "other"]), moved)
+    == ("first", :rerouted_events)
+  expect refusal_of(with_events_for(saved, ["late[1]"]), moved) == ("second", :rerouted_events)
+  expect refusal_of(with_events_for(saved, []), moved) is none
+}
+
+test "a route that one stage's events lose isn't made up for by one that another's gain" {
+  stages = [app, reading("left", ["app"]), reading("right", ["app"])]
+  saved = with_events_for(stages + [reading("count", ["left"])], ["left", "right"])
+  expect refusal_of(saved, stages + [reading("count", ["right"])]) == ("count", :rerouted_events)
+}
+
+test "routes are counted exactly, even if there are too many for an Int" {
+  names = List.filled_by(200, at => "stage {at}")
+  var ladder = [app, reading(names[0], ["app"]), reading(names[1], [names[0]])].map(part => part)
+  for at in 2..200 {
+    ladder.push(reading(names[at], [names[at - 1], names[at - 2]]))
+  }
+
+  saved = with_events_for(ladder + [reading("count", [names[199]])], [names[0]])
+  expect refusal_of(saved, ladder + [reading("count", [names[198], names[197]])]) is none
+  expect refusal_of(saved, ladder + [reading("count", [names[199], names[0]])])
+    == ("count", :rerouted_events)
+}
+
 test "a refusal says what can't be resumed, and why" {
   expect "{Refusal { name: "count", reason: :dropped_input("app") }}"
     == "can't resume count: it has saved events from app, which it no longer reads"
@@ -258,4 +305,6 @@ test "a refusal says what can't be resumed, and why" {
     == "can't resume late: it's retired, but the pipeline still has it"
   expect "{Refusal { name: "late", reason: :retired_with_events }}"
     == "can't resume late: it's retired, but has saved events that it hasn't processed"
+  expect "{Refusal { name: "count", reason: :rerouted_events }}"
+    == "can't resume count: saved events would now reach it by more or fewer routes"
 }

@@ -118,7 +118,7 @@ fn outcome_of(before: [Filter], fate: Fate, after: [Filter]) -> Outcome {
       should_recover: _ => false,
       retired: gone.map(filter => Text(filter.name)),
     ) catch Refusal(refusal) {
-      expect Record.get() == History {}
+      expect refusal.reason is :rerouted_events and Record.get() == History {}
       return :refused(refusal.name)
     }
 
@@ -150,4 +150,19 @@ test "two routes in place of one are refused" {
   expect outcome_of(before, :killed, [keep_late, better]) == :refused("count")
   expect outcome_of(before, :killed, [keep_late, Filter { ..better, inputs: ["orders"] }])
     == :counted(20_000)
+}
+
+test "any other refusal comes first, even of a later stage" {
+  saved = checkpoint_of([keep_late, better], :killed)
+  pipeline = pipeline_of([Filter { ..keep_late, inputs: ["orders"] }])
+  with Record = History {}, Stop = StopSwitch.new() {
+    expect barriers.run_from(
+      pipeline,
+      saved,
+      Stop,
+      Options {},
+      (_, _) => {},
+      _ => false,
+    ) fails Refusal { name: "better", reason: :missing }
+  }
 }
