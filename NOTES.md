@@ -32,6 +32,7 @@ None.
 14. Only what's listed is retired. Any other saved source or stage that's missing is refused, and
     each one that remains goes on from its own position and state.
 15. A resumed job never misses or repeats a saved event in a stage that remains.
+16. Waiting output doesn't grow from one checkpoint to the next without end.
 
 ## Other rules
 - Alignment begins when a checkpoint's first marker enters one of the stage's channels, even behind
@@ -46,9 +47,12 @@ None.
   stops, and nobody is told. A source is trusted to give the same events when it's replayed.
 - Once a call of `release` has lasted for `release_limit`, waiting or computing, no source begins a
   read until it returns. A read that's under way finishes, and stages go on with what they have.
-  Shorter releases hold nobody up. The limit may be zero or `forever`, but not negative.
+  Shorter releases hold no source. The limit may be zero or `forever`, but not negative.
 - A source that was held makes one read before it takes the next marker, so that a series of slow
   releases can't stop it for good.
+- A stage with much output is paced whatever `release_limit` is. It gets at least one batch between
+  two checkpoints, and is never held from the start of a checkpoint until it has saved. Its pace
+  starts afresh after a recovery.
 - A calm spell ends every streak. There has been one when a checkpoint completes that began at least
   `forget_crashes_after` after the latest return of `should_recover`. Getting further ends a node's
   own streak, and with `forever` nothing else does. Zero or less is refused.

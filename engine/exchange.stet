@@ -25,6 +25,11 @@ pub fn next_step<Event: Copy + Owned>(node: Size, has_room: Bool) -> Step<Event>
   wake(Exchange<Event>.next_step(node, has_room))
 }
 
+// Lets a stage that has been held go on, and keeps it from being held until it has saved.
+pub fn note_checkpoint_began<Event: Copy + Owned>(node: Size) {
+  if Exchange<Event>.note_checkpoint_began(node) is some(waiter) { waiter.wake_all() }
+}
+
 // An operation's result, and the node that may have been waiting for it.
 pub data Waking<T: Owned> { value: T, waiter: Notify? }
 
@@ -41,11 +46,23 @@ pub port Exchange<Event: Copy + Owned> {
   next_step(node: Int, has_room: Bool) -> Waking<Step<Event>>
   turn(node: Int) -> Size
 
+  // A stage that has made enough output is given no batches until the next checkpoint begins.
+  hold(node: Int)
+  note_checkpoint_began(node: Int) -> Notify?
+
   // These are for the nodes that share a thread.
   deadline(node: Int, now: MonotonicTime) -> MonotonicTime
   is_busy(node: Int) -> Bool
   set_busy(node: Int, is_busy: Bool)
 }
+
+// Whether a stage is being kept from making more output.
+type Hold =
+  | free
+  | held
+  // A checkpoint has begun, and the stage hasn't saved. Holding it now could keep the stages before
+  // it from ever reaching their markers.
+  | exempt
 
 pub locked type LockedInbox<Event: Copy + Owned> {
   inbox: Inbox<Event>,
@@ -55,6 +72,7 @@ pub locked type LockedInbox<Event: Copy + Owned> {
   senders: List<Notify>,
   // Whether a node that shares its thread is in the middle of a batch.
   is_in_batch: Bool = false,
+  hold_state: Hold = :free,
 }
   claim @flow.input_count() == @inbox.channels.size
 
@@ -116,13 +134,16 @@ pub LockedInbox<Event> is Exchange<Event> {
 
   fn next_step(edit self, _node: Int, has_room: Bool) -> Waking<Step<Event>> {
     now = Clock.monotonic()
-    var step = @inbox.next(now, has_room), waiter: Notify? = none
+    may_work = has_room and @hold_state is not :held
+    var step = @inbox.next(now, may_work), waiter: Notify? = none
     if step is :process(input, batch) {
       @flow.resize(batch.size, now)
       if @flow.note_taken(input, @inbox.channels[input].load()) { waiter = @senders[input] }
-    } else if has_room and step is :wait(time) {
+    } else if may_work and step is :wait(time) {
       step = :wait(min(time, @flow.note_starved()))
     } else if step is :save(_) {
+      @hold_state = :free
+
       // The other nodes on its thread may be waiting for this.
       waiter = @receiver
     }
@@ -131,6 +152,14 @@ pub LockedInbox<Event> is Exchange<Event> {
   }
 
   fn turn(self, _node: Int) -> Size { @inbox.turn }
+
+  fn hold(edit self, _node: Int) {
+    if @hold_state is :free { @hold_state = :held }
+  }
+
+  fn note_checkpoint_began(edit self, _node: Int) -> Notify? {
+    if replace(edit @hold_state, :exempt) is :held { @receiver } else { none }
+  }
 
   fn deadline(self, _node: Int, now: MonotonicTime) -> MonotonicTime { @inbox.deadline(now) }
 

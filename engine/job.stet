@@ -166,6 +166,7 @@ fn run_node<S: Stage, In: Source of S.Event>(
       job.nodes[index],
       index,
       job.options.batch_size,
+      job.options.interval,
       job.node_changed[index],
       neighbors,
       is_stopping,
@@ -226,9 +227,7 @@ fn Job.coordinate<In: Source, S: Stage, E>(
   while tasks.yield_now() {
     @coordinator_changed.watch(watch => {
       match Control<S>.next_duty(is_stopping()) {
-        :start_checkpoint => for index, node in @nodes {
-          if node.role is :source(_) { exchange.send_marker<S.Event>(index, 0) }
-        }
+        :start_checkpoint => @start_checkpoint()
         :release(checkpoint, output) => {
           Brake.note_began()
           release(checkpoint, output)
@@ -242,4 +241,15 @@ fn Job.coordinate<In: Source, S: Stage, E>(
   }
 
   fail tasks.cancel_reason() else panic("only a cancel ends the loop")
+}
+
+fn Job.start_checkpoint(self) {
+  // Every stage has to hear of it before any marker can make one save.
+  for index, node in @nodes {
+    if node.role is :stage(_) { exchange.note_checkpoint_began<S.Event>(index) }
+  }
+
+  for index, node in @nodes {
+    if node.role is :source(_) { exchange.send_marker<S.Event>(index, 0) }
+  }
 }

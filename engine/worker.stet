@@ -15,6 +15,7 @@ import ./freezer { Freezer }
 import ./inbox { Alignment, Step }
 import ./ledger { Report }
 import ./neighbors { Neighbor, Neighbors }
+import ./pace { Handover, Pace }
 import ./pipeline { Fault, Node, Outlet, Source, Stage, Wiring }
 
 // A batch is still in the cache of the core that made it, so it's fetched this many events ahead.
@@ -49,6 +50,7 @@ pub fn run<S: Stage, In: Source of S.Event>(
   node: Node<In, S>,
   index: Size,
   batch_size: Positive,
+  interval: Duration,
   changed: Notify,
   take neighbors: List<Neighbor>,
   is_stopping: nonblocking fn() -> Bool,
@@ -76,27 +78,36 @@ pub fn run<S: Stage, In: Source of S.Event>(
         copy initial
       }
 
-      worker.run_stage(stage, changed)
+      worker.run_stage(stage, interval, changed)
     }
   }
 }
 
-fn Worker.run_stage(edit self, take stage: S, changed: Notify) {
+fn Worker.run_stage(edit self, take stage: S, interval: Duration, changed: Notify) {
   Control<S>.note_node_started()
 
-  var flush_by = MonotonicTime.distant_past()
+  var pace = Pace.new(interval, @wiring.copies), flush_by = MonotonicTime.distant_past()
   while @wait_for_turn() {
     changed.watch(watch => {
       match take @next_step() {
         :process(_, batch) => {
+          start = Clock.monotonic()
           @neighbors.while_busy(() => process_all(edit stage, batch.value, edit @emitter))
           @position += batch.size
-          @send_due()
+
+          now = Clock.monotonic()
+          @send_due(now)
+          if pace.note_batch(now - start, now) { Exchange<S.Event>.hold(@index) }
         }
-        :save(alignment) => @save(alignment, () => {
-          output = stage.take_output()
-          (some(Freezer<S>.freeze(stage)), output)
-        })
+        :save(alignment) => {
+          var handover = Handover {}
+          @save(alignment, () => {
+            output = hand_over(edit stage, edit handover)
+            (some(Freezer<S>.freeze(stage)), output)
+          })
+
+          pace.note_save(handover, Clock.monotonic())
+        }
         :report(overtaken) => @report(overtaken)
         :wait(time) => {
           now = Clock.monotonic()
@@ -117,6 +128,23 @@ fn process_all<S: Stage>(edit stage: S, events: [S.Event], edit emitter: Emitter
     events.prefetch(at + prefetch_distance)
     stage.process(event, edit emitter)
   }
+}
+
+// Takes a stage's output, and notes in `handover` how long that took.
+fn hand_over<S: Stage>(edit stage: S, edit handover: Handover) -> Frozen<List<S.Output>> {
+  start = Clock.monotonic()
+  taken = stage.take_output()
+  taken_at = Clock.monotonic()
+
+  // Freezing copies the output out of this node's heap, which is part of the pause.
+  output = Frozen.of(taken)
+  handover = Handover {
+    is_empty: output.is_empty(),
+    take_time: taken_at - start,
+    copy_time: Clock.monotonic() - taken_at,
+  }
+
+  output
 }
 
 // A source's inbox has one channel, which brings only the coordinator's markers.
@@ -145,7 +173,7 @@ fn Worker.run_source<S: Stage, In: Source of S.Event>(
         :save(alignment) => {
           is_stopped = is_live and is_stopping()
           if is_stopped and ended_at == @position { is_live = false }
-          @save(alignment, () => (none, []), is_live, is_live and is_stopped)
+          @save(alignment, () => (none, Frozen.of([])), is_live, is_live and is_stopped)
         }
         :report(overtaken) => @report(overtaken)
         :wait(_) => {
@@ -203,7 +231,7 @@ fn Worker.pass_on(edit self, take events: List<S.Event>, limit: Positive) {
 
   @position += events.size
   @emitter.emit_all(events)
-  @send_due()
+  @send_due(Clock.monotonic())
 }
 
 // Sends the marker on, and then keeps the state and the output that `capture` returns. The marker
@@ -211,7 +239,7 @@ fn Worker.pass_on(edit self, take events: List<S.Event>, limit: Positive) {
 fn Worker.save(
   edit self,
   alignment: Alignment,
-  capture: fn() -> (Frozen<S>?, List<S.Output>) fails Fault,
+  capture: fn() -> (Frozen<S>?, Frozen<List<S.Output>>) fails Fault,
   is_live_source: Bool = false,
   is_stopped_source: Bool = false,
 ) {
@@ -221,9 +249,7 @@ fn Worker.save(
   @flush()
   for outlet in @outlets { exchange.send_marker<S.Event>(outlet.node, outlet.input) }
 
-  // Freezing copies the output out of this node's heap, which is part of the pause.
-  (state, handed_over) = capture()
-  output = Frozen.of(handed_over)
+  (state, output) = capture()
   pause = Clock.monotonic() - start
   part = Snapshot<S> {
     name: @name,
@@ -249,8 +275,7 @@ fn Worker.report(edit self, take overtaken: List<List<Batch<S.Event>>>) {
 
 // Sends the finished batches, and the others too if they're filling slowly. A node that's never
 // idle would otherwise keep those, and its readers would get all their work just ahead of a marker.
-fn Worker.send_due(edit self) {
-  now = Clock.monotonic()
+fn Worker.send_due(edit self, now: MonotonicTime) {
   @send_ready(now)
   if now - @last_sent >= longest_hold { @flush() }
 }

@@ -48,7 +48,7 @@ test "a stage sends its events and its marker before it copies its state, and ti
     _ = exchange.send<Int>(0, 0, Frozen.of([7]))
     exchange.send_marker<Int>(0, 0)
     start = Clock.monotonic()
-    _ = tasks.limit_waits(100ms, () => run(node, 0, 4, Notify.new(), [], () => false))
+    _ = tasks.limit_waits(100ms, () => run(node, 0, 4, 1s, Notify.new(), [], () => false))
 
     expect Control<Relay>.next_duty(false) is :release(checkpoint, _)
       and checkpoint.snapshots[0].pause == 30ms

@@ -17,13 +17,14 @@ Numbers is Source {
   }
 }
 
-// Passes its events on. Each gives an item of output, which takes `item_time` to hand over.
-type Alerts { item_time: Duration, items: List<Int> = [] }
+// Passes its events on. Each gives its number as an item of output, which takes `item_time` to hand
+// over.
+type Alerts { number: Int, item_time: Duration, items: List<Int> = [] }
 
 Alerts is Stage {
   fn process(edit self, event: Int, edit downstream: Emitter<Int>) {
     sim.block_core(event_time)
-    @items.push(event)
+    @items.push(@number)
     downstream.emit(event)
   }
 
@@ -33,15 +34,15 @@ Alerts is Stage {
   }
 }
 
-locked port Releases = SizeLog { add, all }
+locked port Releases = OutputLog { add, all }
 
-type SizeLog { sizes: List<Int> = [] }
+type OutputLog { outputs: List<List<Int>> = [] }
 
-fn SizeLog.add(edit self, size: Int) { @sizes.push(size) }
+fn OutputLog.add(edit self, items: [Int]) { @outputs.push(copy items) }
 
-fn SizeLog.all(self) -> List<Int> { @sizes }
+fn OutputLog.all(self) -> List<List<Int>> { @outputs }
 
-with Releases = SizeLog {}
+with Releases = OutputLog {}
 
 type Few = Int where 1 <= it <= 3
 type Cost = Int where 0 <= it <= 4
@@ -66,7 +67,7 @@ test "however long output takes to hand over and to release, releases level off,
       pipeline.add_source("numbers {at}", Numbers { count })
     }
 
-    alerts = Alerts { item_time: shape.cost * event_time }
+    alerts = Alerts { number: at, item_time: shape.cost * event_time }
     last = pipeline.add_stage("alerts {at}", [input], alerts, shape.copies)
   }
 
@@ -82,13 +83,48 @@ test "however long output takes to hand over and to release, releases level off,
     options,
     (_, items) => {
       _ = tasks.sleep(items.size * release_cost * 1ms)
-      Releases.add(items.size)
+      Releases.add(items)
     },
     _ => false,
   )
 
-  // No copy makes output for much more than a second.
-  most = shapes.sum(shape => shape.copies) * (1500ms / event_time)
-  expect Releases.all().all(size => size <= most)
-  expect Releases.all().sum() == shapes.size * count
+  for at, shape in shapes {
+    sizes = Releases.all().map(items => items.count(item => item == at))
+    expect sizes.sum() == count
+
+    // No copy makes output for much more than a second, unless it costs nothing.
+    if shape.cost > 0 {
+      expect sizes.all(size => size <= shape.copies * (1500ms / event_time))
+    }
+  }
+}
+
+// Takes `take_time` to give one item of output, or none.
+type Summary { take_time: Duration, has_output: Bool }
+
+Summary is Stage {
+  fn process(edit self, _event: Int, edit _downstream: Emitter<Int>) { sim.block_core(event_time) }
+
+  fn take_output(edit self) -> List<Int> {
+    sim.block_core(@take_time)
+    if @has_output { [0] } else { [] }
+  }
+}
+
+fn time_of(summary: Summary, release_time: Duration) -> Duration {
+  sim.set_max_delay(0ms)
+  var pipeline = Pipeline<Numbers, Summary>.new()
+  pipeline.add_stage("summary", [pipeline.add_source("numbers", Numbers { count: 500 })], summary)
+
+  start = Clock.monotonic()
+  options = Options { channel_capacity: 4, batch_size: 2 }
+  barriers.run(pipeline, options, (_, _) => { _ = tasks.sleep(release_time) }, _ => false)
+  Clock.monotonic() - start
+}
+
+test "a job with little output is as fast as one with none, even with slow saves and releases" {
+  take_time = each(0ms, 5ms, 900ms)
+  release_time = each(0ms, 900ms)
+  expect time_of(Summary { take_time, has_output: true }, release_time)
+    == time_of(Summary { take_time, has_output: false }, release_time)
 }

@@ -1,0 +1,36 @@
+fn at(time: Duration) -> MonotonicTime { MonotonicTime.distant_past() + time }
+
+// Returns how long a stage that's never idle works after this handover, up to a minute.
+fn work_after(worked: Duration, handover: Handover, copies: Int = 1) -> Duration {
+  var pace = Pace.new(10ms, copies), time = 1ms
+  expect not pace.note_batch(worked, at(1h))
+  pace.note_save(handover, at(1h))
+  while time < 1m and not pace.note_batch(1ms, at(1h + time)) { time += 1ms }
+  time
+}
+
+fn copied_in(copy_time: Duration) -> Handover { Handover { is_empty: false, copy_time } }
+
+test "a stage works for as long as makes 50 ms of copying, among all its copies" {
+  expect work_after(200ms, copied_in(100ms)) == 100ms
+  expect work_after(200ms, copied_in(10ms)) == 1s
+  expect work_after(200ms, copied_in(10ms), copies: 4) == 250ms
+}
+
+test "output that doesn't shrink with the work still leaves time to work" {
+  expect work_after(1ms, copied_in(1s)) == 50ms
+  expect work_after(1ms, copied_in(1s), copies: 50) == 10ms
+  expect work_after(1ms, Handover { is_empty: false, take_time: 5s }) == 1s
+}
+
+test "a stage with little output, or none, is never held" {
+  expect work_after(0s, copied_in(999us)) == 1m
+  expect work_after(0s, Handover { is_empty: true, take_time: 5s, copy_time: 5s }) == 1m
+}
+
+test "time that a stage spends idle doesn't count against it" {
+  var pace = Pace.new(10ms, 1)
+  pace.note_save(copied_in(1s), at(0s))
+  expect not pace.note_batch(49ms, at(1h))
+  expect pace.note_batch(1ms, at(1h))
+}
