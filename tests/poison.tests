@@ -1,0 +1,97 @@
+// Checks the streaks of a stage that has several sources, one of which is slow to replay. Time is
+// simulated, so the figures are exact.
+
+import sim
+import tasks
+
+import barriers { Crash, Emitter, Fault, Options, Pipeline, Source, Stage, Supply }
+
+data Order { feed: Int, number: Int }
+
+// What a recovery doesn't undo.
+locked port World = Outside { wait_for_page, is_first_time }
+
+type Outside { next_pages: Map<Int, MonotonicTime> = Map(), seen: Set<Order> = Set() }
+
+// Returns how long a feed has to wait for its next page. If that's none, it has been given one.
+fn Outside.wait_for_page(edit self, feed: Int, gap: Duration) -> Duration? {
+  now = Clock.monotonic()
+  if @next_pages.get(feed) is some(time) and now < time { return time - now }
+  @next_pages[feed] = now + gap
+  none
+}
+
+fn Outside.is_first_time(edit self, order: Order) -> Bool { @seen.add(order) }
+
+with World = Outside {}
+
+// Gives a page of orders at most once in each gap, even when it's replayed.
+data Feed { id: Int, page: Int, gap: Duration }
+
+Feed is Source {
+  fn read(self, position: Size, limit: Size) -> Supply<Order> {
+    if World.wait_for_page(@id, @gap) is some(time) { return :idle(time) }
+    :events(List.filled_by(min(@page, limit), at => Order { feed: @id, number: position + at + 1 }))
+  }
+}
+
+const app = Feed { id: 0, page: 1, gap: 1ms }
+const partner = Feed { id: 1, page: 10, gap: 500ms }
+const idle = Feed { id: 2, page: 0, gap: forever }
+
+// Passes its orders on. It always crashes at `poison`, and just once at each of `hiccups`.
+data Step { poison: Order? = none, hiccups: List<Order> = [], delay: Duration = 0s }
+
+Step is Stage {
+  fn process(edit self, order: Order, edit downstream: Emitter<Order>) {
+    if @delay > 0s { _ = tasks.sleep(@delay) }
+    if order == @poison or (@hiccups.has(order) and World.is_first_time(order)) {
+      fail Fault { reason: "planned" }
+    }
+
+    downstream.emit(order)
+  }
+
+  fn take_output(edit self) -> List<Int> { [] }
+}
+
+fn counting(feeds: [Feed], count: Step, is_merged: Bool) -> Pipeline<Feed, Step> {
+  var pipeline = Pipeline<Feed, Step>.new()
+  var inputs = feeds.map(feed => pipeline.add_source("feed {feed.id}", feed))
+  if is_merged { inputs = [pipeline.add_stage("merge", inputs, Step {})] }
+  pipeline.add_stage("count", inputs, count)
+  pipeline
+}
+
+// Returns the streaks of a job whose caller allows three, and gives up after `most` in any case.
+fn streaks_of(
+  pipeline: Pipeline<Feed, Step>,
+  most: Int,
+  options: Options = Options {},
+) -> List<Int> {
+  sim.set_max_delay(0ms)
+  var streaks = List<Int>()
+  expect barriers.run(
+    pipeline,
+    options,
+    (_, _) => {},
+    crash => {
+      streaks.push(crash.streak)
+      crash.streak <= 3 and streaks.size < most
+    },
+  ) fails Crash { name: "count", .. }
+
+  streaks
+}
+
+test "an order that always crashes builds a streak, even while another feed keeps the stage going" {
+  feeds: List<Feed> = each([partner], [app, partner], [partner, app])
+  count = Step { poison: Order { feed: partner.id, number: 15 } }
+  expect streaks_of(counting(feeds, count, is_merged: each(false, true)), 8) == [1, 2, 3, 4]
+}
+
+test "crashes that the job gets past each have a streak of 1, even beside an idle feed" {
+  feeds: List<Feed> = each([app, partner], [app, partner, idle])
+  count = Step { hiccups: [15, 45, 75, 105, 135].map(number => Order { feed: partner.id, number }) }
+  expect streaks_of(counting(feeds, count, is_merged: each(false, true)), 5) == [1, 1, 1, 1, 1]
+}
