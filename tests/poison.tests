@@ -4,7 +4,7 @@
 import sim
 import tasks
 
-import barriers { Crash, Emitter, Fault, Options, Pipeline, Source, Stage, Supply }
+import barriers { Crash, Emitter, Fault, Options, Pipeline, Source, Stage, Stream, Supply }
 
 data Order { feed: Int, number: Int }
 
@@ -94,4 +94,58 @@ test "crashes that the job gets past each have a streak of 1, even beside an idl
   feeds: List<Feed> = each([app, partner], [app, partner, idle])
   count = Step { hiccups: [15, 45, 75, 105, 135].map(number => Order { feed: partner.id, number }) }
   expect streaks_of(counting(feeds, count, is_merged: each(false, true)), 5) == [1, 1, 1, 1, 1]
+}
+
+type Few = Int where 1 <= it <= 3
+type Millis = Int where 0 <= it <= 3
+
+// A feed may reach `count` through a relay of its own, with this many copies.
+data Branch { page: Few, gap: Few, is_slow: Bool, relay_copies: Few? }
+type Branches = List<Branch> where 2 <= it.size <= 3
+
+data Job { branches: Branches, is_merged: Bool, delay: Millis, alignment_limit: Millis? }
+
+fn Job.pipeline(self, poison: Order) -> Pipeline<Feed, Step> {
+  var pipeline = Pipeline<Feed, Step>.new(), inputs = List<Stream>()
+  for id, branch in @branches {
+    gap = branch.gap * if branch.is_slow { 30ms } else { 2ms }
+    var stream = pipeline.add_source("feed {id}", Feed { id, page: branch.page, gap })
+    if branch.relay_copies is some(copies) {
+      stream = pipeline.add_stage("relay {id}", [stream], Step {}, copies)
+    }
+
+    inputs.push(stream)
+  }
+
+  if @is_merged { inputs = [pipeline.add_stage("merge", inputs, Step {})] }
+  pipeline.add_stage("count", inputs, Step { poison, delay: @delay * 1ms })
+  pipeline
+}
+
+fn Job.options(self) -> Options {
+  Options {
+    interval: 10ms,
+    alignment_limit: @alignment_limit.map(Duration.from_ms) else forever,
+    channel_capacity: 6,
+    batch_size: 3,
+  }
+}
+
+test "in any job, a caller who allows three crashes gives up on an order that always crashes" (
+  job: Job,
+  feed: Few,
+  number: Few,
+) {
+  poison = Order { feed: feed % job.branches.size, number: number * 4 }
+
+  // A streak may begin again each time that a checkpoint gets closer to the order.
+  expect streaks_of(job.pipeline(poison), 40, job.options()).last() == 4
+}
+
+test "a stage that gets past its crashes has no streak, even while it works off one long backlog" {
+  var pipeline = Pipeline<Feed, Step>.new()
+  history = pipeline.add_source("history", Feed { id: 3, page: 16, gap: 0s })
+  hiccups = [400, 800, 1200, 1600, 2000].map(number => Order { feed: 3, number })
+  pipeline.add_stage("count", [history], Step { hiccups, delay: 1ms })
+  expect streaks_of(pipeline, 5, Options { batch_size: 16 }) == [1, 1, 1, 1, 1]
 }
