@@ -20,7 +20,8 @@ None.
    sources end, with any options, and reports no crash.
 8. However long a release takes, the output that piles up behind it stops growing soon after
    `release_limit`, and every event still counts exactly once.
-9. Crashes with no calm spell between them, and no progress, make a streak grow without end.
+9. Crashes with no calm spell between them, and no progress, make a streak grow without end. So does
+   an event that always crashes, however far the other sources get.
 10. However often a job is stopped or killed, and resumed from the last checkpoint that was stored
     with its output, each event counts exactly once, and the stored output has no repeat and no gap.
 11. A checkpoint is resumed whole, or refused, but for the positions and states of what's retired.
@@ -54,8 +55,10 @@ None.
   two checkpoints, and is never held from the start of a checkpoint until it has saved. Its pace
   starts afresh after a recovery.
 - A calm spell ends every streak. There has been one when a checkpoint completes that began at least
-  `forget_crashes_after` after the latest return of `should_recover`. Getting further ends a node's
-  own streak, and with `forever` nothing else does. Zero or less is refused.
+  `forget_crashes_after` after the latest return of `should_recover`. With `forever`, only getting
+  further ends one. Zero or less is refused.
+- A source that had read nothing new at a crash neither adds to that streak nor ends it. Its count
+  is kept for the next crash, so streaks can go 2, 1, 3.
 - One checkpoint is under way at a time, and the next doesn't start until `release` has returned.
 - `release` is called for every complete checkpoint, even one with no output. Output is in the order
   that the stages were added.

@@ -8,7 +8,12 @@ import ./pipeline { Stage }
 
 pub type NodeReport<S: Stage> = Report<Frozen<Snapshot<S>>, S.Output>
 
-pub data NodeCrash { node: Size, reason: Text }
+pub data NodeCrash {
+  node: Size,
+  reason: Text,
+  // The sources upstream of it that had read anything since the last complete checkpoint.
+  busy_sources: List<Size> = [],
+}
 
 // What the coordinator's thread has to do next.
 pub type Duty<S: Stage> =

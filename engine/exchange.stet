@@ -50,6 +50,11 @@ pub port Exchange<Event: Copy + Owned> {
   hold(node: Int)
   note_checkpoint_began(node: Int) -> Notify?
 
+  // A source notes where its first read after each save has brought it, which is enough to show
+  // whether it has read past any checkpoint.
+  note_read(node: Int, position: Size)
+  noted_position(node: Int) -> Size
+
   // These are for the nodes that share a thread.
   deadline(node: Int, now: MonotonicTime) -> MonotonicTime
   is_busy(node: Int) -> Bool
@@ -73,6 +78,7 @@ pub locked type LockedInbox<Event: Copy + Owned> {
   // Whether a node that shares its thread is in the middle of a batch.
   is_in_batch: Bool = false,
   hold_state: Hold = :free,
+  read_to: Size = 0,
 }
   claim @flow.input_count() == @inbox.channels.size
 
@@ -160,6 +166,10 @@ pub LockedInbox<Event> is Exchange<Event> {
   fn note_checkpoint_began(edit self, _node: Int) -> Notify? {
     if replace(edit @hold_state, :exempt) is :held { @receiver } else { none }
   }
+
+  fn note_read(edit self, _node: Int, position: Size) { @read_to = position }
+
+  fn noted_position(self, _node: Int) -> Size { @read_to }
 
   fn deadline(self, _node: Int, now: MonotonicTime) -> MonotonicTime { @inbox.deadline(now) }
 

@@ -15,7 +15,7 @@ import ./flow
 import ./freezer { Freezer, SharedFreezer }
 import ./neighbors { Neighbor }
 import ./pipeline { Fault, Node, Pipeline, Source, Stage }
-import ./streaks { Streaks }
+import ./streaks { Streaks, Suspect }
 import ./worker
 
 pub data Options {
@@ -50,9 +50,10 @@ pub data Crash {
   reason: Text,
   // The checkpoint that a recovery goes back to, or 0 for the beginning.
   checkpoint_id: Size,
-  // How many times it has crashed, including this time, since a checkpoint last found it further on
-  // or ended a calm spell. An event that always crashes its stage makes this grow without end, if
-  // each replay reaches it within `forget_crashes_after`.
+  // How many times it has crashed, including this time, since a checkpoint last found it further
+  // on. It's higher if more of its crashes have come while the same source upstream was trying to
+  // get past the same position. A calm spell ends it. An event that always crashes its stage makes
+  // this grow without end, if each replay reaches it within `forget_crashes_after`.
   streak: Int,
 }
 
@@ -96,7 +97,7 @@ pub fn run<S: Stage, In: Source of S.Event, E: Copy>(
   var job = Job<In, S> {
     nodes,
     options,
-    streaks: Streaks.new(nodes.size, options.forget_crashes_after),
+    streaks: Streaks.new(options.forget_crashes_after),
     coordinator_changed,
     node_changed: nodes.map(_ => Notify.new()),
   }
@@ -180,7 +181,7 @@ fn run_node<S: Stage, In: Source of S.Event>(
       tasks.StopReport(report) => describe(report)
     }
 
-    Control<S>.note_crash(NodeCrash { node: index, reason })
+    Control<S>.note_crash(NodeCrash { node: index, reason, busy_sources: job.busy_sources(index) })
   }
 }
 
@@ -189,9 +190,28 @@ fn describe(report: tasks.StopReport) -> Text {
   "{report}"
 }
 
+fn saved_position<S: Stage>(node: Size) -> Size { control.last_snapshot<S>(node)?.position else 0 }
+
+// Returns the sources upstream of a node that have read past the last complete checkpoint.
+fn Job.busy_sources(self, node: Size) -> List<Size> {
+  var upstream = Set.of(@nodes[node].senders)
+  for index in reverse 0..node {
+    if upstream.has(index) { upstream.extend(@nodes[index].senders) }
+  }
+
+  upstream.keys().filter(index => {
+    @nodes[index].role is :source(_)
+      and Exchange<S.Event>.noted_position(index) > saved_position<S>(index)
+  })
+}
+
 fn Job.count_crash(edit self, crash: NodeCrash) -> Crash {
-  position = control.last_snapshot<S>(crash.node)?.position else 0
-  streak = @streaks.count_crash(crash.node, position, Control<S>.calm_time())
+  suspects = ([crash.node] + crash.busy_sources).map(node => Suspect {
+    node,
+    position: saved_position<S>(node),
+  })
+
+  streak = @streaks.count_crash(crash.node, suspects, Control<S>.calm_time())
 
   Crash {
     name: @nodes[crash.node].name,

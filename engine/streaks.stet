@@ -1,40 +1,72 @@
-// Counts how often each node has crashed in a row. Nothing here waits or reads a clock.
+// Counts how often each node has crashed in the same place. Nothing here waits or reads a clock.
+//
+// A stage's own position can't show that, since one input may keep it moving while another's event
+// always crashes it. Nor can its inputs', since a stage before it may have merged the two. So each
+// crash is also counted against the sources whose events may have caused it.
 
-// A node's crashes, and where the last complete checkpoint had it at the latest of them.
-type Streak { position: Size = 0, count: Size = 0 }
+// A node that a crash is counted against, and where the last complete checkpoint has it.
+pub data Suspect { node: Size, position: Size }
 
-pub type Streaks { nodes: List<Streak>, forget_after: Duration }
+// How many crashes have found a suspect at this position.
+type Tally { position: Size, count: Size }
 
-pub fn Streaks.new(node_count: Size, forget_after: Duration) -> Streaks {
-  claim result.nodes.size == node_count and result.forget_after == forget_after
-  claim every streak in result.nodes { streak.count == 0 }
-
-  Streaks { nodes: List.filled(node_count, Streak {}), forget_after }
+pub type Streaks {
+  // By the node that crashed, and then the suspect.
+  tallies: Map<(Size, Size), Tally> = Map(),
+  forget_after: Duration,
 }
 
-// Returns a node's streak, including this crash. The last complete checkpoint has the node at
-// `position`, and began `calm_time` after the latest recovery.
-pub fn Streaks.count_crash(edit self, node: Size, position: Size, calm_time: Duration) -> Int {
-  require node < @nodes.size
-  spec before = old @nodes
-  spec was_calm = calm_time >= old @forget_after
+pub fn Streaks.new(forget_after: Duration) -> Streaks {
+  claim result.tallies.is_empty() and result.forget_after == forget_after
 
-  claim @nodes.size == before.size and @forget_after == old @forget_after
-  claim @nodes[node] == Streak { position, count: result }
+  Streaks { forget_after }
+}
 
-  // With no calm spell and no progress, a streak always grows. Either of those ends it.
-  claim result
-    == if was_calm or position != before[node].position { 1 } else { before[node].count + 1 }
+// Returns how many of a node's crashes have found this suspect where it is.
+fn Streaks.count(self, node: Size, suspect: Suspect) -> Size {
+  tally = @tallies.get((node, suspect.node)) else return 0
+  if tally.position == suspect.position { tally.count } else { 0 }
+}
 
-  // A calm spell ends the other nodes' streaks too, and this node's crash doesn't touch them.
-  claim every other, streak in @nodes {
-    other == node or if was_calm { streak.count == 0 } else { streak == before[other] }
+// Returns a node's streak, including this crash. The last complete checkpoint began `calm_time`
+// after the latest recovery.
+pub fn Streaks.count_crash(edit self, node: Size, suspects: [Suspect], calm_time: Duration) -> Int {
+  require not suspects.is_empty()
+  require every at, suspect in suspects {
+    every earlier in 0..at { suspects[earlier].node != suspect.node }
   }
 
-  if calm_time >= @forget_after { @nodes = List.filled(@nodes.size, Streak {}) }
+  spec was_calm = calm_time >= old @forget_after
 
-  edit streak = @nodes[node]
-  if streak.position != position { streak = Streak { position } }
-  streak.count += 1
-  streak.count
+  claim @forget_after == old @forget_after
+
+  // With no calm spell, a suspect that has got no further always adds to its count, whatever the
+  // others have done. One that has got further starts again at 1.
+  claim every suspect in suspects {
+    before = (old @tallies).get((node, suspect.node))
+    goes_on = not was_calm and before?.position == suspect.position
+    @tallies.get((node, suspect.node)) is some(tally)
+      and tally.position == suspect.position
+      and tally.count == if goes_on { (before?.count else 0) + 1 } else { 1 }
+  }
+
+  // The streak is the highest of those counts.
+  claim every suspect in suspects { result >= (@tallies.get((node, suspect.node))?.count else 0) }
+  claim any suspect in suspects { result == @tallies.get((node, suspect.node))?.count }
+
+  // A calm spell ends every other count too, and this crash doesn't touch them.
+  claim every key: (Size, Size) {
+    if key.0 != node or every suspect in suspects { suspect.node != key.1 } {
+      @tallies.get(key) == if was_calm { none } else { (old @tallies).get(key) }
+    }
+  }
+
+  if calm_time >= @forget_after { @tallies.clear() }
+
+  counts = suspects.map(suspect => @count(node, suspect) + 1)
+  for at, suspect in suspects {
+    @tallies[(node, suspect.node)] = Tally { position: suspect.position, count: counts[at] }
+  }
+
+  counts.max() else panic("there's a suspect")
 }

@@ -39,6 +39,7 @@ type Worker<S: Stage> {
   last_sent: MonotonicTime = MonotonicTime.distant_past(),
   // No release can be overdue before this, so most reads need no look at the brake.
   brake_off_until: MonotonicTime = MonotonicTime.distant_past(),
+  has_read_since_save: Bool = false,
   // What has been saved, and waits for its overtaken batches.
   unreported: Report<Snapshot<S>, S.Output>? = none,
 }
@@ -230,6 +231,10 @@ fn Worker.pass_on(edit self, take events: List<S.Event>, limit: Positive) {
   }
 
   @position += events.size
+  if not events.is_empty() and not replace(edit @has_read_since_save, true) {
+    Exchange<S.Event>.note_read(@index, @position)
+  }
+
   @emitter.emit_all(events)
   @send_due(Clock.monotonic())
 }
@@ -265,6 +270,7 @@ fn Worker.save(
   }
 
   @unreported = Report { part, output }
+  @has_read_since_save = false
 }
 
 fn Worker.report(edit self, take overtaken: List<List<Batch<S.Event>>>) {

@@ -96,6 +96,21 @@ test "crashes that the job gets past each have a streak of 1, even beside an idl
   expect streaks_of(counting(feeds, count, is_merged: each(false, true)), 5) == [1, 1, 1, 1, 1]
 }
 
+test "a crash in between, which the job gets past, doesn't end such a streak" {
+  poison = Order { feed: partner.id, number: 15 }
+  count = Step { poison, hiccups: [Order { feed: app.id, number: 1100 }] }
+  expect streaks_of(counting([app, partner], count, is_merged: false), 8) == [1, 2, 1, 3, 4]
+}
+
+test "crashes that each come just after a feed has given the same page count, if it's upstream" {
+  var pipeline = Pipeline<Feed, Step>.new()
+  feeds = [app, Feed { ..partner, gap: 250ms }].map(feed => pipeline.add_source("{feed.id}", feed))
+  count = Step { hiccups: [260, 460, 650].map(number => Order { feed: app.id, number }) }
+  (input_count, streaks) = each((2, [1, 2, 3]), (1, [1, 1, 1]))
+  pipeline.add_stage("count", feeds[..input_count], count)
+  expect streaks_of(pipeline, 3) == streaks
+}
+
 type Few = Int where 1 <= it <= 3
 type Millis = Int where 0 <= it <= 3
 
