@@ -63,3 +63,55 @@ test "a live feed keeps up beside a backfill, whichever input comes first" {
     _ => false,
   )
 }
+
+type Few = Int where 1 <= it <= 4
+type Millis = Int where 0 <= it <= 8
+
+// A feed's gap, and how many copies relay it, if any do.
+data Branch { gap: Millis, relay_copies: Few? }
+type Branches = List<Branch> where 1 <= it.size <= 4
+
+data Enough {}
+
+test "each input gets all that it has, or as many events as any other, however they're batched" (
+  branches: Branches,
+  batch_size: Few,
+) {
+  sim.set_max_delay(0ms)
+  start = Clock.monotonic()
+  feeds = List.filled_by(branches.size, id => Feed {
+    id,
+    total: 100_000,
+    gap: branches[id].gap * 1ms,
+    start,
+  })
+
+  var pipeline = Pipeline<Feed, Step>.new()
+  inputs = feeds.map(feed => {
+    source = pipeline.add_source("feed {feed.id}", feed)
+    copies = branches[feed.id].relay_copies else return source
+    pipeline.add_stage("relay {feed.id}", [source], :relay, copies)
+  })
+
+  counter = Counter { per_millisecond: 1, counts: feeds.map(_ => 0) }
+  pipeline.add_stage("count", inputs, :count(counter))
+
+  // This allows for the few batches that are on their way.
+  options = Options { channel_capacity: 64, batch_size: batch_size * 4 }
+  slack = 4 * 16
+  expect barriers.run(
+    pipeline,
+    options,
+    (_, counts) => {
+      elapsed = Clock.monotonic() - start
+      for feed in feeds {
+        expect counts[feed.id] >= min(feed.ready(), counts.max() else 0) - slack
+      }
+
+      // The stage is never left idle for an input's sake.
+      expect counts.sum() >= min(feeds.sum(feed => feed.ready()), elapsed.ms()) - slack
+      if elapsed > 2s { fail Enough {} }
+    },
+    _ => false,
+  ) fails Enough {}
+}
