@@ -67,7 +67,10 @@ None.
 - Once every source has ended, or a stop has been asked for, checkpoints wait only for that rest. The
   run ends at the first in which every source had ended or stopped, and that overtook nothing.
 - Events keep their order within a channel. The order between channels may differ after a recovery.
-- A stage's inputs take turns, a batch at a time, and a recovery goes on from the checkpoint's turn.
+- An input, in sharing a stage, is a stream, however many copies send it. Those copies share its part
+  by their events too. An input that has been idle has no share saved up.
+- Shares start afresh after a recovery. Each channel with saved events first gets one batch, going on
+  from the checkpoint's turn.
 - A channel can exceed its capacity by the margin in rule 6. Events that a recovery puts back take up
   room. So do handled ones that a checkpoint has to save, until their overdue marker is sent.
 - An automatic capacity is measured over 5 ms, or half the alignment limit if that's less. It starts

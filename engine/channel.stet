@@ -64,6 +64,12 @@ pub spec fn Channel.queued(self) -> [Batch<Event>] { @batches.items() }
 
 pub spec fn Channel.is_held_up(self) -> Bool { @batches.size == 0 or @marker is :behind(0) }
 
+pub fn Channel.has_batch(self) -> Bool {
+  claim result == not @is_held_up()
+
+  not @batches.is_empty() and not @is_at_marker()
+}
+
 // Returns whether the marker is at the front. What's behind it waits until the receiver has saved.
 pub fn Channel.is_at_marker(self) -> Bool { @marker is :behind(0) }
 

@@ -94,8 +94,10 @@ pub locked type LockedInbox<Event: Copy + Owned> {
   }
 
 // Returns an inbox with a channel for each sender, which starts with that sender's backlog.
+// `copies` says how many of the senders each of the node's streams has.
 pub fn LockedInbox.new(
   backlogs: [List<Batch<Event>>],
+  copies: [Size],
   capacity: Positive,
   alignment_limit: Duration,
   receiver: Notify,
@@ -106,7 +108,7 @@ pub fn LockedInbox.new(
   claim result.flow.greatest_capacity() == capacity
 
   // A backlog takes up room, or a channel could grow at each recovery.
-  inbox = Inbox.new(backlogs, alignment_limit, turn)
+  inbox = Inbox.new(backlogs, copies, alignment_limit, turn)
   var flow = Flow.new(senders.size, capacity, alignment_limit)
   for input, channel in inbox.channels { _ = flow.note_sent(input, channel.load()) }
 

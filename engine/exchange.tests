@@ -6,7 +6,7 @@ import ./flow as flows
 test "two senders on other threads fill their channels, and are woken as they drain" {
   receiver = Notify.new()
   senders = List.filled_by(2, _ => Notify.new())
-  with Exchange = LockedInbox<Int>.new([[], []], 2, 1s, receiver, senders) {
+  with Exchange = LockedInbox<Int>.new([[], []], [1, 1], 2, 1s, receiver, senders) {
     simulate(only: [], () => cores.each(3, thread => {
       if thread < 2 {
         for event in 0..5 {
@@ -39,7 +39,8 @@ test "two senders on other threads fill their channels, and are woken as they dr
 test "an automatic capacity holds 5 ms of what the node has been taking" {
   sim.set_max_delay(0ms)
   changed = Notify.new()
-  with Exchange = LockedInbox<Int>.new([[]], flows.automatic_capacity, 10ms, changed, [changed]) {
+  with Exchange =
+      LockedInbox<Int>.new([[]], [1], flows.automatic_capacity, 10ms, changed, [changed]) {
     (per_millisecond, capacity) = each((1, 5000), (3, 15_000), (10, 50_000))
     batch = Frozen.of(List.filled(1000, 0))
     for _ in 0..20 {

@@ -2,6 +2,7 @@
 // reads a clock, so the rule can be tested and proved apart from the threads.
 
 import ./channel { Batch, Channel }
+import ./shares { Rank, Shares }
 
 // How a node came to save its state.
 pub data Alignment {
@@ -34,7 +35,8 @@ pub type Inbox<Event: Owned> {
   pub readonly channels: List<Channel<Event>>,
   alignment_limit: Duration,
   phase: Phase = :flowing,
-  // The input to try first, so that a busy one can't starve the others.
+  shares: Shares,
+  // The input that goes first among those whose shares are level.
   pub readonly turn: Size,
 }
   claim every each in @channels {
@@ -52,9 +54,11 @@ spec fn has_same_batches<Event: Owned>(now: Channel<Event>, before: Channel<Even
   identical(now.sent, before.sent) and identical(now.taken, before.taken)
 }
 
-// Returns an inbox with a channel for each backlog.
+// Returns an inbox with a channel for each backlog. `copies` says how many channels each of the
+// node's streams has.
 pub fn Inbox.new(
   backlogs: [List<Batch<Event>>],
+  copies: [Size],
   alignment_limit: Duration,
   turn: Size = 0,
 ) -> Inbox<Event> {
@@ -63,7 +67,9 @@ pub fn Inbox.new(
   claim result.phase is :flowing and result.alignment_limit == alignment_limit
   claim result.turn == turn
 
-  Inbox { channels: backlogs.map(backlog => Channel.new(backlog)), alignment_limit, turn }
+  channels = backlogs.map(backlog => Channel.new(backlog))
+  shares = Shares.new(copies, backlogs.map(backlog => not backlog.is_empty()))
+  Inbox { channels, alignment_limit, shares, turn }
 }
 
 pub fn Inbox.push(edit self, input: Size, take batch: Batch<Event>) {
@@ -231,17 +237,28 @@ fn Inbox.pop(edit self) -> (Size, Batch<Event>)? {
       )
   }
 
-  for offset in 0..@channels.size {
-    invariant every at, each in @channels {
-      if (at - @turn).floor_mod(@channels.size) < offset { each.is_held_up() }
-    }
+  input = try @next_input()
+  batch = @channels[input].pop() else panic("it has a batch")
+  @shares.note_served(input, batch.size)
+  @turn = input + 1
+  (input, batch)
+}
 
+// Returns the channel to serve next, if any has a batch.
+fn Inbox.next_input(self) -> Size? {
+  claim (result is none) == every each in @channels { each.is_held_up() }
+  claim if result is some(input) { input < @channels.size and not @channels[input].is_held_up() }
+
+  lowest = @shares.lowest_rank()
+  var best: (Size, Rank)? = none
+  for offset in 0..@channels.size {
     input = (@turn + offset) % @channels.size
-    if @channels[input].pop() is some(batch) {
-      @turn = input + 1
-      return (input, batch)
-    }
+    if not @channels[input].has_batch() { continue }
+
+    rank = @shares.rank(input)
+    if rank == lowest { return input }
+    if best is not some((_, best_rank)) or rank < best_rank { best = (input, rank) }
   }
 
-  none
+  best?.0
 }

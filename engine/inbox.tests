@@ -2,14 +2,46 @@ fn batch(event: Int) -> Batch<Int> { Frozen.of([event]) }
 
 fn at(time: Duration) -> MonotonicTime { MonotonicTime.distant_past() + time }
 
-fn two_inputs() -> Inbox<Int> { Inbox.new([[], []], 10ms) }
+fn two_inputs() -> Inbox<Int> { Inbox.new([[], []], [1, 1], 10ms) }
 
 test "inputs take turns" {
-  var inbox = Inbox<Int>.new([[batch(1), batch(2)], [batch(3)]], 10ms)
+  var inbox = Inbox<Int>.new([[batch(1), batch(2)], [batch(3)]], [1, 1], 10ms)
   expect inbox.next(at(0s), true) == :process(0, batch(1))
   expect inbox.next(at(0s), true) == :process(1, batch(3))
   expect inbox.next(at(0s), true) == :process(0, batch(2))
   expect inbox.next(at(0s), true) == :wait(forever)
+}
+
+// Returns the inputs of the next batches.
+fn served(edit inbox: Inbox<Int>, count: Int) -> List<Int> {
+  var inputs = List<Int>()
+  for _ in 0..count {
+    :process(input, _) = inbox.next(at(0s), true) else panic("it has enough")
+    inputs.push(input)
+  }
+
+  inputs
+}
+
+fn batches(count: Int, size: Int) -> List<Batch<Int>> {
+  List.filled(count, Frozen.of(List.filled(size, 0)))
+}
+
+test "streams share a node by their events, and so do the copies that send one stream" {
+  var inbox = Inbox<Int>.new([batches(9, 3), batches(9, 1)], each([1, 1], [2]), 10ms)
+  expect served(edit inbox, 12).count(input => input == 0) == 3
+}
+
+test "an input that has been idle gets no more than its share afterward" {
+  var inbox = Inbox<Int>.new([batches(20, 1), []], [1, 1], 10ms)
+  _ = served(edit inbox, 10)
+  for event in 0..10 { inbox.push(1, batch(event)) }
+  expect served(edit inbox, 10).count(input => input == 0) == 5
+}
+
+test "after a recovery, each channel with saved events is served once first, from the saved turn" {
+  var inbox = Inbox<Int>.new(List.filled(4, batches(9, 1)), [3, 1], 10ms, turn: 2)
+  expect served(edit inbox, 7) == [2, 3, 0, 1, 3, 0, 3]
 }
 
 test "a node saves when all its markers have reached the front, however late" {

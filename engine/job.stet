@@ -228,9 +228,16 @@ fn Job.new_inbox(self, index: Size) -> LockedInbox<S.Event> {
     :stage(_) => node.senders.map(sender => @node_changed[sender])
   }
 
+  copies: List<Size> = match node.role {
+    :source(_) => [1]
+    :stage(_) =>
+      node.senders.chunks_by(sender => @nodes[sender].wiring.stream[..]).map(same => same.size)
+  }
+
   snapshot = control.last_snapshot<S>(index)
   LockedInbox.new(
     snapshot?.overtaken else senders.map(_ => List<Batch<S.Event>>()),
+    copies,
     @options.channel_capacity,
     @options.alignment_limit,
     @node_changed[index],

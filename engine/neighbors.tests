@@ -19,7 +19,7 @@ test "a stage doesn't go on waiting for a neighbor that has saved, and is alread
   sim.set_max_delay(0ms)
   stages = List.filled_by(2, node => Neighbor { node, changed: Notify.new() })
   with Exchange = stages.map(stage => {
-    LockedInbox<Int>.new([[]], 8, limit, stage.changed, [Notify.new()])
+    LockedInbox<Int>.new([[]], [1], 8, limit, stage.changed, [Notify.new()])
   }) {
     exchanges.send_marker<Int>(1, 0)
     pass_the_limit()

@@ -27,7 +27,9 @@ SlowFreezer is Freezer<Relay> {
   }
 }
 
-fn new_inbox() -> LockedInbox<Int> { LockedInbox.new([[]], 8, 1s, Notify.new(), [Notify.new()]) }
+fn new_inbox() -> LockedInbox<Int> {
+  LockedInbox.new([[]], [1], 8, 1s, Notify.new(), [Notify.new()])
+}
 
 test "a stage sends its events and its marker before it copies its state, and times the copy" {
   sim.set_max_delay(0ms)
