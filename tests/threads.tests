@@ -32,3 +32,44 @@ test "nodes are spread evenly over at most max_threads, and release has a thread
     _ => false,
   )
 }
+
+locked port Threads = ThreadSet { add, all }
+
+type ThreadSet { threads: Set<Int> = Set() }
+
+fn ThreadSet.add(edit self, thread: Int) { @threads.add(thread) }
+
+fn ThreadSet.all(self) -> Set<Int> { @threads }
+
+// Notes its thread when it's read.
+type Witness {}
+
+Witness is Source {
+  fn read(self, _position: Size, _limit: Size) -> Supply<Int> {
+    Threads.add(ThisCore.me())
+    :ended
+  }
+}
+
+test "no source, stage or release runs on the caller's thread, even with the most of them" {
+  max_threads = each(1, 2, 3, 254, 255)
+  copies = each(1, 2, 252, 253, 254)
+  var pipeline = Pipeline<Witness, Locator>.new()
+  sources = ["first", "second"].map(name => pipeline.add_source(name, Witness {}))
+  pipeline.add_stage("locator", sources, Locator {}, copies)
+
+  with Threads = ThreadSet {} {
+    barriers.run(
+      pipeline,
+      Options { max_threads },
+      (_, threads) => {
+        Threads.add(ThisCore.me())
+        for thread in threads { Threads.add(thread) }
+      },
+      _ => false,
+    )
+
+    expect not Threads.all().has(ThisCore.me())
+    expect Threads.all().size == min(min(2 + copies, max_threads), 254) + 1
+  }
+}
