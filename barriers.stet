@@ -40,7 +40,7 @@ pub type Mismatch = resuming.Mismatch
 pub type Ending = job.Ending
 
 // Runs a pipeline until its sources have ended and all of its output has been released. This starts
-// threads, so call it from main's own task.
+// threads, so call it from main's own task. Only `should_recover` runs on that task's thread.
 //
 // `release` is called once for each complete checkpoint, in order, with the output that the stages
 // handed over for it. If it fails, so does the run. If it outlasts `release_limit`, the sources

@@ -18,6 +18,9 @@ import ./pipeline { Fault, Node, Pipeline, Source, Stage }
 import ./streaks { Streaks, Suspect }
 import ./worker
 
+// Of the threads that can be started, one is the coordinator's.
+const most_node_threads = cores.most_threads - 1
+
 pub data Options {
   // The time from the start of one checkpoint to the start of the next. Long pauses stretch it, so
   // that the stages have at least as long to work as they stopped for.
@@ -29,7 +32,8 @@ pub data Options {
   channel_capacity: Positive = flow.automatic_capacity,
   // The most events that travel together. A stage looks for markers only between batches.
   batch_size: Positive = 1024,
-  // Each source and each copy of a stage has a thread of its own, unless they outnumber this.
+  // Each source and each copy of a stage has a thread of its own, unless they outnumber this, or
+  // 254.
   max_threads: Positive = cores.most_threads,
   // Once a call of `release` has lasted this long, no source begins a read until it returns. With
   // `forever`, sources are never held.
@@ -124,10 +128,14 @@ fn run_until_crash<S: Stage, In: Source of S.Event, E: Copy>(
   is_stopping: concurrent nonblocking fn() -> Bool,
   release: concurrent fn(Checkpoint<S>, [S.Output]) fails E,
 ) -> NodeCrash? {
-  thread_count = min(job.nodes.size, job.options.max_threads)
+  thread_count = min(job.nodes.size, min(job.options.max_threads, most_node_threads))
   with Exchange = List.filled_by(job.nodes.size, index => job.new_inbox(index)),
       Brake = ReleaseTimer.new(job.options.release_limit) {
-    cores.each(thread_count + 1, thread => {
+    cores.each(thread_count + 2, core => {
+      // The first core is the caller's thread, which is left to the caller's other tasks.
+      if core == 0 { return }
+
+      thread = core - 1
       if thread == thread_count { job.coordinate(is_stopping, release) }
 
       node_count = (job.nodes.size - thread).ceil_div(thread_count)

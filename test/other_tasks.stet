@@ -52,13 +52,13 @@ fn run_for(time: Duration, computes: Bool, max_threads: Int) {
   )
 }
 
-// The task begins to compute after `delay`, or else as soon as the run lets it.
-fn check_beside_computing_task(max_threads: Int, delay: Duration?) {
+// The task starts before the run is called, so it has to wait for at least a moment.
+fn check_beside_computing_task(max_threads: Int, delay: Duration) {
   with Gaps = GapRecord { last: Clock.monotonic() } {
     _ = tasks.all(
       () => run_for(3500ms, computes: false, max_threads),
       () => {
-        if delay is some(time) { _ = tasks.sleep(time) }
+        _ = tasks.sleep(delay)
         compute_for(3s)
       },
     )
@@ -87,7 +87,7 @@ fn check_sleeping_task(max_threads: Int) {
 fn main() {
   for max_threads in [1, 255] {
     check_beside_computing_task(max_threads, 200ms)
-    check_beside_computing_task(max_threads, none)
+    check_beside_computing_task(max_threads, 1us)
     check_sleeping_task(max_threads)
   }
 }
