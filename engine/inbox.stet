@@ -47,6 +47,7 @@ pub type Inbox<Event: Owned> {
     }
   }
 
+  claim @shares.input_count() == @channels.size
   claim every method { @alignment_limit == old @alignment_limit }
 
 // Whether a channel has neither been sent a batch nor given one out.
@@ -249,9 +250,24 @@ fn Inbox.next_input(self) -> Size? {
   claim (result is none) == every each in @channels { each.is_held_up() }
   claim if result is some(input) { input < @channels.size and not @channels[input].is_held_up() }
 
+  // No channel is served while one that's further behind has a batch.
+  claim if result is some(input) {
+    every at, each in @channels { each.is_held_up() or @shares.rank(input) <= @shares.rank(at) }
+  }
+
   lowest = @shares.lowest_rank()
   var best: (Size, Rank)? = none
   for offset in 0..@channels.size {
+    invariant if best is some((input, rank)) {
+      input < @channels.size and not @channels[input].is_held_up() and rank == @shares.rank(input)
+    }
+
+    invariant every at, each in @channels {
+      if (at - @turn).floor_mod(@channels.size) < offset and not each.is_held_up() {
+        best is some((_, rank)) and rank <= @shares.rank(at)
+      }
+    }
+
     input = (@turn + offset) % @channels.size
     if not @channels[input].has_batch() { continue }
 

@@ -35,11 +35,34 @@ pub fn Pace.new(interval: Duration, copies: Positive) -> Pace { Pace { interval,
 // Notes that the stage has spent this long on a batch. Returns whether it should take no more until
 // the next checkpoint starts.
 pub fn Pace.note_batch(edit self, time: Duration, now: MonotonicTime) -> Bool {
+  // A stage is held once it has used its allowance, but never within an interval of its save.
+  claim result == (old @worked + time >= old @allowance and now - old @saved_at >= old @interval)
+  claim self == Pace { ..old self, worked: old @worked + time }
+
   @worked += time
   @worked >= @allowance and now - @saved_at >= @interval
 }
 
 pub fn Pace.note_save(edit self, handover: Handover, now: MonotonicTime) {
+  spec share = 50ms / old @copies
+
+  claim self == Pace { ..old self, saved_at: now, worked: 0s, allowance: @allowance }
+
+  // Little output never slows a stage, and any leaves it some time to work.
+  claim if handover.is_empty or (handover.copy_time < 1ms and handover.take_time < 1ms) {
+    @allowance == forever
+  }
+
+  claim @allowance >= share
+
+  // Once output is over a limit, the work that made it doesn't grow, beyond that limit's own
+  // length.
+  claim if not handover.is_empty and handover.copy_time >= max(share, 1ms) {
+    @allowance <= max(old @worked, share)
+  }
+
+  claim if not handover.is_empty and handover.take_time >= 1s { @allowance <= max(old @worked, 1s) }
+
   worked = replace(edit @worked, 0s)
   @saved_at = now
   @allowance = if handover.is_empty {

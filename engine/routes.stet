@@ -17,6 +17,7 @@ pub type Layout {
     every input in each { input < place }
   }
 
+  claim every _, place in @places { place < @inputs.size }
   claim every _, place in @copy_places { place < @inputs.size }
 
 pub fn Layout.new() -> Layout { Layout {} }
@@ -41,14 +42,44 @@ pub fn Layout.place_of(self, stream: Str) -> Size {
   @places.get(stream) else panic("it has been added")
 }
 
+// The routes to a place are those to each of its inputs, and one more if they begin there.
+spec fn route_count(inputs: [List<Size>], from: Int, to: Int) -> Int {
+  decreases (max(to, 0), 1, 0)
+
+  if to < 0 or to >= inputs.size { return 0 }
+  (if to == from { 1 } else { 0 }) + routes_to_inputs(inputs, from, to, inputs[to].size)
+}
+
+// Adds up the routes to the first `count` inputs of a place.
+spec fn routes_to_inputs(inputs: [List<Size>], from: Int, to: Int, count: Int) -> Int {
+  decreases (max(to, 0), 0, max(count, 0))
+
+  if to < 0 or to >= inputs.size or count <= 0 or count > inputs[to].size { return 0 }
+  input = inputs[to][count - 1]
+  routes_to_inputs(inputs, from, to, count - 1)
+    + if input < to { route_count(inputs, from, input) } else { 0 }
+}
+
 // A source or a stage that's in both of two layouts, with its place in each.
 pub data Remaining { before: Size, after: Size, has_events: Bool }
 
 // Returns the first of `stages` that the saved events of any of them would now reach by more or
 // fewer routes than before.
 pub fn find_rerouted(stages: [Remaining], before: Layout, after: Layout) -> Int? {
+  claim if result is some(at) {
+    0 <= at < stages.size and is_rerouted(stages[at], stages, before, after)
+  }
+
+  claim every at in 0..(result else stages.size) {
+    not is_rerouted(stages[at], stages, before, after)
+  }
+
   var first = stages.size
-  for holder in stages {
+  for done, holder in stages {
+    invariant 0 <= first <= stages.size
+    invariant first == stages.size or is_rerouted(stages[first], stages, before, after)
+    invariant every at in 0..first { not is_rerouted(stages[at], stages[..done], before, after) }
+
     if not holder.has_events { continue }
 
     were = before.count_routes(holder.before)
@@ -60,13 +91,33 @@ pub fn find_rerouted(stages: [Remaining], before: Layout, after: Layout) -> Int?
   if first < stages.size { first } else { none }
 }
 
+spec fn is_rerouted(stage: Remaining, holders: [Remaining], before: Layout, after: Layout) -> Bool {
+  any holder in holders {
+    holder.has_events
+      and route_count(before.inputs, holder.before, stage.before)
+        != route_count(after.inputs, holder.after, stage.after)
+  }
+}
+
 // Returns the number of routes from one place to each. That can double with every other stage, so
 // it needn't fit in an Int.
 fn Layout.count_routes(self, from: Size) -> List<Nat> {
+  claim result.size == @inputs.size
+  claim every to, count in result { count.value() == route_count(@inputs, from, to) }
+
   var counts = List<Nat>()
   for place, inputs in @inputs {
+    invariant counts.size == place
+    invariant every to, each in counts { each.value() == route_count(@inputs, from, to) }
+
     var count = if place == from { Nat.from_u64(1) } else { Nat.zero() }
-    for input in inputs { count = count.add(counts[input]) }
+    for done, input in inputs {
+      invariant count.value()
+        == (if place == from { 1 } else { 0 }) + routes_to_inputs(@inputs, from, place, done)
+
+      count = count.add(counts[input])
+    }
+
     counts.push(count)
   }
 

@@ -12,6 +12,12 @@ fn Leads.of(self, rival: Size) -> Int { max(@totals[rival] - @level, 0) }
 
 // Notes that a rival has had its turn, with this many events.
 fn Leads.note_turn(edit self, rival: Size, count: Size) {
+  // It's then ahead by just those events, and the others have caught up by as much as it was ahead.
+  claim @of(rival) == count and @totals.size == old @totals.size
+  claim every other in 0..@totals.size {
+    other == rival or @of(other) == max((old self).of(other) - (old self).of(rival), 0)
+  }
+
   @level = max(@level, @totals[rival])
   @totals[rival] = @level + count
 }
@@ -27,10 +33,18 @@ pub type Shares {
   // these go first, in turn. Crashes could otherwise keep one from ever getting further.
   owed: Set<Size>,
 }
+  claim @streams.totals.size == @senders.size
+  claim every place in @places {
+    place.stream < @senders.size and place.sender < @senders[place.stream].totals.size
+  }
+  claim every method { @places == old @places }
+
+pub spec fn Shares.input_count(self) -> Int { @places.size }
 
 // The stage's streams have these numbers of copies, and their channels are in that order.
 pub fn Shares.new(copies: [Size], has_backlog: [Bool]) -> Shares {
   require copies.sum() == has_backlog.size
+  claim result.input_count() == has_backlog.size
 
   var places = List<Place>(), owed = Set<Size>()
   for stream, count in copies {
@@ -57,6 +71,8 @@ pub fn Shares.rank(self, input: Size) -> Rank {
 
 // Returns a rank that no channel is below, so that a search among many can stop early.
 pub fn Shares.lowest_rank(self) -> Rank {
+  claim every input in 0..@places.size { result <= @rank(input) }
+
   if not @owed.is_empty() { return owed_rank }
   (if @senders.size == 1 { @streams.of(0) } else { 0 }, 0)
 }
