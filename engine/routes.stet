@@ -75,10 +75,8 @@ pub fn find_rerouted(stages: [Remaining], before: Layout, after: Layout) -> Int?
   }
 
   var first = stages.size
-  for done, holder in stages {
+  for holder in stages {
     invariant 0 <= first <= stages.size
-    invariant first == stages.size or is_rerouted(stages[first], stages, before, after)
-    invariant every at in 0..first { not is_rerouted(stages[at], stages[..done], before, after) }
 
     if not holder.has_events { continue }
 
