@@ -179,6 +179,9 @@ pub fn check_routes<S: Stage, In: Source of S.Event>(
     if not after.add(node.name, node.wiring) { panic("a stage reads only what came before it") }
   }
 
+  // Counting takes seconds for a few thousand stages, and most restarts change none of them.
+  if before == after { return }
+
   stages = has_events.map((name, has) => Remaining {
     before: before.place_of(name),
     after: after.place_of(name),
