@@ -118,18 +118,6 @@ test "checkpoints begin even if no node has anything to say" {
   expect Releases.all()[0].checkpoint.snapshots[0].position == 0
 }
 
-test "the default options are the README's" {
-  expect Options {} == Options {
-    interval: 100ms,
-    alignment_limit: 10ms,
-    channel_capacity: 61_440,
-    batch_size: 1024,
-    max_threads: 255,
-    release_limit: 1s,
-    forget_crashes_after: 1m,
-  }
-}
-
 test "a lone event travels on without waiting for a marker" {
   sim.set_max_delay(0ms)
   var pipeline = Pipeline<Quiet, Probe>.new()

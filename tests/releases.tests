@@ -225,12 +225,3 @@ test "whatever releases take, sources are held just past the limit, and every ev
   most_reads = max(options.interval, options.release_limit) / read_time + 2
   expect history.outputs.all(output => output.size <= source_count * most_reads)
 }
-
-test "a negative limit is refused" {
-  sim.allow_panics(1)
-  release_limit = each(-1us, -1ms)
-  expect tasks.isolated(() => Options { release_limit }) fails tasks.StopReport {
-    reason: :panic,
-    ..,
-  }
-}

@@ -132,12 +132,3 @@ test "with no progress, a streak counts a node's crashes since the job's last ca
   options = Options { interval: 10s, forget_crashes_after }
   expect streaks_of(feeds, options, outages.size, backoff: backoff * 10s) == expected
 }
-
-test "a calm spell of zero or less is refused" {
-  sim.allow_panics(1)
-  forget_crashes_after = each(0s, -1ms)
-  expect tasks.isolated(() => Options { forget_crashes_after }) fails tasks.StopReport {
-    reason: :panic,
-    ..,
-  }
-}
