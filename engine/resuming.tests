@@ -164,6 +164,38 @@ test "a checkpoint that has been edited out of shape is refused" {
   expect refusal_of(checkpoint, parts) is some((_, :inconsistent))
 }
 
+test "a flaw in one part is refused in that part's turn" {
+  var saved = checkpoint_of([app, quiet, late, count])
+  saved.snapshots[3].edit_value(stage => match each(0..2) {
+    0 => stage.overtaken.truncate(1)
+    else => { stage.name = "late[2]" }
+  })
+
+  expect refusal_of(saved, [app, Part { ..late, inputs: ["app"] }, count]) == ("quiet", :missing)
+  expect refusal_of(saved, [app, quiet, late]) == ("late", :inconsistent)
+}
+
+test "a copy that the stage doesn't have is a flaw only if the stage hasn't changed" {
+  var saved = checkpoint_of([app, quiet, late])
+  saved.snapshots[2].edit_value(stage => { stage.name = "late[2]" })
+  expect refusal_of(saved, [app, quiet, Part { ..late, is_keyed: true }])
+    == ("late", :changed_routing)
+  expect refusal_of(saved, [app, quiet, Part { ..late, inputs: ["quiet"] }])
+    == ("late", :inconsistent)
+}
+
+test "a copy that's left out comes after what's wrong with any part, and then a stage out of order" {
+  early = Part { name: "early", inputs: ["app"] }
+  last = Part { name: "last" }
+  var saved = checkpoint_of([app, quiet, early, late, last])
+  saved.snapshots.swap(0, 2)
+  expect refusal_of(saved, [app, quiet, early, late, last]) == ("early", :inconsistent)
+
+  _ = saved.snapshots.remove(4)
+  expect refusal_of(saved, [app, quiet, early, late, last]) == ("late", :inconsistent)
+  expect refusal_of(saved, [app, quiet, early, late]) == ("last", :missing)
+}
+
 // Returns a checkpoint with no saved events, as after a stop.
 fn drained(parts: [Part]) -> Checkpoint<Label> {
   var checkpoint = checkpoint_of(parts)

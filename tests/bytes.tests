@@ -184,9 +184,10 @@ const first_version: List<Text> = [
   "2a192a01819491e0819491616081949181c74a18c8819491616142292a839b8010",
 ]
 
-test "bytes that the first version of this package made are still read" {
+test "bytes that the first version of this package made are still read, and still written" {
   sealed = codec.from_hex(first_version.join("")) else panic("it's hex")
   expect Checkpoint<Holder<Int, Int>>.from_bytes(sealed) == sample<Int, Int>(200, [41, 42])
+  expect sample<Int, Int>(200, [41, 42]).to_bytes() == sealed
 }
 
 test "a state or an event that the new program can't read is refused, and named" {

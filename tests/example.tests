@@ -1,5 +1,6 @@
 // README.md's first job, with a record of all that its runs do.
 
+import bytes { Bytes }
 import tasks
 
 import barriers { Checkpoint, Emitter, Fault, Pipeline, Routing, Source, Stage, Supply }
@@ -40,7 +41,7 @@ pub fn History.last_checkpoint(self) -> Checkpoint<Step> { @releases[@releases.s
 
 pub fn History.last_totals(self) -> List<Int> { @releases[@releases.size - 1].1 }
 
-pub data Order { minutes: Int }
+pub data Order is Bytes { minutes: Int }
 
 pub data Orders { total: Int, read_time: Duration = 0s }
 
@@ -54,11 +55,11 @@ pub Orders is Source {
   }
 }
 
-pub type Step = keep_late | very_late | count(Int)
+pub type Step is Bytes = keep_late | very_late | count(Int)
 
 pub Step is Stage {
   fn process(edit self, order: Order, edit downstream: Emitter<Order>) {
-    if Record.should_crash(self) { fail Fault { reason: "planned" } }
+    if Record.should_crash(self) { fail Fault { reason: "bad order" } }
     match edit self {
       :keep_late => if order.minutes >= 40 { downstream.emit(order) }
       :very_late => if order.minutes >= 45 { downstream.emit(order) }
