@@ -13,9 +13,10 @@ import ./engine/emitter
 import ./engine/inbox
 import ./engine/job
 import ./engine/pipeline as graph
+import ./engine/positive
 import ./engine/resuming
 
-pub type Positive = emitter.Positive
+pub type Positive = positive.Positive
 
 pub trait Source = graph.Source
 pub trait Stage = graph.Stage

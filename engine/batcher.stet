@@ -1,7 +1,7 @@
 // Fills batches for the copies of one reader, which have consecutive outlets.
 
 import ./channel { Batch }
-import ./emitter { Positive }
+import ./positive { Positive }
 
 // A finished batch, with its outlet.
 pub type Addressed<Event: Owned> = (Size, Batch<Event>)

@@ -2,9 +2,9 @@
 // way at a time. Nothing here waits or reads a clock.
 
 import ./checkpoint { Checkpoint, Snapshot }
-import ./emitter { Positive }
 import ./ledger { Ledger, Report }
 import ./pipeline { Stage }
+import ./positive { Positive }
 
 pub type NodeReport<S: Stage> = Report<Frozen<Snapshot<S>>, S.Output>
 

@@ -5,11 +5,10 @@
 part emitter_lemmas
 
 import ./batcher { Addressed, Batcher, Ready, events_for }
+import ./positive { Positive }
 
 // Multiplying by this spreads keys such as 0, 8, 16 over the high bits.
 const golden_ratio: u64 = 0x9e37_79b9_7f4a_7c15
-
-pub type Positive = Size where it >= 1
 
 // How a stage's events are divided among its copies.
 pub type Routing<Event: Owned> =

@@ -7,9 +7,9 @@
 import tasks { Notify }
 
 import ./channel { Batch }
-import ./emitter { Positive }
 import ./flow { Flow }
 import ./inbox { Inbox, Step }
+import ./positive { Positive }
 
 // Returns whether the channel has room for more. A full channel still takes the batch, so that a
 // sender is never stuck in the middle of a step, where it couldn't save its state.

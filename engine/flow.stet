@@ -2,7 +2,7 @@
 // than a batch of cheap events does, so each is put off until there's a run of work to do. Nothing
 // here waits or reads a clock.
 
-import ./emitter { Positive }
+import ./positive { Positive }
 
 // With this capacity, a channel holds about as many events as pass through it in a period or two,
 // up to this many. A fast stream then outlasts a thread's wait for a core, and a slow one still has

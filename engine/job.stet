@@ -9,12 +9,12 @@ import ./channel { Batch }
 import ./checkpoint { Checkpoint }
 import ./control { Control, LockedCoordinator }
 import ./coordinator { Coordinator, NodeCrash }
-import ./emitter { Positive }
 import ./exchange { Exchange, LockedInbox }
 import ./flow
 import ./freezer { Freezer, SharedFreezer }
 import ./neighbors { Neighbor }
 import ./pipeline { Fault, Node, Pipeline, Source, Stage }
+import ./positive { Positive }
 import ./streaks { Streaks, Suspect }
 import ./worker
 

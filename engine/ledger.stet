@@ -1,7 +1,7 @@
 // Collects the parts of the checkpoint that's under way, and holds back their output until it's
 // complete. This is the only state that outlives a crash.
 
-import ./emitter { Positive }
+import ./positive { Positive }
 
 // What one node hands in for a checkpoint. The output is frozen, so handing it in copies nothing.
 pub data Report<Part: Owned, Output: Copy + Owned> { part: Part, output: Frozen<List<Output>> }

@@ -5,7 +5,7 @@
 // An item of output can be of any size, so output is measured by the time that it takes to hand
 // over.
 
-import ./emitter { Positive }
+import ./positive { Positive }
 
 // How long the output of all of a stage's copies should take to copy.
 const copy_limit = 50ms

@@ -1,6 +1,7 @@
 // The description of a job: its sources, its stages and the channels between them.
 
-import ./emitter { Emitter, Positive, Reader, Routing }
+import ./emitter { Emitter, Reader, Routing }
+import ./positive { Positive }
 
 // What a source or a stage fails with. The job treats it as a crash, just as it does a panic.
 pub data Fault { reason: Text }

@@ -9,7 +9,7 @@ import ./brake { Brake }
 import ./channel { Batch }
 import ./checkpoint { Snapshot }
 import ./control { Control }
-import ./emitter { Emitter, Positive }
+import ./emitter { Emitter }
 import ./exchange { Exchange }
 import ./freezer { Freezer }
 import ./inbox { Alignment, Step }
@@ -17,6 +17,7 @@ import ./ledger { Report }
 import ./neighbors { Neighbor, Neighbors }
 import ./pace { Handover, Pace }
 import ./pipeline { Fault, Node, Outlet, Source, Stage, Wiring }
+import ./positive { Positive }
 
 // A batch is still in the cache of the core that made it, so it's fetched this many events ahead.
 const prefetch_distance = 64
