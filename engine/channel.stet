@@ -62,10 +62,10 @@ pub fn Channel.new(take backlog: List<Batch<Event>>) -> Channel<Event> {
 
 pub spec fn Channel.queued(self) -> [Batch<Event>] { @batches.items() }
 
-pub spec fn Channel.is_held_up(self) -> Bool { @batches.size == 0 or @marker is :behind(0) }
+pub spec fn Channel.has_none_to_give(self) -> Bool { @batches.size == 0 or @marker is :behind(0) }
 
 pub fn Channel.has_batch(self) -> Bool {
-  claim result == not @is_held_up()
+  claim result == not @has_none_to_give()
 
   not @batches.is_empty() and not @is_at_marker()
 }

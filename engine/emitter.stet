@@ -23,76 +23,73 @@ pub data Reader<Event: Owned> { copies: Positive, routing: Routing<Event> }
 // Takes the events that a stage passes on.
 pub type Emitter<Event: Copy + Owned> {
   unsorted: List<Event> = [],
-  routes: List<Route<Event>>,
+  lanes: List<Lane<Event>>,
   ready: Ready<Event> = [],
 
   // Every event that has been emitted, and every batch that `take_ready` has returned.
   emitted: ProofOnly<List<Event>> = proof_only([]),
   taken: ProofOnly<Ready<Event>> = proof_only([]),
 }
-  claim have_separate_outlets(@routes)
+  claim have_separate_outlets(@lanes)
 
   // Each reader gets each event once, in order, and a key's events all go to that key's copy.
-  claim account_for(@routes, @emitted, @taken, @ready, @unsorted)
+  claim account_for(@lanes, @emitted, @taken, @ready, @unsorted)
 
   // Every batch is for some reader's outlet, and is neither empty nor too large.
-  claim are_sound(@ready, @routes)
+  claim are_sound(@ready, @lanes)
 
-  claim every method { have_same_shapes(@routes, old @routes) }
+  claim every method { have_same_shapes(@lanes, old @lanes) }
   claim every method except [emit, emit_all] { identical(@emitted, old @emitted) }
   claim every method except [take_ready] { identical(@taken, old @taken) }
 
 spec fn account_for<Event: Copy + Owned>(
-  routes: [Route<Event>],
+  lanes: [Lane<Event>],
   emitted: [Event],
   taken: [Addressed<Event>],
   ready: [Addressed<Event>],
   unsorted: [Event],
 ) -> Bool {
-  every route in routes {
-    every index in 0..route.copies() {
+  every lane in lanes {
+    every index in 0..lane.copies() {
       identical(
-        route.delivered(index, taken) + route.pending(index, ready) + route.share(index, unsorted),
-        route.share(index, emitted),
+        lane.delivered(index, taken) + lane.pending(index, ready) + lane.share(index, unsorted),
+        lane.share(index, emitted),
       )
     }
   }
 }
 
-spec fn have_separate_outlets<Event: Copy + Owned>(routes: [Route<Event>]) -> Bool {
-  every later in 0..routes.size {
+spec fn have_separate_outlets<Event: Copy + Owned>(lanes: [Lane<Event>]) -> Bool {
+  every later in 0..lanes.size {
     every at in 0..later {
-      routes[at].batcher.end_outlet() <= routes[later].batcher.first_outlet
+      lanes[at].batcher.end_outlet() <= lanes[later].batcher.first_outlet
     }
   }
 }
 
-spec fn have_same_shapes<Event: Copy + Owned>(
-  routes: [Route<Event>],
-  before: [Route<Event>],
-) -> Bool {
-  routes.size == before.size and every at, route in routes { route.has_same_shape(before[at]) }
+spec fn have_same_shapes<Event: Copy + Owned>(lanes: [Lane<Event>], before: [Lane<Event>]) -> Bool {
+  lanes.size == before.size and every at, lane in lanes { lane.has_same_shape(before[at]) }
 }
 
-spec fn are_sound<Event: Copy + Owned>(ready: [Addressed<Event>], routes: [Route<Event>]) -> Bool {
+spec fn are_sound<Event: Copy + Owned>(ready: [Addressed<Event>], lanes: [Lane<Event>]) -> Bool {
   every entry in ready {
-    any route in routes { route.batcher.may_make(entry) }
+    any lane in lanes { lane.batcher.may_make(entry) }
   }
 }
 
 // Returns an emitter with an outlet for each copy of each reader, in that order.
 internal fn Emitter.new(readers: [Reader<Event>], batch_size: Positive) -> Emitter<Event> {
-  claim result.emitted.is_empty() and result.taken.is_empty() and result.routes.size == readers.size
-  claim every at, route in result.routes {
-    identical(route.routing, readers[at].routing)
-      and route.copies() == readers[at].copies
-      and route.batcher.batch_size == batch_size
-      and route.batcher.first_outlet == readers[..at].sum(reader => reader.copies)
+  claim result.emitted.is_empty() and result.taken.is_empty() and result.lanes.size == readers.size
+  claim every at, lane in result.lanes {
+    identical(lane.routing, readers[at].routing)
+      and lane.copies() == readers[at].copies
+      and lane.batcher.batch_size == batch_size
+      and lane.batcher.first_outlet == readers[..at].sum(reader => reader.copies)
   }
 
-  var routes = List<Route<Event>>(), first_outlet: Size = 0
+  var lanes = List<Lane<Event>>(), first_outlet: Size = 0
   for reader in readers {
-    routes.push(Route {
+    lanes.push(Lane {
       routing: reader.routing,
       batcher: Batcher.new(batch_size, first_outlet, reader.copies),
     })
@@ -100,7 +97,7 @@ internal fn Emitter.new(readers: [Reader<Event>], batch_size: Positive) -> Emitt
     first_outlet += reader.copies
   }
 
-  Emitter { routes }
+  Emitter { lanes }
 }
 
 // Passes an event to every stage that reads this one. If none does, the event goes nowhere.
@@ -117,25 +114,25 @@ internal fn Emitter.emit_all(edit self, take events: List<Event>) {
 
   @sort()
   @emitted = proof_only(@emitted + events)
-  spec before = @routes
+  spec before = @lanes
   spec ready_before = @ready
   prove account_for(before, @emitted, @taken, ready_before, events)
-  add_to_routes(edit @routes, events, edit @ready)
-  proof sorting_keeps_accounts(@routes, @ready, before, ready_before, old events, @emitted, @taken)
+  add_to_lanes(edit @lanes, events, edit @ready)
+  proof sorting_keeps_accounts(@lanes, @ready, before, ready_before, old events, @emitted, @taken)
 }
 
 // Finishes the batches that aren't full yet.
 internal fn Emitter.flush(edit self) {
   // All that has been emitted is then in a finished batch.
-  claim @unsorted.is_empty() and every route in @routes { route.batcher.is_empty() }
+  claim @unsorted.is_empty() and every lane in @lanes { lane.batcher.is_empty() }
 
   @sort()
-  flush_routes(edit @routes, edit @ready)
+  flush_lanes(edit @lanes, edit @ready)
 }
 
 internal fn Emitter.take_ready(edit self) -> Ready<Event> {
   claim identical(@taken, old @taken + result) and @ready.is_empty()
-  claim are_sound(result, @routes)
+  claim are_sound(result, @lanes)
 
   @sort()
   @taken = proof_only(@taken + @ready)
@@ -148,62 +145,62 @@ fn Emitter.sort(edit self) {
   count = @unsorted.size
   if count == 0 { return }
 
-  add_to_routes(edit @routes, @unsorted.take(), edit @ready)
+  add_to_lanes(edit @lanes, @unsorted.take(), edit @ready)
 
   // The next batch will probably give rise to about as many.
   @unsorted.reserve(count + count / 4)
 }
 
-fn add_to_routes<Event: Copy + Owned>(
-  edit routes: List<Route<Event>>,
+fn add_to_lanes<Event: Copy + Owned>(
+  edit lanes: List<Lane<Event>>,
   take events: List<Event>,
   edit ready: Ready<Event>,
 ) {
-  proved require have_separate_outlets(routes) and are_sound(ready, routes)
-  claim have_same_shapes(routes, old routes) and are_sound(ready, routes)
-  claim every at, route in routes { route.has_gained(events, ready, (old routes)[at], old ready) }
+  proved require have_separate_outlets(lanes) and are_sound(ready, lanes)
+  claim have_same_shapes(lanes, old lanes) and are_sound(ready, lanes)
+  claim every at, lane in lanes { lane.has_gained(events, ready, (old lanes)[at], old ready) }
 
-  if routes.size == 1 {
-    routes[0].add(events, edit ready)
+  if lanes.size == 1 {
+    lanes[0].add(events, edit ready)
   } else {
-    for done in 0..routes.size {
-      invariant every at, route in routes {
-        route.has_gained(if at < done { events } else { [] }, ready, (old routes)[at], old ready)
+    for done in 0..lanes.size {
+      invariant every at, lane in lanes {
+        lane.has_gained(if at < done { events } else { [] }, ready, (old lanes)[at], old ready)
       }
 
       spec earlier = ready
-      routes[done].add_copies(events, edit ready)
-      proof others_are_unaffected(routes, done, earlier, ready)
+      lanes[done].add_copies(events, edit ready)
+      proof others_are_unaffected(lanes, done, earlier, ready)
     }
   }
 }
 
-fn flush_routes<Event: Copy + Owned>(edit routes: List<Route<Event>>, edit ready: Ready<Event>) {
-  proved require have_separate_outlets(routes) and are_sound(ready, routes)
-  claim have_same_shapes(routes, old routes) and are_sound(ready, routes)
-  claim every at, route in routes { route.has_gained([], ready, (old routes)[at], old ready) }
-  claim every route in routes { route.batcher.is_empty() }
+fn flush_lanes<Event: Copy + Owned>(edit lanes: List<Lane<Event>>, edit ready: Ready<Event>) {
+  proved require have_separate_outlets(lanes) and are_sound(ready, lanes)
+  claim have_same_shapes(lanes, old lanes) and are_sound(ready, lanes)
+  claim every at, lane in lanes { lane.has_gained([], ready, (old lanes)[at], old ready) }
+  claim every lane in lanes { lane.batcher.is_empty() }
 
-  for done in 0..routes.size {
+  for done in 0..lanes.size {
     spec earlier = ready
-    routes[done].flush(edit ready)
-    proof others_are_unaffected(routes, done, earlier, ready)
+    lanes[done].flush(edit ready)
+    proof others_are_unaffected(lanes, done, earlier, ready)
   }
 }
 
-// The way to one reader.
-type Route<Event: Copy + Owned> { routing: Routing<Event>, batcher: Batcher<Event> }
+// Sorts events into batches for the copies of one reader.
+type Lane<Event: Copy + Owned> { routing: Routing<Event>, batcher: Batcher<Event> }
   claim @batcher.is_valid()
   claim if @routing is :evenly { @batcher.fills_only_its_turn() }
 
-spec fn Route.copies(self) -> Int { @batcher.filling.size }
+spec fn Lane.copies(self) -> Int { @batcher.filling.size }
 
-spec fn Route.has_same_shape(self, before: Route<Event>) -> Bool {
+spec fn Lane.has_same_shape(self, before: Lane<Event>) -> Bool {
   identical(@routing, before.routing) and @batcher.has_same_shape(before.batcher)
 }
 
 // Returns the events that are meant for one copy. Copies that take turns count as one.
-spec fn Route.share(self, index: Int, events: [Event]) -> [Event] {
+spec fn Lane.share(self, index: Int, events: [Event]) -> [Event] {
   share_of(@routing, @batcher.filling.size, index, events)
 }
 
@@ -228,7 +225,7 @@ fn keyed_copy<Event: Owned>(routing: Routing<Event>, copies: Positive, event: Ev
 }
 
 // Returns the events that it's sent in these batches.
-spec fn Route.delivered(self, index: Int, batches: [Addressed<Event>]) -> [Event] {
+spec fn Lane.delivered(self, index: Int, batches: [Addressed<Event>]) -> [Event] {
   first = @batcher.first_outlet
   if @routing is :evenly {
     events_for(batches, first, first + @copies())
@@ -238,7 +235,7 @@ spec fn Route.delivered(self, index: Int, batches: [Addressed<Event>]) -> [Event
 }
 
 // Returns the events that it gets, from `ready` and then from its unfinished batch.
-spec fn Route.pending(self, index: Int, ready: [Addressed<Event>]) -> [Event] {
+spec fn Lane.pending(self, index: Int, ready: [Addressed<Event>]) -> [Event] {
   if @routing is :evenly {
     @batcher.pending_in_turn(ready)
   } else {
@@ -247,11 +244,11 @@ spec fn Route.pending(self, index: Int, ready: [Addressed<Event>]) -> [Event] {
 }
 
 // Whether each copy has its share of `events` pending, after what it had before.
-spec fn Route.has_gained(
+spec fn Lane.has_gained(
   self,
   events: [Event],
   ready: [Addressed<Event>],
-  before: Route<Event>,
+  before: Lane<Event>,
   ready_before: [Addressed<Event>],
 ) -> Bool {
   every index in 0..@copies() {
@@ -259,14 +256,14 @@ spec fn Route.has_gained(
   }
 }
 
-fn Route.flush(edit self, edit ready: Ready<Event>) {
+fn Lane.flush(edit self, edit ready: Ready<Event>) {
   claim @has_same_shape(old self) and @batcher.has_extended(old ready, ready)
   claim @has_gained([], ready, old self, old ready) and @batcher.is_empty()
 
   @batcher.flush(edit ready)
 }
 
-fn Route.add(edit self, take events: List<Event>, edit ready: Ready<Event>) {
+fn Lane.add(edit self, take events: List<Event>, edit ready: Ready<Event>) {
   claim @has_same_shape(old self) and @batcher.has_extended(old ready, ready)
   claim @has_gained(events, ready, old self, old ready)
 
@@ -279,7 +276,7 @@ fn Route.add(edit self, take events: List<Event>, edit ready: Ready<Event>) {
 }
 
 // Does the same as `add`, for events that other readers need too.
-fn Route.add_copies(edit self, events: [Event], edit ready: Ready<Event>) {
+fn Lane.add_copies(edit self, events: [Event], edit ready: Ready<Event>) {
   claim @has_same_shape(old self) and @batcher.has_extended(old ready, ready)
   claim @has_gained(events, ready, old self, old ready)
 

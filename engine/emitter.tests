@@ -47,30 +47,30 @@ test "a key goes to the copy that has it in checkpoints that are already stored"
 
 // The plain version sorts each event as it's emitted.
 type PlainEmitter {
-  routes: List<PlainRoute>,
+  lanes: List<PlainLane>,
   batch_size: Positive,
   filling: List<List<Int>>,
   ready: List<(Int, List<Int>)> = [],
 }
 
-type PlainRoute { reader: Reader<Int>, first_outlet: Size, turn: Size = 0 }
+type PlainLane { reader: Reader<Int>, first_outlet: Size, turn: Size = 0 }
 
 fn PlainEmitter.new(readers: [Reader<Int>], batch_size: Positive) -> PlainEmitter {
-  var routes = List<PlainRoute>(), outlet_count: Size = 0
+  var lanes = List<PlainLane>(), outlet_count: Size = 0
   for reader in readers {
-    routes.push(PlainRoute { reader, first_outlet: outlet_count })
+    lanes.push(PlainLane { reader, first_outlet: outlet_count })
     outlet_count += reader.copies
   }
 
-  PlainEmitter { routes, batch_size, filling: List.filled_by(outlet_count, _ => List<Int>()) }
+  PlainEmitter { lanes, batch_size, filling: List.filled_by(outlet_count, _ => List<Int>()) }
 }
 
 fn PlainEmitter.emit(edit self, event: Int) {
-  for index in 0..@routes.size {
-    route = @routes[index]
-    outlet = route.first_outlet + match route.reader.routing {
-      :evenly => route.turn
-      :by_key(key_of) => copy_for_key(key_of(event), route.reader.copies)
+  for index in 0..@lanes.size {
+    lane = @lanes[index]
+    outlet = lane.first_outlet + match lane.reader.routing {
+      :evenly => lane.turn
+      :by_key(key_of) => copy_for_key(key_of(event), lane.reader.copies)
     }
 
     @filling[outlet].push(event)
@@ -79,17 +79,17 @@ fn PlainEmitter.emit(edit self, event: Int) {
 }
 
 fn PlainEmitter.flush(edit self) {
-  for route in 0..@routes.size {
-    first = @routes[route].first_outlet
-    for outlet in first..first + @routes[route].reader.copies {
-      if not @filling[outlet].is_empty() { @finish_batch(route, outlet) }
+  for lane in 0..@lanes.size {
+    first = @lanes[lane].first_outlet
+    for outlet in first..first + @lanes[lane].reader.copies {
+      if not @filling[outlet].is_empty() { @finish_batch(lane, outlet) }
     }
   }
 }
 
-fn PlainEmitter.finish_batch(edit self, route: Size, outlet: Size) {
+fn PlainEmitter.finish_batch(edit self, lane: Size, outlet: Size) {
   @ready.push((outlet, @filling[outlet].take()))
-  @routes[route].turn = (@routes[route].turn + 1) % @routes[route].reader.copies
+  @lanes[lane].turn = (@lanes[lane].turn + 1) % @lanes[lane].reader.copies
 }
 
 type Few = Int where 1 <= it <= 5

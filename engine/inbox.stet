@@ -150,7 +150,7 @@ pub fn Inbox.next(edit self, now: MonotonicTime, has_room: Bool) -> Step<Event> 
 
   // A node with room waits only if no channel can give it a batch.
   claim if has_room and result is :wait(_) {
-    every each in @channels { each.is_held_up() }
+    every each in @channels { each.has_none_to_give() }
   }
 
   // A state holds what was processed before the save. The report has all the rest of what was sent
@@ -213,7 +213,7 @@ fn Inbox.take_overtaken(edit self) -> List<List<Batch<Event>>> {
 
 fn Inbox.pop(edit self) -> (Size, Batch<Event>)? {
   claim if result is none {
-    every each in @channels { each.is_held_up() }
+    every each in @channels { each.has_none_to_give() }
   }
 
   claim @channels.size == old @channels.size
@@ -247,23 +247,29 @@ fn Inbox.pop(edit self) -> (Size, Batch<Event>)? {
 
 // Returns the channel to serve next, if any has a batch.
 fn Inbox.next_input(self) -> Size? {
-  claim (result is none) == every each in @channels { each.is_held_up() }
-  claim if result is some(input) { input < @channels.size and not @channels[input].is_held_up() }
+  claim (result is none) == every each in @channels { each.has_none_to_give() }
+  claim if result is some(input) {
+    input < @channels.size and not @channels[input].has_none_to_give()
+  }
 
   // No channel is served while one that's further behind has a batch.
   claim if result is some(input) {
-    every at, each in @channels { each.is_held_up() or @shares.rank(input) <= @shares.rank(at) }
+    every at, each in @channels {
+      each.has_none_to_give() or @shares.rank(input) <= @shares.rank(at)
+    }
   }
 
   lowest = @shares.lowest_rank()
   var best: (Size, Rank)? = none
   for offset in 0..@channels.size {
     invariant if best is some((input, rank)) {
-      input < @channels.size and not @channels[input].is_held_up() and rank == @shares.rank(input)
+      input < @channels.size
+        and not @channels[input].has_none_to_give()
+        and rank == @shares.rank(input)
     }
 
     invariant every at, each in @channels {
-      if (at - @turn).floor_mod(@channels.size) < offset and not each.is_held_up() {
+      if (at - @turn).floor_mod(@channels.size) < offset and not each.has_none_to_give() {
         best is some((_, rank)) and rank <= @shares.rank(at)
       }
     }

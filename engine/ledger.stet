@@ -1,5 +1,5 @@
 // Collects the parts of the checkpoint that's under way, and holds back their output until it's
-// complete. This is the only state that outlives a crash.
+// complete. The last complete one outlives a crash, and is what the nodes go back to.
 
 import ./positive { Positive }
 

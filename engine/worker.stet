@@ -24,7 +24,7 @@ const prefetch_distance = 64
 
 // A node that emits slowly, or often runs out for a moment, keeps its unfinished batches for up to
 // this long, since sending them each time would make many small ones.
-const longest_hold = 5ms
+const longest_linger = 5ms
 
 type Worker<S: Stage> {
   index: Size,
@@ -115,7 +115,7 @@ fn Worker.run_stage(edit self, take stage: S, interval: Duration, changed: Notif
           now = Clock.monotonic()
           if time > flush_by - now {
             @flush()
-            flush_by = now + longest_hold
+            flush_by = now + longest_linger
           }
 
           _ = watch.wait(time)
@@ -284,7 +284,7 @@ fn Worker.report(edit self, take overtaken: List<List<Batch<S.Event>>>) {
 // idle would otherwise keep those, and its readers would get all their work just ahead of a marker.
 fn Worker.send_due(edit self, now: MonotonicTime) {
   @send_ready(now)
-  if now - @last_sent >= longest_hold { @flush() }
+  if now - @last_sent >= longest_linger { @flush() }
 }
 
 fn Worker.flush(edit self) {

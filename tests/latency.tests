@@ -31,7 +31,7 @@ Stopwatch is Stage {
 }
 
 // A trickle never lets a stage fall asleep, and with no checkpoints nothing else hurries it.
-test "a trickle waits at most 2 ms for a stage, and is then held for at most 5 ms" {
+test "a trickle waits at most 2 ms for a stage, and then lingers there for at most 5 ms" {
   sim.set_max_delay(0ms)
   var pipeline = Pipeline<Trickle, Stopwatch>.new()
   trickle = pipeline.add_source("trickle", Trickle { start: Clock.monotonic() })
@@ -62,7 +62,7 @@ test "a trickle isn't held up by a source that waits in its reads" {
 type Micros = Int where 0 <= it <= 3000
 type BatchSize = Int where 1 <= it <= 1024
 
-test "no node keeps a trickle for longer than the hold and one batch, whether it's idle or busy" (
+test "no node keeps a trickle for longer than 5 ms and one batch, whether it's idle or busy" (
   waits_in_read: Bool,
   micros_per_event: Micros,
   batch_size: BatchSize,
@@ -75,7 +75,7 @@ test "no node keeps a trickle for longer than the hold and one batch, whether it
   busy = pipeline.add_stage("busy", [trickle], Stopwatch { delay })
   pipeline.add_stage("after the busy stage", [busy], Stopwatch {})
 
-  // At most six events gather during the source's hold.
+  // At most six events gather while they linger in the source.
   batch_time = 6 * delay
   barriers.run(
     pipeline,
