@@ -21,13 +21,9 @@ pub fn send_marker<Event: Copy + Owned>(node: Size, input: Size) {
   Exchange<Event>.send_marker(node, input).wake_all()
 }
 
-pub fn next_step<Event: Copy + Owned>(node: Size, has_room: Bool) -> Step<Event> {
-  wake(Exchange<Event>.next_step(node, has_room))
-}
-
-// Lets a stage that has been held go on, and keeps it from being held until it has saved.
-pub fn note_checkpoint_began<Event: Copy + Owned>(node: Size) {
-  if Exchange<Event>.note_checkpoint_began(node) is some(waiter) { waiter.wake_all() }
+// Unless it may work, a node is given no batch, but still takes part in checkpoints.
+pub fn next_step<Event: Copy + Owned>(node: Size, may_work: Bool) -> Step<Event> {
+  wake(Exchange<Event>.next_step(node, may_work))
 }
 
 // An operation's result, and the node that may have been waiting for it.
@@ -43,12 +39,8 @@ pub port Exchange<Event: Copy + Owned> {
   send(node: Int, input: Size, take batch: Batch<Event>) -> Waking<Bool>
   send_marker(node: Int, input: Size) -> Notify
   has_room(node: Int, input: Size) -> Bool
-  next_step(node: Int, has_room: Bool) -> Waking<Step<Event>>
+  next_step(node: Int, may_work: Bool) -> Waking<Step<Event>>
   turn(node: Int) -> Size
-
-  // A stage that has made enough output is given no batches until the next checkpoint begins.
-  hold(node: Int)
-  note_checkpoint_began(node: Int) -> Notify?
 
   // A source notes where its first read after each save has brought it, which is enough to show
   // whether it has read past any checkpoint.
@@ -61,14 +53,6 @@ pub port Exchange<Event: Copy + Owned> {
   set_busy(node: Int, is_busy: Bool)
 }
 
-// Whether a stage is being kept from making more output.
-type Hold =
-  | free
-  | held
-  // A checkpoint has begun, and the stage hasn't saved. Holding it now could keep the stages before
-  // it from ever reaching their markers.
-  | exempt
-
 pub locked type LockedInbox<Event: Copy + Owned> {
   inbox: Inbox<Event>,
   flow: Flow,
@@ -77,7 +61,6 @@ pub locked type LockedInbox<Event: Copy + Owned> {
   senders: List<Notify>,
   // Whether a node that shares its thread is in the middle of a batch.
   is_in_batch: Bool = false,
-  hold_state: Hold = :free,
   read_to: Size = 0,
 }
   claim @flow.input_count() == @inbox.channels.size
@@ -140,9 +123,8 @@ pub LockedInbox<Event> is Exchange<Event> {
     @flow.has_room(input)
   }
 
-  fn next_step(edit self, _node: Int, has_room: Bool) -> Waking<Step<Event>> {
+  fn next_step(edit self, _node: Int, may_work: Bool) -> Waking<Step<Event>> {
     now = Clock.monotonic()
-    may_work = has_room and @hold_state is not :held
     var step = @inbox.next(now, may_work), waiter: Notify? = none
     if step is :process(input, batch) {
       @flow.resize(batch.size, now)
@@ -150,8 +132,6 @@ pub LockedInbox<Event> is Exchange<Event> {
     } else if may_work and step is :wait(time) {
       step = :wait(min(time, @flow.note_starved()))
     } else if step is :save(_) {
-      @hold_state = :free
-
       // The other nodes on its thread may be waiting for this.
       waiter = @receiver
     }
@@ -160,14 +140,6 @@ pub LockedInbox<Event> is Exchange<Event> {
   }
 
   fn turn(self, _node: Int) -> Size { @inbox.turn }
-
-  fn hold(edit self, _node: Int) {
-    if @hold_state is :free { @hold_state = :held }
-  }
-
-  fn note_checkpoint_began(edit self, _node: Int) -> Notify? {
-    if replace(edit @hold_state, :exempt) is :held { @receiver } else { none }
-  }
 
   fn note_read(edit self, _node: Int, position: Size) { @read_to = position }
 

@@ -13,6 +13,7 @@ import ./exchange { Exchange, LockedInbox }
 import ./flow
 import ./freezer { Freezer, SharedFreezer }
 import ./neighbors { Neighbor }
+import ./pace { StartCount, Starts }
 import ./pipeline { Fault, Node, Pipeline, Source, Stage }
 import ./positive { Positive }
 import ./streaks { Streaks, Suspect }
@@ -130,6 +131,7 @@ fn run_until_crash<S: Stage, In: Source of S.Event, E: Copy>(
 ) -> NodeCrash? {
   thread_count = min(job.nodes.size, min(job.options.max_threads, most_node_threads))
   with Exchange = List.filled_by(job.nodes.size, index => job.new_inbox(index)),
+      Starts = StartCount.new(),
       Brake = ReleaseTimer.new(job.options.release_limit) {
     cores.each(thread_count + 2, core => {
       // The first core is the caller's thread, which is left to the caller's other tasks.
@@ -279,11 +281,7 @@ fn Job.coordinate<In: Source, S: Stage, E>(
 }
 
 fn Job.start_checkpoint(self) {
-  // Every stage has to hear of it before any marker can make one save.
-  for index, node in @nodes {
-    if node.role is :stage(_) { exchange.note_checkpoint_began<S.Event>(index) }
-  }
-
+  pace.note_checkpoint_began()
   for index, node in @nodes {
     if node.role is :source(_) { exchange.send_marker<S.Event>(index, 0) }
   }

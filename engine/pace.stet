@@ -1,10 +1,16 @@
-// Decides how long a stage may work between two checkpoints. Much output puts the next one off,
-// while it's copied, released and freed. A stage that worked all that time would have even more
-// output for the next. Nothing here waits or reads a clock.
+// Makes a stage with much output wait for the next checkpoint. Much output puts that one off, while
+// it's copied, released and freed. A stage that worked all that time would have even more output
+// for the next.
+//
+// A `Pace` is the rule for how long a stage may work, and reads no clock. A `Pacer` applies it to a
+// running stage, and learns from `Starts` when the stage may go on.
 //
 // An item of output can be of any size, so output is measured by the time that it takes to hand
 // over.
 
+import tasks { Notify }
+
+import ./pipeline { Stage }
 import ./positive { Positive }
 
 // How long the output of all of a stage's copies should take to copy.
@@ -18,10 +24,27 @@ const take_limit = 1s
 const negligible = 1ms
 
 // How long a stage's `take_output` took, and then the copy of what it returned.
-pub data Handover { is_empty: Bool = true, take_time: Duration = 0s, copy_time: Duration = 0s }
+pub data Handover { is_empty: Bool, take_time: Duration = 0s, copy_time: Duration = 0s }
+
+// Takes a stage's output, and times that.
+pub fn hand_over<S: Stage>(edit stage: S) -> (Frozen<List<S.Output>>, Handover) {
+  start = Clock.monotonic()
+  taken = stage.take_output()
+  taken_at = Clock.monotonic()
+
+  // Freezing copies the output out of this node's heap, which is part of the pause.
+  output = Frozen.of(taken)
+  handover = Handover {
+    is_empty: output.is_empty(),
+    take_time: taken_at - start,
+    copy_time: Clock.monotonic() - taken_at,
+  }
+
+  (output, handover)
+}
 
 // One copy of a stage.
-pub type Pace {
+type Pace {
   interval: Duration,
   copies: Positive,
   saved_at: MonotonicTime = MonotonicTime.distant_past(),
@@ -30,12 +53,12 @@ pub type Pace {
   allowance: Duration = forever,
 }
 
-pub fn Pace.new(interval: Duration, copies: Positive) -> Pace { Pace { interval, copies } }
+fn Pace.new(interval: Duration, copies: Positive) -> Pace { Pace { interval, copies } }
 
 // Notes that the stage has spent this long on a batch. Returns whether it should take no more until
 // the next checkpoint starts.
-pub fn Pace.note_batch(edit self, time: Duration, now: MonotonicTime) -> Bool {
-  // A stage is held once it has used its allowance, but never within an interval of its save.
+fn Pace.note_batch(edit self, time: Duration, now: MonotonicTime) -> Bool {
+  // A stage waits once it has used its allowance, but never within an interval of its save.
   claim result == (old @worked + time >= old @allowance and now - old @saved_at >= old @interval)
   claim self == Pace { ..old self, worked: old @worked + time }
 
@@ -43,7 +66,7 @@ pub fn Pace.note_batch(edit self, time: Duration, now: MonotonicTime) -> Bool {
   @worked >= @allowance and now - @saved_at >= @interval
 }
 
-pub fn Pace.note_save(edit self, handover: Handover, now: MonotonicTime) {
+fn Pace.note_save(edit self, handover: Handover, now: MonotonicTime) {
   spec share = 50ms / old @copies
 
   claim self == Pace { ..old self, saved_at: now, worked: 0s, allowance: @allowance }
@@ -79,4 +102,60 @@ pub fn Pace.note_save(edit self, handover: Handover, now: MonotonicTime) {
 // It's at least `limit`, since some output is as large however little work went into it.
 fn work_within(limit: Duration, worked: Duration, cost: Duration) -> Duration {
   if cost < negligible { forever } else { max(limit, worked * limit.micros() / cost.micros()) }
+}
+
+// Where a stage is between one save and the next.
+type Phase =
+  | working
+  // It has used its allowance, and takes no batch until the next checkpoint begins.
+  | waiting
+  // That checkpoint has begun. Waiting now could keep the stages before it from ever reaching their
+  // markers.
+  | exempt
+
+pub type Pacer { pace: Pace, changed: Notify, phase: Phase = :working, save_count: Size = 0 }
+
+// `changed` is woken when a wait ends.
+pub fn Pacer.new(interval: Duration, copies: Positive, changed: Notify) -> Pacer {
+  Pacer { pace: Pace.new(interval, copies), changed }
+}
+
+// Returns whether the stage may take a batch. This takes a lock only if the stage is waiting.
+pub fn Pacer.may_work(edit self) -> Bool {
+  if @phase is :waiting and Starts.has_begun(@save_count + 1, @changed) { @phase = :exempt }
+  @phase is not :waiting
+}
+
+pub fn Pacer.note_batch(edit self, start: MonotonicTime, end: MonotonicTime) {
+  if @pace.note_batch(end - start, end) and @phase is :working { @phase = :waiting }
+}
+
+pub fn Pacer.note_save(edit self, handover: Handover) {
+  @pace.note_save(handover, Clock.monotonic())
+  @phase = :working
+  @save_count += 1
+}
+
+// Lets the waiting stages go on. Call this before any of the checkpoint's markers is sent.
+pub fn note_checkpoint_began() {
+  for waiter in Starts.add() { waiter.wake_all() }
+}
+
+// Counts the checkpoints that have begun since the nodes started. Provide a new one at a recovery.
+pub locked port Starts = StartCount { add, has_begun }
+
+pub type StartCount { count: Size = 0, waiters: List<Notify> = [] }
+
+pub fn StartCount.new() -> StartCount { StartCount {} }
+
+// Returns the stages to wake.
+fn StartCount.add(edit self) -> List<Notify> {
+  @count += 1
+  @waiters.take()
+}
+
+// Returns whether this many checkpoints have begun. If not, the next will wake `waiter`.
+fn StartCount.has_begun(edit self, count: Size, waiter: Notify) -> Bool {
+  if @count < count { @waiters.push_unique(waiter) }
+  @count >= count
 }

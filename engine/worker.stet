@@ -15,7 +15,7 @@ import ./freezer { Freezer }
 import ./inbox { Alignment, Step }
 import ./ledger { Report }
 import ./neighbors { Neighbor, Neighbors }
-import ./pace { Handover, Pace }
+import ./pace { Pacer }
 import ./pipeline { Fault, Node, Outlet, Source, Stage, Wiring }
 import ./positive { Positive }
 
@@ -88,10 +88,10 @@ pub fn run<S: Stage, In: Source of S.Event>(
 fn Worker.run_stage(edit self, take stage: S, interval: Duration, changed: Notify) {
   Control<S>.note_node_started()
 
-  var pace = Pace.new(interval, @wiring.copies), flush_by = MonotonicTime.distant_past()
+  var pacer = Pacer.new(interval, @wiring.copies, changed), flush_by = MonotonicTime.distant_past()
   while @wait_for_turn() {
     changed.watch(watch => {
-      match take @next_step() {
+      match take @next_step(pacer.may_work()) {
         :process(_, batch) => {
           start = Clock.monotonic()
           @neighbors.while_busy(() => process_all(edit stage, batch.value, edit @emitter))
@@ -99,16 +99,14 @@ fn Worker.run_stage(edit self, take stage: S, interval: Duration, changed: Notif
 
           now = Clock.monotonic()
           @send_due(now)
-          if pace.note_batch(now - start, now) { Exchange<S.Event>.hold(@index) }
+          pacer.note_batch(start, now)
         }
         :save(alignment) => {
-          var handover = Handover {}
-          @save(alignment, () => {
-            output = hand_over(edit stage, edit handover)
-            (some(Freezer<S>.freeze(stage)), output)
-          })
-
-          pace.note_save(handover, Clock.monotonic())
+          start = @pass_marker_on()
+          (output, handover) = pace.hand_over(edit stage)
+          state = Freezer<S>.freeze(stage)
+          @keep(Snapshot<S> { ..@snapshot(alignment, start), state }, output)
+          pacer.note_save(handover)
         }
         :report(overtaken) => @report(overtaken)
         :wait(time) => {
@@ -130,23 +128,6 @@ fn process_all<S: Stage>(edit stage: S, events: [S.Event], edit emitter: Emitter
     events.prefetch(at + prefetch_distance)
     stage.process(event, edit emitter)
   }
-}
-
-// Takes a stage's output, and notes in `handover` how long that took.
-fn hand_over<S: Stage>(edit stage: S, edit handover: Handover) -> Frozen<List<S.Output>> {
-  start = Clock.monotonic()
-  taken = stage.take_output()
-  taken_at = Clock.monotonic()
-
-  // Freezing copies the output out of this node's heap, which is part of the pause.
-  output = Frozen.of(taken)
-  handover = Handover {
-    is_empty: output.is_empty(),
-    take_time: taken_at - start,
-    copy_time: Clock.monotonic() - taken_at,
-  }
-
-  output
 }
 
 // A source's inbox has one channel, which brings only the coordinator's markers.
@@ -175,7 +156,15 @@ fn Worker.run_source<S: Stage, In: Source of S.Event>(
         :save(alignment) => {
           is_stopped = is_live and is_stopping()
           if is_stopped and ended_at == @position { is_live = false }
-          @save(alignment, () => (none, Frozen.of([])), is_live, is_live and is_stopped)
+
+          start = @pass_marker_on()
+          part = Snapshot<S> {
+            ..@snapshot(alignment, start),
+            is_live_source: is_live,
+            is_stopped_source: is_live and is_stopped,
+          }
+
+          @keep(part, Frozen.of([]))
         }
         :report(overtaken) => @report(overtaken)
         :wait(_) => {
@@ -220,9 +209,9 @@ fn Worker.heed_brake(edit self, now: MonotonicTime) -> Bool {
   brake.wait_until_off() and @wait_for_turn()
 }
 
-fn Worker.next_step(edit self) -> Step<S.Event> {
+fn Worker.next_step(edit self, may_work: Bool = true) -> Step<S.Event> {
   @full_outlets.retain(outlet => not Exchange<S.Event>.has_room(outlet.node, outlet.input))
-  exchange.next_step<S.Event>(@index, @full_outlets.is_empty())
+  exchange.next_step<S.Event>(@index, may_work and @full_outlets.is_empty())
 }
 
 fn Worker.pass_on(edit self, take events: List<S.Event>, limit: Positive) {
@@ -240,36 +229,35 @@ fn Worker.pass_on(edit self, take events: List<S.Event>, limit: Positive) {
   @send_due(Clock.monotonic())
 }
 
-// Sends the marker on, and then keeps the state and the output that `capture` returns. The marker
-// goes first so that the nodes downstream don't wait for the copy.
-fn Worker.save(
-  edit self,
-  alignment: Alignment,
-  capture: fn() -> (Frozen<S>?, Frozen<List<S.Output>>) fails Fault,
-  is_live_source: Bool = false,
-  is_stopped_source: Bool = false,
-) {
+// Begins a save, and returns when its pause began. The marker goes first so that the nodes
+// downstream don't wait for the state to be copied.
+fn Worker.pass_marker_on(edit self) -> MonotonicTime {
   start = Clock.monotonic()
 
   // All that the saved state has emitted has to be ahead of the marker.
   @flush()
   for outlet in @outlets { exchange.send_marker<S.Event>(outlet.node, outlet.input) }
+  start
+}
 
-  (state, output) = capture()
+// Returns what every node saves, with a pause from `start` until now.
+fn Worker.snapshot(self, alignment: Alignment, start: MonotonicTime) -> Snapshot<S> {
   pause = Clock.monotonic() - start
-  part = Snapshot<S> {
+  Snapshot<S> {
     name: @name,
     position: @position,
-    state,
-    is_live_source,
-    is_stopped_source,
+    state: none,
+    is_live_source: false,
     overtaken: [],
     turn: Exchange<S.Event>.turn(@index),
     alignment,
     pause,
     wiring: @wiring,
   }
+}
 
+// Ends a save, and keeps it until its overtaken batches are known.
+fn Worker.keep(edit self, take part: Snapshot<S>, take output: Frozen<List<S.Output>>) {
   @unreported = Report { part, output }
   @has_read_since_save = false
 }

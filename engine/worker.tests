@@ -4,6 +4,7 @@ import ./brake { ReleaseTimer }
 import ./control { LockedCoordinator }
 import ./coordinator { Coordinator }
 import ./exchange { LockedInbox }
+import ./pace { StartCount, Starts }
 import ./pipeline { Supply }
 
 type Relay {}
@@ -44,6 +45,7 @@ test "a stage sends its events and its marker before it copies its state, and ti
   coordinator.note_node_started()
   with Exchange = List.filled_by(2, _ => new_inbox()),
       Control = LockedCoordinator<Relay> { coordinator, changed: Notify.new() },
+      Starts = StartCount.new(),
       Brake = ReleaseTimer.new(1s),
       Freezer = SlowFreezer {} {
     expect Control<Relay>.next_duty(false) is :start_checkpoint
