@@ -9,6 +9,7 @@ pub module
 import tasks { Notify }
 
 import ./engine/checkpoint
+import ./engine/crashes
 import ./engine/emitter
 import ./engine/inbox
 import ./engine/job
@@ -35,7 +36,7 @@ pub type Snapshot<S: Stage> = checkpoint.Snapshot<S>
 pub type BadBytes = checkpoint.BadBytes
 pub type Wiring = graph.Wiring
 pub type Alignment = inbox.Alignment
-pub type Crash = job.Crash
+pub type Crash = crashes.Crash
 pub type Refusal = resuming.Refusal
 pub type Mismatch = resuming.Mismatch
 pub type Ending = job.Ending

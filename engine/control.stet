@@ -3,7 +3,8 @@
 import tasks { Notify }
 
 import ./checkpoint { Checkpoint, Snapshot }
-import ./coordinator { Coordinator, Duty, NodeCrash, NodeReport }
+import ./coordinator { Coordinator, Duty, NodeReport }
+import ./crashes { NodeCrash }
 import ./pipeline { Stage }
 
 pub port Control<S: Stage> {

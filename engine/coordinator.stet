@@ -2,18 +2,12 @@
 // way at a time. Nothing here waits or reads a clock.
 
 import ./checkpoint { Checkpoint, Snapshot }
+import ./crashes { NodeCrash }
 import ./ledger { Ledger, Report }
 import ./pipeline { Stage }
 import ./positive { Positive }
 
 pub type NodeReport<S: Stage> = Report<Frozen<Snapshot<S>>, S.Output>
-
-pub data NodeCrash {
-  node: Size,
-  reason: Text,
-  // The sources upstream of it that had read anything since the last complete checkpoint.
-  busy_sources: List<Size> = [],
-}
 
 // What the coordinator's thread has to do next.
 pub type Duty<S: Stage> =

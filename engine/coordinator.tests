@@ -73,7 +73,7 @@ test "the first crash stops the job, and a restart forgets it and the ended sour
   var coordinator = two_sources()
   for _ in 0..2 { coordinator.note_source_ended() }
   for node in [1, 0] {
-    coordinator.note_crash(NodeCrash { node, reason: "planned" })
+    coordinator.note_crash(NodeCrash { node, reason: "planned", suspect_nodes: [node] })
   }
 
   expect coordinator.next(at(0s)) is :stop(crash) and crash.node == 1

@@ -42,11 +42,6 @@ pub port Exchange<Event: Copy + Owned> {
   next_step(node: Int, may_work: Bool) -> Waking<Step<Event>>
   turn(node: Int) -> Size
 
-  // A source notes where its first read after each save has brought it, which is enough to show
-  // whether it has read past any checkpoint.
-  note_read(node: Int, position: Size)
-  noted_position(node: Int) -> Size
-
   // These are for the nodes that share a thread.
   deadline(node: Int, now: MonotonicTime) -> MonotonicTime
   is_busy(node: Int) -> Bool
@@ -61,7 +56,6 @@ pub locked type LockedInbox<Event: Copy + Owned> {
   senders: List<Notify>,
   // Whether a node that shares its thread is in the middle of a batch.
   is_in_batch: Bool = false,
-  read_to: Size = 0,
 }
   claim @flow.input_count() == @inbox.channels.size
 
@@ -140,10 +134,6 @@ pub LockedInbox<Event> is Exchange<Event> {
   }
 
   fn turn(self, _node: Int) -> Size { @inbox.turn }
-
-  fn note_read(edit self, _node: Int, position: Size) { @read_to = position }
-
-  fn noted_position(self, _node: Int) -> Size { @read_to }
 
   fn deadline(self, _node: Int, now: MonotonicTime) -> MonotonicTime { @inbox.deadline(now) }
 

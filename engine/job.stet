@@ -8,7 +8,8 @@ import ./brake { Brake, ReleaseTimer }
 import ./channel { Batch }
 import ./checkpoint { Checkpoint }
 import ./control { Control, LockedCoordinator }
-import ./coordinator { Coordinator, NodeCrash }
+import ./coordinator { Coordinator }
+import ./crashes { Crash, NodeCrash, ReadPositions, Reads }
 import ./exchange { Exchange, LockedInbox }
 import ./flow
 import ./freezer { Freezer, SharedFreezer }
@@ -16,7 +17,7 @@ import ./neighbors { Neighbor }
 import ./pace { StartCount, Starts }
 import ./pipeline { Fault, Node, Pipeline, Source, Stage }
 import ./positive { Positive }
-import ./streaks { Streaks, Suspect }
+import ./streaks { Streaks }
 import ./worker
 
 // Of the threads that can be started, one is the coordinator's.
@@ -49,23 +50,6 @@ pub data Options {
     and release_limit >= 0s
     and forget_crashes_after > 0s
 
-// A source or a stage has panicked or failed, and all the others have been stopped.
-pub data Crash {
-  name: Text,
-  reason: Text,
-  // The checkpoint that a recovery goes back to, or 0 for the beginning.
-  checkpoint_id: Size,
-  // How many times it has crashed, including this time, since a checkpoint last found it further
-  // on. It's higher if more of its crashes have come while the same source upstream was trying to
-  // get past the same position. A calm spell ends it. An event that always crashes its stage makes
-  // this grow without end, if each replay reaches it within `forget_crashes_after`.
-  streak: Int,
-}
-
-Crash is Shown {
-  fn text(self) -> Text { "{@name} crashed: {@reason}" }
-}
-
 // Why a run returned. It has finished only if every source had ended.
 pub type Ending = finished | stopped
 
@@ -76,7 +60,6 @@ data Finished {}
 type Job<In: Source, S: Stage> {
   nodes: [Node<In, S>],
   options: Options,
-  streaks: Streaks,
   // These wake the coordinator's thread, and each node.
   coordinator_changed: Notify,
   node_changed: List<Notify>,
@@ -99,10 +82,9 @@ pub fn run<S: Stage, In: Source of S.Event, E: Copy>(
   require not pipeline.nodes.is_empty()
 
   nodes = pipeline.nodes
-  var job = Job<In, S> {
+  job = Job<In, S> {
     nodes,
     options,
-    streaks: Streaks.new(options.forget_crashes_after),
     coordinator_changed,
     node_changed: nodes.map(_ => Notify.new()),
   }
@@ -111,8 +93,15 @@ pub fn run<S: Stage, In: Source of S.Event, E: Copy>(
   coordinator =
     Coordinator<S>.new(nodes.size, source_count, options.interval, Clock.monotonic(), start)
   with Control = LockedCoordinator<S> { coordinator, changed: job.coordinator_changed } {
+    var streaks = Streaks.new(options.forget_crashes_after)
     while run_until_crash(job, is_stopping, release) is some(node_crash) {
-      crash = job.count_crash(node_crash)
+      crash = crashes.count(
+        node_crash,
+        edit streaks,
+        nodes,
+        Control<S>.last_checkpoint(),
+        Control<S>.calm_time(),
+      )
       if not should_recover(crash) { fail crash }
       Control<S>.restart()
     }
@@ -132,6 +121,7 @@ fn run_until_crash<S: Stage, In: Source of S.Event, E: Copy>(
   thread_count = min(job.nodes.size, min(job.options.max_threads, most_node_threads))
   with Exchange = List.filled_by(job.nodes.size, index => job.new_inbox(index)),
       Starts = StartCount.new(),
+      Reads = ReadPositions.new(job.nodes.size),
       Brake = ReleaseTimer.new(job.options.release_limit) {
     cores.each(thread_count + 2, core => {
       // The first core is the caller's thread, which is left to the caller's other tasks.
@@ -191,44 +181,15 @@ fn run_node<S: Stage, In: Source of S.Event>(
       tasks.StopReport(report) => describe(report)
     }
 
-    Control<S>.note_crash(NodeCrash { node: index, reason, busy_sources: job.busy_sources(index) })
+    Control<S>.note_crash(
+      crashes.investigate(index, reason, job.nodes, Control<S>.last_checkpoint())
+    )
   }
 }
 
 fn describe(report: tasks.StopReport) -> Text {
   if runtime.last_stop() is some(stop) and not stop.message.is_empty() { return stop.message }
   "{report}"
-}
-
-fn saved_position<S: Stage>(node: Size) -> Size { control.last_snapshot<S>(node)?.position else 0 }
-
-// Returns the sources upstream of a node that have read past the last complete checkpoint.
-fn Job.busy_sources(self, node: Size) -> List<Size> {
-  var upstream = Set.of(@nodes[node].senders)
-  for index in reverse 0..node {
-    if upstream.has(index) { upstream.extend(@nodes[index].senders) }
-  }
-
-  upstream.keys().filter(index => {
-    @nodes[index].role is :source(_)
-      and Exchange<S.Event>.noted_position(index) > saved_position<S>(index)
-  })
-}
-
-fn Job.count_crash(edit self, crash: NodeCrash) -> Crash {
-  suspects = ([crash.node] + crash.busy_sources).map(node => Suspect {
-    node,
-    position: saved_position<S>(node),
-  })
-
-  streak = @streaks.count_crash(crash.node, suspects, Control<S>.calm_time())
-
-  Crash {
-    name: @nodes[crash.node].name,
-    reason: crash.reason,
-    checkpoint_id: Control<S>.last_checkpoint()?.id else 0,
-    streak,
-  }
 }
 
 fn Job.new_inbox(self, index: Size) -> LockedInbox<S.Event> {

@@ -2,7 +2,8 @@
 //
 // A stage's own position can't show that, since one input may keep it moving while another's event
 // always crashes it. Nor can its inputs', since a stage before it may have merged the two. So each
-// crash is also counted against the sources whose events may have caused it.
+// crash is also counted against the sources whose events may have caused it, which crashes.stet
+// finds.
 
 // A node that a crash is counted against, and where the last complete checkpoint has it.
 pub data Suspect { node: Size, position: Size }

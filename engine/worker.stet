@@ -9,6 +9,7 @@ import ./brake { Brake }
 import ./channel { Batch }
 import ./checkpoint { Snapshot }
 import ./control { Control }
+import ./crashes { ReadReporter }
 import ./emitter { Emitter }
 import ./exchange { Exchange }
 import ./freezer { Freezer }
@@ -40,7 +41,7 @@ type Worker<S: Stage> {
   last_sent: MonotonicTime = MonotonicTime.distant_past(),
   // No release can be overdue before this, so most reads need no look at the brake.
   brake_off_until: MonotonicTime = MonotonicTime.distant_past(),
-  has_read_since_save: Bool = false,
+  reads: ReadReporter,
   // What has been saved, and waits for its overtaken batches.
   unreported: Report<Snapshot<S>, S.Output>? = none,
 }
@@ -69,6 +70,7 @@ pub fn run<S: Stage, In: Source of S.Event>(
     neighbors: Neighbors.new(index, neighbors),
     outlets: node.outlets,
     full_outlets: node.outlets,
+    reads: ReadReporter.new(index),
   }
 
   match node.role {
@@ -165,6 +167,7 @@ fn Worker.run_source<S: Stage, In: Source of S.Event>(
           }
 
           @keep(part, Frozen.of([]))
+          @reads.note_save()
         }
         :report(overtaken) => @report(overtaken)
         :wait(_) => {
@@ -221,10 +224,7 @@ fn Worker.pass_on(edit self, take events: List<S.Event>, limit: Positive) {
   }
 
   @position += events.size
-  if not events.is_empty() and not replace(edit @has_read_since_save, true) {
-    Exchange<S.Event>.note_read(@index, @position)
-  }
-
+  if not events.is_empty() { @reads.note_events(@position) }
   @emitter.emit_all(events)
   @send_due(Clock.monotonic())
 }
@@ -259,7 +259,6 @@ fn Worker.snapshot(self, alignment: Alignment, start: MonotonicTime) -> Snapshot
 // Ends a save, and keeps it until its overtaken batches are known.
 fn Worker.keep(edit self, take part: Snapshot<S>, take output: Frozen<List<S.Output>>) {
   @unreported = Report { part, output }
-  @has_read_since_save = false
 }
 
 fn Worker.report(edit self, take overtaken: List<List<Batch<S.Event>>>) {

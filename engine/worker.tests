@@ -3,6 +3,7 @@ import sim
 import ./brake { ReleaseTimer }
 import ./control { LockedCoordinator }
 import ./coordinator { Coordinator }
+import ./crashes { ReadPositions, Reads }
 import ./exchange { LockedInbox }
 import ./pace { StartCount, Starts }
 import ./pipeline { Supply }
@@ -46,6 +47,7 @@ test "a stage sends its events and its marker before it copies its state, and ti
   with Exchange = List.filled_by(2, _ => new_inbox()),
       Control = LockedCoordinator<Relay> { coordinator, changed: Notify.new() },
       Starts = StartCount.new(),
+      Reads = ReadPositions.new(2),
       Brake = ReleaseTimer.new(1s),
       Freezer = SlowFreezer {} {
     expect Control<Relay>.next_duty(false) is :start_checkpoint
