@@ -41,11 +41,7 @@ pub port Exchange<Event: Copy + Owned> {
   has_room(node: Int, input: Size) -> Bool
   next_step(node: Int, may_work: Bool) -> Waking<Step<Event>>
   turn(node: Int) -> Size
-
-  // These are for the nodes that share a thread.
   deadline(node: Int, now: MonotonicTime) -> MonotonicTime
-  is_busy(node: Int) -> Bool
-  set_busy(node: Int, is_busy: Bool)
 }
 
 pub locked type LockedInbox<Event: Copy + Owned> {
@@ -54,8 +50,6 @@ pub locked type LockedInbox<Event: Copy + Owned> {
   // These wake the inbox's own node, and the sender of each input.
   receiver: Notify,
   senders: List<Notify>,
-  // Whether a node that shares its thread is in the middle of a batch.
-  is_in_batch: Bool = false,
 }
   claim @flow.input_count() == @inbox.channels.size
 
@@ -136,8 +130,4 @@ pub LockedInbox<Event> is Exchange<Event> {
   fn turn(self, _node: Int) -> Size { @inbox.turn }
 
   fn deadline(self, _node: Int, now: MonotonicTime) -> MonotonicTime { @inbox.deadline(now) }
-
-  fn is_busy(self, _node: Int) -> Bool { @is_in_batch }
-
-  fn set_busy(edit self, _node: Int, is_busy: Bool) { @is_in_batch = is_busy }
 }

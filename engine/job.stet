@@ -13,7 +13,7 @@ import ./crashes { Crash, NodeCrash, ReadPositions, Reads }
 import ./exchange { Exchange, LockedInbox }
 import ./flow
 import ./freezer { Freezer, SharedFreezer }
-import ./neighbors { Neighbor }
+import ./neighbors { Busy, BusyStages, Neighbor }
 import ./pace { StartCount, Starts }
 import ./pipeline { Fault, Node, Pipeline, Source, Stage }
 import ./positive { Positive }
@@ -133,7 +133,7 @@ fn run_until_crash<S: Stage, In: Source of S.Event, E: Copy>(
       node_count = (job.nodes.size - thread).ceil_div(thread_count)
       indexes = List.filled_by(node_count, turn => Size(turn * thread_count + thread))
       neighbors = job.neighbors_among(indexes)
-      with Freezer = SharedFreezer<S>.new() {
+      with Freezer = SharedFreezer<S>.new(), Busy = BusyStages.new(job.nodes.size) {
         tasks.each_index(node_count, turn => run_node(job, indexes[turn], neighbors, is_stopping))
       }
     }) catch ending {

@@ -35,9 +35,9 @@ pub fn Neighbors.give_way(edit self) -> Bool {
 // Runs the node's work on a batch. If that waits, the node can't save meanwhile, so the others
 // don't stop for it.
 pub inline fn Neighbors.while_busy<Event: Copy + Owned, E>(self, work: fn() fails E) {
-  if not @stages.is_empty() { Exchange<Event>.set_busy(@node, true) }
+  if not @stages.is_empty() { Busy.set(@node, true) }
   work()
-  if not @stages.is_empty() { Exchange<Event>.set_busy(@node, false) }
+  if not @stages.is_empty() { Busy.set(@node, false) }
 }
 
 // Returns a stage that should save first. A node that's late itself starts to wait for no other,
@@ -54,9 +54,22 @@ fn Neighbors.find_late(edit self) -> Neighbor? {
     first_deadline = min(first_deadline, deadline)
     if now <= deadline { continue }
     if stage.node == @node { return none }
-    if not Exchange<Event>.is_busy(stage.node) { late = stage }
+    if not Busy.has(stage.node) { late = stage }
   }
 
   @first_deadline = first_deadline
   late
 }
+
+// Says which of one thread's stages are in the middle of a batch. Provide one for each thread.
+pub shared port Busy = BusyStages { set, has }
+
+pub type BusyStages { by_node: List<Bool> }
+
+pub fn BusyStages.new(node_count: Size) -> BusyStages {
+  BusyStages { by_node: List.filled(node_count, false) }
+}
+
+fn BusyStages.set(edit self, node: Size, is_busy: Bool) { @by_node[node] = is_busy }
+
+fn BusyStages.has(self, node: Size) -> Bool { @by_node[node] }

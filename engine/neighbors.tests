@@ -18,9 +18,10 @@ fn give_way_and_save(node: Size, stages: [Neighbor]) {
 test "a stage doesn't go on waiting for a neighbor that has saved, and is already late again" {
   sim.set_max_delay(0ms)
   stages = List.filled_by(2, node => Neighbor { node, changed: Notify.new() })
-  with Exchange = stages.map(stage => {
-    LockedInbox<Int>.new([[]], [1], 8, limit, stage.changed, [Notify.new()])
-  }) {
+  with Busy = BusyStages.new(2),
+      Exchange = stages.map(stage => {
+        LockedInbox<Int>.new([[]], [1], 8, limit, stage.changed, [Notify.new()])
+      }) {
     exchanges.send_marker<Int>(1, 0)
     pass_the_limit()
 

@@ -5,6 +5,7 @@ import ./control { LockedCoordinator }
 import ./coordinator { Coordinator }
 import ./crashes { ReadPositions, Reads }
 import ./exchange { LockedInbox }
+import ./neighbors { Busy, BusyStages }
 import ./pace { StartCount, Starts }
 import ./pipeline { Supply }
 
@@ -48,6 +49,7 @@ test "a stage sends its events and its marker before it copies its state, and ti
       Control = LockedCoordinator<Relay> { coordinator, changed: Notify.new() },
       Starts = StartCount.new(),
       Reads = ReadPositions.new(2),
+      Busy = BusyStages.new(2),
       Brake = ReleaseTimer.new(1s),
       Freezer = SlowFreezer {} {
     expect Control<Relay>.next_duty(false) is :start_checkpoint
