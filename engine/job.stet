@@ -17,8 +17,10 @@ import ./neighbors { Busy, BusyStages, Neighbor }
 import ./pace { StartCount, Starts }
 import ./pipeline { Fault, Node, Pipeline, Source, Stage }
 import ./positive { Positive }
+import ./source_worker
+import ./stage_worker
 import ./streaks { Streaks }
-import ./worker
+import ./worker { Worker }
 
 // Of the threads that can be started, one is the coordinator's.
 const most_node_threads = cores.most_threads - 1
@@ -163,15 +165,13 @@ fn run_node<S: Stage, In: Source of S.Event>(
   is_stopping: concurrent nonblocking fn() -> Bool,
 ) {
   tasks.isolated(() => {
-    worker.run(
-      job.nodes[index],
-      index,
-      job.options.batch_size,
-      job.options.interval,
-      job.node_changed[index],
-      neighbors,
-      is_stopping,
-    )
+    node = job.nodes[index]
+    Options { batch_size, interval, .. } = job.options
+    worker = Worker<S>.new(node, index, batch_size, job.node_changed[index], neighbors)
+    match node.role {
+      :source(source) => source_worker.run(worker, source, batch_size, is_stopping)
+      :stage(initial) => stage_worker.run(worker, initial, interval)
+    }
   }) catch problem {
     // A source or a stage may well fail because its wait was canceled, and that's no crash.
     if tasks.is_canceled() { return }

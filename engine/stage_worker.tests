@@ -1,13 +1,12 @@
 import sim
+import tasks { Notify }
 
-import ./brake { ReleaseTimer }
 import ./control { LockedCoordinator }
 import ./coordinator { Coordinator }
-import ./crashes { ReadPositions, Reads }
-import ./exchange { LockedInbox }
+import ./exchange { Exchange, LockedInbox }
 import ./neighbors { Busy, BusyStages }
 import ./pace { StartCount, Starts }
-import ./pipeline { Supply }
+import ./pipeline { Node, Outlet, Source, Supply }
 
 type Relay {}
 
@@ -48,15 +47,16 @@ test "a stage sends its events and its marker before it copies its state, and ti
   with Exchange = List.filled_by(2, _ => new_inbox()),
       Control = LockedCoordinator<Relay> { coordinator, changed: Notify.new() },
       Starts = StartCount.new(),
-      Reads = ReadPositions.new(2),
       Busy = BusyStages.new(2),
-      Brake = ReleaseTimer.new(1s),
       Freezer = SlowFreezer {} {
     expect Control<Relay>.next_duty(false) is :start_checkpoint
     _ = exchange.send<Int>(0, 0, Frozen.of([7]))
     exchange.send_marker<Int>(0, 0)
     start = Clock.monotonic()
-    _ = tasks.limit_waits(100ms, () => run(node, 0, 4, 1s, Notify.new(), [], () => false))
+    _ = tasks.limit_waits(
+      100ms,
+      () => run(Worker<Relay>.new(node, 0, 4, Notify.new(), []), Relay {}, 1s),
+    )
 
     expect Control<Relay>.next_duty(false) is :release(checkpoint, _)
       and checkpoint.snapshots[0].pause == 30ms
