@@ -13,6 +13,7 @@ import ./engine/crashes
 import ./engine/emitter
 import ./engine/inbox
 import ./engine/job
+import ./engine/options as settings
 import ./engine/pipeline as graph
 import ./engine/positive
 import ./engine/resuming
@@ -29,7 +30,7 @@ pub type Fault = graph.Fault
 pub type Pipeline<In: Source, S: Stage> = graph.Pipeline<In, S>
 pub type Stream = graph.Stream
 pub type Routing<Event: Owned> = emitter.Routing<Event>
-pub type Options = job.Options
+pub type Options = settings.Options
 
 pub type Checkpoint<S: Stage> = checkpoint.Checkpoint<S>
 pub type Snapshot<S: Stage> = checkpoint.Snapshot<S>

@@ -11,46 +11,16 @@ import ./control { Control, LockedCoordinator }
 import ./coordinator { Coordinator }
 import ./crashes { Crash, NodeCrash, ReadPositions, Reads }
 import ./exchange { Exchange, LockedInbox }
-import ./flow
 import ./freezer { Freezer, SharedFreezer }
 import ./neighbors { Busy, BusyStages, Neighbor }
+import ./options { Options }
 import ./pace { StartCount, Starts }
 import ./pipeline { Fault, Node, Pipeline, Source, Stage }
-import ./positive { Positive }
 import ./source_worker
 import ./stage_worker
 import ./streaks { Streaks }
+import ./threads
 import ./worker { Worker }
-
-// Of the threads that can be started, one is the coordinator's.
-const most_node_threads = cores.most_threads - 1
-
-pub data Options {
-  // The time from the start of one checkpoint to the start of the next. Long pauses stretch it, so
-  // that the stages have at least as long to work as they stopped for.
-  interval: Duration = 100ms,
-  // How long a stage aligns before its markers overtake. With `forever`, they never do.
-  alignment_limit: Duration = 10ms,
-  // A sender stops once one of its channels holds this many events. With the default, it stops
-  // sooner unless events are passing quickly, and for a slow stage at 4096.
-  channel_capacity: Positive = flow.automatic_capacity,
-  // The most events that travel together. A stage looks for markers only between batches.
-  batch_size: Positive = 1024,
-  // Each source and each copy of a stage has a thread of its own, unless they outnumber this, or
-  // 254.
-  max_threads: Positive = cores.most_threads,
-  // Once a call of `release` has lasted this long, no source begins a read until it returns. With
-  // `forever`, sources are never held.
-  release_limit: Duration = 1s,
-  // Every streak of crashes ends when a checkpoint completes that began at least this long after
-  // the latest recovery. With `forever`, only getting further ends one.
-  forget_crashes_after: Duration = 1m,
-}
-  where interval > 0s
-    and alignment_limit >= 0s
-    and max_threads <= cores.most_threads
-    and release_limit >= 0s
-    and forget_crashes_after > 0s
 
 // Why a run returned. It has finished only if every source had ended.
 pub type Ending = finished | stopped
@@ -120,24 +90,15 @@ fn run_until_crash<S: Stage, In: Source of S.Event, E: Copy>(
   is_stopping: concurrent nonblocking fn() -> Bool,
   release: concurrent fn(Checkpoint<S>, [S.Output]) fails E,
 ) -> NodeCrash? {
-  thread_count = min(job.nodes.size, min(job.options.max_threads, most_node_threads))
+  assignments = threads.assign(job.nodes.size, job.options.max_threads)
   with Exchange = List.filled_by(job.nodes.size, index => job.new_inbox(index)),
       Starts = StartCount.new(),
       Reads = ReadPositions.new(job.nodes.size),
       Brake = ReleaseTimer.new(job.options.release_limit) {
-    cores.each(thread_count + 2, core => {
-      // The first core is the caller's thread, which is left to the caller's other tasks.
-      if core == 0 { return }
-
-      thread = core - 1
-      if thread == thread_count { job.coordinate(is_stopping, release) }
-
-      node_count = (job.nodes.size - thread).ceil_div(thread_count)
-      indexes = List.filled_by(node_count, turn => Size(turn * thread_count + thread))
-      neighbors = job.neighbors_among(indexes)
-      with Freezer = SharedFreezer<S>.new(), Busy = BusyStages.new(job.nodes.size) {
-        tasks.each_index(node_count, turn => run_node(job, indexes[turn], neighbors, is_stopping))
-      }
+    cores.each(assignments.size, thread => match assignments[thread] {
+      :caller => {}
+      :nodes(indexes) => run_nodes(job, indexes, is_stopping)
+      :coordinator => job.coordinate(is_stopping, release)
     }) catch ending {
       match ending {
         Finished(_) => return none
@@ -148,6 +109,18 @@ fn run_until_crash<S: Stage, In: Source of S.Event, E: Copy>(
   }
 
   panic("the coordinator's thread ends only by failing")
+}
+
+// Runs the nodes of one thread, each as a task.
+fn run_nodes<S: Stage, In: Source of S.Event>(
+  job: Job<In, S>,
+  indexes: [Size],
+  is_stopping: concurrent nonblocking fn() -> Bool,
+) {
+  neighbors = job.neighbors_among(indexes)
+  with Freezer = SharedFreezer<S>.new(), Busy = BusyStages.new(job.nodes.size) {
+    tasks.each_index(indexes.size, at => run_node(job, indexes[at], neighbors, is_stopping))
+  }
 }
 
 // Returns the stages among one thread's nodes, unless it has only one node.
