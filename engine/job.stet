@@ -1,17 +1,18 @@
-// Runs a pipeline on threads, with one more thread for the coordinator, and recovers from crashes.
+// Starts a pipeline's workers on their threads, and starts them again after each crash.
 
 import cores
 import runtime
 import tasks { Notify }
 
 import ./brake { Brake, ReleaseTimer }
-import ./channel { Batch }
 import ./checkpoint { Checkpoint }
 import ./control { Control, LockedCoordinator }
 import ./coordinator { Coordinator }
+import ./coordinator_worker { Finished }
 import ./crashes { Crash, NodeCrash, ReadPositions, Reads }
-import ./exchange { Exchange, LockedInbox }
+import ./exchange { Exchange }
 import ./freezer { Freezer, SharedFreezer }
+import ./inputs { Wakers }
 import ./neighbors { Busy, BusyStages, Neighbor }
 import ./options { Options }
 import ./pace { StartCount, Starts }
@@ -25,17 +26,7 @@ import ./worker { Worker }
 // Why a run returned. It has finished only if every source had ended.
 pub type Ending = finished | stopped
 
-// The coordinator's thread fails with this or a NodeCrash, since a failure is what cancels the
-// other threads. No other thread fails, so a crash never interrupts a release.
-data Finished {}
-
-type Job<In: Source, S: Stage> {
-  nodes: [Node<In, S>],
-  options: Options,
-  // These wake the coordinator's thread, and each node.
-  coordinator_changed: Notify,
-  node_changed: List<Notify>,
-}
+type Job<In: Source, S: Stage> { nodes: [Node<In, S>], options: Options, wakers: Wakers }
 
 // `start` has a snapshot for each node. It's moved to the coordinator, so that its states don't
 // stay in memory once another checkpoint has replaced it.
@@ -54,17 +45,13 @@ pub fn run<S: Stage, In: Source of S.Event, E: Copy>(
   require not pipeline.nodes.is_empty()
 
   nodes = pipeline.nodes
-  job = Job<In, S> {
-    nodes,
-    options,
-    coordinator_changed,
-    node_changed: nodes.map(_ => Notify.new()),
-  }
+  wakers = Wakers { coordinator: coordinator_changed, nodes: nodes.map(_ => Notify.new()) }
+  job = Job<In, S> { nodes, options, wakers }
 
   source_count = nodes.count(node => node.role is :source(_))
   coordinator =
     Coordinator<S>.new(nodes.size, source_count, options.interval, Clock.monotonic(), start)
-  with Control = LockedCoordinator<S> { coordinator, changed: job.coordinator_changed } {
+  with Control = LockedCoordinator<S> { coordinator, changed: coordinator_changed } {
     var streaks = Streaks.new(options.forget_crashes_after)
     while run_until_crash(job, is_stopping, release) is some(node_crash) {
       crash = crashes.count(
@@ -91,14 +78,21 @@ fn run_until_crash<S: Stage, In: Source of S.Event, E: Copy>(
   release: concurrent fn(Checkpoint<S>, [S.Output]) fails E,
 ) -> NodeCrash? {
   assignments = threads.assign(job.nodes.size, job.options.max_threads)
-  with Exchange = List.filled_by(job.nodes.size, index => job.new_inbox(index)),
+  with Exchange = List.filled_by(job.nodes.size, index => {
+    inputs.new_inbox(index, control.last_snapshot<S>(index), job.nodes, job.wakers, job.options)
+  }),
       Starts = StartCount.new(),
       Reads = ReadPositions.new(job.nodes.size),
       Brake = ReleaseTimer.new(job.options.release_limit) {
     cores.each(assignments.size, thread => match assignments[thread] {
       :caller => {}
       :nodes(indexes) => run_nodes(job, indexes, is_stopping)
-      :coordinator => job.coordinate(is_stopping, release)
+      :coordinator => coordinator_worker.run<S, E>(
+        inputs.coordinator_outlets(job.nodes),
+        job.wakers.coordinator,
+        is_stopping,
+        release,
+      )
     }) catch ending {
       match ending {
         Finished(_) => return none
@@ -128,7 +122,7 @@ fn Job.neighbors_among(self, indexes: [Size]) -> List<Neighbor> {
   if indexes.size == 1 { return [] }
 
   stages = indexes.filter(index => @nodes[index].role is :stage(_))
-  stages.map(node => Neighbor { node, changed: @node_changed[node] })
+  stages.map(node => Neighbor { node, changed: @wakers.nodes[node] })
 }
 
 fn run_node<S: Stage, In: Source of S.Event>(
@@ -140,7 +134,7 @@ fn run_node<S: Stage, In: Source of S.Event>(
   tasks.isolated(() => {
     node = job.nodes[index]
     Options { batch_size, interval, .. } = job.options
-    worker = Worker<S>.new(node, index, batch_size, job.node_changed[index], neighbors)
+    worker = Worker<S>.new(node, index, batch_size, job.wakers.nodes[index], neighbors)
     match node.role {
       :source(source) => source_worker.run(worker, source, batch_size, is_stopping)
       :stage(initial) => stage_worker.run(worker, initial, interval)
@@ -163,60 +157,4 @@ fn run_node<S: Stage, In: Source of S.Event>(
 fn describe(report: tasks.StopReport) -> Text {
   if runtime.last_stop() is some(stop) and not stop.message.is_empty() { return stop.message }
   "{report}"
-}
-
-fn Job.new_inbox(self, index: Size) -> LockedInbox<S.Event> {
-  node = @nodes[index]
-  senders: List<Notify> = match node.role {
-    :source(_) => [@coordinator_changed]
-    :stage(_) => node.senders.map(sender => @node_changed[sender])
-  }
-
-  copies: List<Size> = match node.role {
-    :source(_) => [1]
-    :stage(_) =>
-      node.senders.chunks_by(sender => @nodes[sender].wiring.stream[..]).map(same => same.size)
-  }
-
-  snapshot = control.last_snapshot<S>(index)
-  LockedInbox.new(
-    snapshot?.overtaken else senders.map(_ => List<Batch<S.Event>>()),
-    copies,
-    @options.channel_capacity,
-    @options.alignment_limit,
-    @node_changed[index],
-    senders,
-    snapshot?.turn else 0,
-  )
-}
-
-fn Job.coordinate<In: Source, S: Stage, E>(
-  self,
-  is_stopping: nonblocking fn() -> Bool,
-  release: fn(Checkpoint<S>, [S.Output]) fails E,
-) -> never {
-  while tasks.yield_now() {
-    @coordinator_changed.watch(watch => {
-      match Control<S>.next_duty(is_stopping()) {
-        :start_checkpoint => @start_checkpoint()
-        :release(checkpoint, output) => {
-          Brake.note_began()
-          release(checkpoint, output)
-          Brake.note_returned()
-          if checkpoint.ends_run() { fail Finished {} }
-        }
-        :stop(crash) => fail crash
-        :wait(time) => _ = watch.wait(time)
-      }
-    })
-  }
-
-  fail tasks.cancel_reason() else panic("only a cancel ends the loop")
-}
-
-fn Job.start_checkpoint(self) {
-  pace.note_checkpoint_began()
-  for index, node in @nodes {
-    if node.role is :source(_) { exchange.send_marker<S.Event>(index, 0) }
-  }
 }

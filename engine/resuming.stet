@@ -1,9 +1,9 @@
 // Fits a checkpoint to a pipeline, which may have changed since it was taken. Sources, stages and
 // inputs are all matched by name. Nothing here waits or reads a clock.
 
-import ./channel { Batch }
 import ./checkpoint { Checkpoint, Snapshot }
 import ./inbox { Alignment }
+import ./inputs
 import ./pipeline { Node, Pipeline, Source, Stage }
 import ./routes { Layout, Remaining }
 
@@ -356,7 +356,7 @@ fn fresh<S: Stage, In: Source of S.Event>(node: Node<In, S>) -> Snapshot<S> {
 }
 
 fn resumed<S: Stage, In: Source of S.Event>(saved: Snapshot<S>, node: Node<In, S>) -> Snapshot<S> {
-  proved require has_distinct_inputs(saved)
+  proved require has_distinct_inputs(saved) and node.senders.size == node.wiring.senders.size
   claim carries_on(result, saved, node.wiring.senders)
   claim result.name == node.name and result.wiring == node.wiring
   claim if is_like(node, saved) { has_events_of(result, saved) }
@@ -377,16 +377,13 @@ fn start_of<S: Stage, In: Source of S.Event>(
   position: Size,
   take state: Frozen<S>?,
 ) -> Snapshot<S> {
-  // A source has one channel, for the coordinator's markers.
-  channel_count = max(node.wiring.senders.size, 1)
-
   Snapshot<S> {
     name: node.name,
     wiring: node.wiring,
     position,
     state,
     is_live_source: node.role is :source(_),
-    overtaken: List.filled(channel_count, List<Batch<S.Event>>()),
+    overtaken: inputs.empty_backlogs(node),
     alignment: Alignment { time: 0s, did_overtake: false },
     pause: 0s,
   }
