@@ -84,16 +84,7 @@ pub fn run_from<S: Stage, In: Source of S.Event, E: Copy>(
   should_recover: fn(Crash) -> Bool,
   retired: [Text] = [],
 ) -> Ending fails E | Refusal | Crash | tasks.CancelReason uses tasks, Clock {
-  resuming.check_retired(pipeline, retired)
-  start = match take saved {
-    some(checkpoint) => {
-      fitted = resuming.fit(checkpoint, pipeline, retired)
-      resuming.check_routes(checkpoint.snapshots, pipeline, retired)
-      some(fitted)
-    }
-    none => none
-  }
-
+  start = resuming.start_from(saved, pipeline, retired)
   job.run(pipeline, start, () => stop.is_asked(), stop.notify(), options, release, should_recover)
 }
 

@@ -57,6 +57,15 @@ fn checkpoint_of(parts: [Part], turn: Size = 0) -> Checkpoint<Label> {
   Checkpoint<Label> { id: 7, snapshots }
 }
 
+// Returns what a run that mustn't be refused starts from.
+fn accepted(
+  checkpoint: Checkpoint<Label>,
+  pipeline: Pipeline<Nothing, Label>,
+  retired: [Text] = [],
+) -> Checkpoint<Label> {
+  start_from(checkpoint, pipeline, retired) else panic("it was given a checkpoint")
+}
+
 fn events_in(snapshot: Snapshot<Label>) -> List<List<Text>> {
   snapshot.overtaken.map(batches => batches.flat_map(batch => batch.value))
 }
@@ -67,7 +76,7 @@ const late = Part { name: "late", inputs: ["app", "quiet"], copies: 2 }
 const count = Part { name: "count", inputs: ["late", "app"], is_keyed: true }
 
 test "states and events follow their names, and what's new starts afresh" {
-  fitted = fit(
+  fitted = accepted(
     checkpoint_of([app, quiet, late, count]),
     pipeline_of([
       Part { name: "web" },
@@ -96,7 +105,8 @@ test "states and events follow their names, and what's new starts afresh" {
 test "the turn stays with its input" {
   (before, after) = each((0, 1), (1, 2), (2, 0), (3, 1))
   pipeline = pipeline_of([app, quiet, late, Part { ..count, inputs: ["app", "late"] }])
-  expect fit(checkpoint_of([app, quiet, late, count], before), pipeline).snapshots[4].turn == after
+  expect accepted(checkpoint_of([app, quiet, late, count], before), pipeline).snapshots[4].turn
+    == after
 }
 
 fn refusal_of(
@@ -104,10 +114,7 @@ fn refusal_of(
   parts: [Part],
   retired: [Text] = [],
 ) -> (Text, Mismatch)? {
-  {
-    _ = fit(checkpoint, pipeline_of(parts), retired)
-    check_routes(checkpoint.snapshots, pipeline_of(parts), retired)
-  } catch refusal {
+  _ = start_from(checkpoint, pipeline_of(parts), retired) catch refusal {
     return (refusal.name, refusal.reason)
   }
 
@@ -215,7 +222,7 @@ const count_of_app = Part { ..count, inputs: ["app"] }
 test "what's retired is left out, with all its copies, and the rest keep what's theirs" {
   report = Part { name: "report", inputs: ["quiet"], copies: 2 }
   retired: List<Text> = each(["quiet", "report"], ["report", "unknown", "quiet", "report"])
-  fitted = fit(
+  fitted = accepted(
     checkpoint_of([quiet, report, app, Part { ..count, inputs: ["quiet", "app"] }]),
     pipeline_of([app, count_of_app]),
     retired,
@@ -232,8 +239,8 @@ test "only what's listed, by the name that it was added under, is retired" {
   expect refusal_of(saved, [app, count_of_app], ["quiet"]) == ("late", :missing)
   expect refusal_of(saved, [app, count_of_app], ["quiet", "late[0]", "late[1]"])
     == ("late", :missing)
-  expect fit(saved, pipeline_of([app, quiet, late, count]), ["late[0]"])
-    == fit(saved, pipeline_of([app, quiet, late, count]))
+  expect accepted(saved, pipeline_of([app, quiet, late, count]), ["late[0]"])
+    == accepted(saved, pipeline_of([app, quiet, late, count]))
 }
 
 test "no saved event is lost with a stage or a source that's retired" {
@@ -254,7 +261,7 @@ test "a new stage takes nothing over from a retired one that shares a copy's nam
   lookalike = Part { ..copies, name: "late[0]", copies: 1 }
   (before, after) = each((copies, lookalike), (lookalike, copies))
 
-  fitted = fit(checkpoint_of([quiet, before]), pipeline_of([quiet, after]), [before.name])
+  fitted = accepted(checkpoint_of([quiet, before]), pipeline_of([quiet, after]), [before.name])
   expect starts_in(fitted)[1] == ("late[0]", 0, "initial")
 
   saved = checkpoint_of([quiet, before, Part { ..count, inputs: [before.name] }])

@@ -3,10 +3,43 @@
 
 import big { Nat }
 
-import ./pipeline { Wiring }
+import ./checkpoint { Snapshot }
+import ./pipeline { Node, Source, Stage, Wiring }
+
+// Returns the first stage that remains, in the saved order, which saved events would reach by more
+// or fewer routes among `nodes`. Each stage has to come after its inputs, and be there unless it's
+// retired.
+pub fn name_rerouted<S: Stage, In: Source of S.Event>(
+  snapshots: [Frozen<Snapshot<S>>],
+  nodes: [Node<In, S>],
+  retired: [Text],
+) -> Text? {
+  var before = Layout {}, after = Layout {}
+  for saved in snapshots { before.add(saved.name, saved.wiring) }
+  for node in nodes { after.add(node.name, node.wiring) }
+
+  // Counting takes seconds for a few thousand stages, and most restarts change none of them.
+  if before == after { return none }
+
+  var has_events = Map<Text, Bool>()
+  for saved in snapshots {
+    if retired.has(saved.wiring.stream) { continue }
+
+    edit any_copy_has = has_events.get_or_insert(saved.wiring.stream, false)
+    if saved.overtaken_count() > 0 { any_copy_has = true }
+  }
+
+  stages = has_events.map((name, has) => Remaining {
+    before: before.place_of(name),
+    after: after.place_of(name),
+    has_events: has,
+  })
+
+  has_events.keys()[try find_rerouted(stages, before, after)]
+}
 
 // A pipeline's sources and stages, in the order that they were added.
-pub type Layout {
+type Layout {
   // For each of those, the places of the ones that it reads.
   inputs: List<List<Size>> = [],
   // Their places, by the names that they were added under, and by the names of their copies.
@@ -20,14 +53,12 @@ pub type Layout {
   claim every _, place in @places { place < @inputs.size }
   claim every _, place in @copy_places { place < @inputs.size }
 
-pub fn Layout.new() -> Layout { Layout {} }
-
-// Adds a source, or one copy of a stage. Returns false if one of its senders hasn't been added.
-pub fn Layout.add(edit self, name: Str, wiring: Wiring) -> Bool {
+// Adds a source, or one copy of a stage.
+fn Layout.add(edit self, name: Str, wiring: Wiring) {
   if not @places.has(wiring.stream) {
     var inputs = List<Size>()
     for sender in wiring.senders {
-      inputs.push_unique(@copy_places.get(sender) else return false)
+      inputs.push_unique(@copy_places.get(sender) else panic("a stage comes after its inputs"))
     }
 
     @places[wiring.stream] = @inputs.size
@@ -35,10 +66,9 @@ pub fn Layout.add(edit self, name: Str, wiring: Wiring) -> Bool {
   }
 
   @copy_places[name] = @place_of(wiring.stream)
-  true
 }
 
-pub fn Layout.place_of(self, stream: Str) -> Size {
+fn Layout.place_of(self, stream: Str) -> Size {
   @places.get(stream) else panic("it has been added")
 }
 
@@ -61,11 +91,11 @@ spec fn routes_to_inputs(inputs: [List<Size>], from: Int, to: Int, count: Int) -
 }
 
 // A source or a stage that's in both of two layouts, with its place in each.
-pub data Remaining { before: Size, after: Size, has_events: Bool }
+data Remaining { before: Size, after: Size, has_events: Bool }
 
 // Returns the first of `stages` that the saved events of any of them would now reach by more or
 // fewer routes than before.
-pub fn find_rerouted(stages: [Remaining], before: Layout, after: Layout) -> Int? {
+fn find_rerouted(stages: [Remaining], before: Layout, after: Layout) -> Int? {
   claim if result is some(at) {
     0 <= at < stages.size and is_rerouted(stages[at], stages, before, after)
   }
