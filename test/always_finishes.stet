@@ -6,21 +6,12 @@ import bytes { Bytes }
 import random { Rng }
 import tasks
 
-import barriers {
-  Checkpoint, Emitter, Options, Pipeline, Routing, Source, Stage, StopSwitch, Stream, Supply,
-}
+import barriers { Checkpoint, Emitter, Options, Pipeline, Routing, Stage, StopSwitch, Stream }
+
+import /tests/sources { Numbers }
 
 // An argument can ask for more, as slow/always_finishes.sh does.
 const default_runs = 300
-
-type Numbers { count: Int }
-
-Numbers is Source {
-  fn read(self, position: Size, limit: Size) -> Supply<Int> {
-    if position == @count { return :ended }
-    :events(List.filled_by(min(limit, @count - position), at => position + at))
-  }
-}
 
 type Step is Bytes = pass | drop | count(Int)
 

@@ -3,19 +3,12 @@
 
 import tasks
 
-import barriers { Checkpoint, Emitter, Options, Pipeline, Source, Stage, Supply }
+import barriers { Checkpoint, Emitter, Options, Pipeline, Stage }
+
+import /tests/sources { Numbers }
 
 // An argument can ask for more, as slow/much_output.sh does.
 const default_total = 200_000_000
-
-type Orders { total: Int }
-
-Orders is Source {
-  fn read(self, position: Size, limit: Size) -> Supply<Int> {
-    if position == @total { return :ended }
-    :events(List.filled_by(min(limit, @total - position), at => position + at))
-  }
-}
 
 type Alerts { lines: List<Text> = [] }
 
@@ -40,8 +33,8 @@ fn Record.note_release(edit self, checkpoint: Checkpoint<Alerts>, size: Int) {
 fn Record.get(self) -> Record { self }
 
 fn check_run(total: Int, copies: Int) {
-  var pipeline = Pipeline<Orders, Alerts>.new()
-  orders = pipeline.add_source("orders", Orders { total })
+  var pipeline = Pipeline<Numbers, Alerts>.new()
+  orders = pipeline.add_source("orders", Numbers { count: total })
   pipeline.add_stage("alerts", [orders], Alerts {}, copies)
 
   with Audit = Record {} {

@@ -1,19 +1,12 @@
 // Checks on a real thread that at most one batch is handled there between a stage's alignment limit
 // and its save. It counts events and not milliseconds, so a busy machine can't make it fail.
 
-import barriers { Checkpoint, Emitter, Options, Pipeline, Source, Stage, Supply }
+import barriers { Checkpoint, Emitter, Options, Pipeline, Stage }
+
+import /tests/sources { Numbers }
 
 const event_count = 20_000
 const options = Options { batch_size: 128, max_threads: 1 }
-
-type Numbers {}
-
-Numbers is Source {
-  fn read(self, position: Size, limit: Size) -> Supply<Int> {
-    if position == event_count { return :ended }
-    :events(List.filled_by(min(limit, event_count - position), at => position + at))
-  }
-}
 
 // Computes for 100 microseconds an event. Its output is the time at which it saved.
 type Spinner {}
@@ -53,7 +46,7 @@ fn release(checkpoint: Checkpoint<Spinner>, save_times: [MonotonicTime]) {
 
 fn main() {
   var pipeline = Pipeline<Numbers, Spinner>.new()
-  numbers = pipeline.add_source("numbers", Numbers {})
+  numbers = pipeline.add_source("numbers", Numbers { count: event_count })
   pipeline.add_stage("spin", [numbers], Spinner {}, copies: 4)
 
   with Audit = Record {} {

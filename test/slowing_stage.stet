@@ -1,18 +1,11 @@
 // Checks on real threads that checkpoints keep to their bound when a fast stage turns slow.
 
-import barriers { Emitter, Options, Pipeline, Source, Stage, Supply }
+import barriers { Emitter, Options, Pipeline, Stage }
+
+import /tests/sources { Numbers }
 
 const fast_count = 20_000_000
 const event_count = fast_count + 150_000
-
-type Numbers {}
-
-Numbers is Source {
-  fn read(self, position: Size, limit: Size) -> Supply<Int> {
-    if position == event_count { return :ended }
-    :events(List.filled_by(min(limit, event_count - position), at => position + at))
-  }
-}
 
 type Step = relay | tiring
 
@@ -39,7 +32,7 @@ fn Largest.get(self) -> Int { @count }
 
 fn check_run(options: Options, bound: Int) {
   var pipeline = Pipeline<Numbers, Step>.new()
-  numbers = pipeline.add_source("numbers", Numbers {})
+  numbers = pipeline.add_source("numbers", Numbers { count: event_count })
   relay = pipeline.add_stage("relay", [numbers], :relay)
   pipeline.add_stage("tiring", [relay], :tiring)
 

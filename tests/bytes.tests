@@ -5,11 +5,10 @@ import codec
 import sim
 import tasks
 
-import barriers {
-  BadBytes, Checkpoint, Emitter, Options, Pipeline, Refusal, Source, Stage, StopSwitch, Supply,
-}
+import barriers { BadBytes, Checkpoint, Emitter, Options, Pipeline, Refusal, Stage, StopSwitch }
 
 import ./helpers { numbers }
+import ./sources { Numbers }
 
 locked port Stop = StopSwitch
 
@@ -32,15 +31,6 @@ fn Stored.add(edit self, output: [Int]) { @output.extend(output) }
 fn Stored.get(self) -> Stored { self }
 
 with Stop = StopSwitch.new(), Store = Stored {}
-
-type Numbers { count: Int }
-
-Numbers is Source {
-  fn read(self, position: Size, limit: Size) -> Supply<Int> {
-    if position == @count { return :ended }
-    :events(List.filled_by(min(limit, @count - position), at => position + at))
-  }
-}
 
 data Echo is Bytes { pending: List<Int> = [] }
 

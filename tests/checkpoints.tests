@@ -4,7 +4,7 @@ import tasks
 import barriers { Fault, Options, Pipeline, Source, Supply }
 
 import ./helpers {
-  CrashPlan, Crashes, Numbers, Probe, ReleaseLog, Releases, expect_consistent, expect_exactly_once,
+  CrashPlan, Crashes, Probe, Range, ReleaseLog, Releases, expect_consistent, expect_exactly_once,
   numbers, released, small, two_paths,
 }
 
@@ -29,8 +29,8 @@ test "every checkpoint is consistent when the nodes share threads" {
 // The stage takes 100 ms to work through a full channel.
 fn run_backlogged(alignment_limit: Duration) {
   sim.set_max_delay(0ms)
-  var pipeline = Pipeline<Numbers, Probe>.new()
-  source = pipeline.add_source("source", Numbers { first: 0, end: 1000 })
+  var pipeline = Pipeline<Range, Probe>.new()
+  source = pipeline.add_source("source", Range { first: 0, end: 1000 })
   pipeline.add_stage("slow", [source], Probe { collects: true, delay: 1ms })
 
   options = Options { ..small, alignment_limit, channel_capacity: 100 }
@@ -61,8 +61,8 @@ test "past its limit, a stage saves within one batch, and saves no more than its
 
 test "by default, the channels that lead to a slow stage stay short" {
   sim.set_max_delay(0ms)
-  var pipeline = Pipeline<Numbers, Probe>.new()
-  source = pipeline.add_source("source", Numbers { first: 0, end: 20_000 })
+  var pipeline = Pipeline<Range, Probe>.new()
+  source = pipeline.add_source("source", Range { first: 0, end: 20_000 })
   relay = pipeline.add_stage("relay", [source], Probe {})
   pipeline.add_stage("slow", [relay], Probe { collects: true, delay: 20us })
 
@@ -76,8 +76,8 @@ test "by default, the channels that lead to a slow stage stay short" {
 
 test "paths that split and join again don't deadlock" {
   sim.set_max_delay(1ms)
-  var pipeline = Pipeline<Numbers, Probe>.new()
-  source = pipeline.add_source("source", Numbers { first: 0, end: 10 })
+  var pipeline = Pipeline<Range, Probe>.new()
+  source = pipeline.add_source("source", Range { first: 0, end: 10 })
   split = pipeline.add_stage("split", [source], Probe { delay: 2ms })
   detour = pipeline.add_stage("detour", [source, split], Probe { delay: 3ms })
   pipeline.add_stage("join", [split, detour], Probe { collects: true })

@@ -3,16 +3,9 @@
 import sim
 import tasks
 
-import barriers { Emitter, Options, Pipeline, Source, Stage, Stream, Supply }
+import barriers { Emitter, Options, Pipeline, Stage, Stream }
 
-type Numbers { count: Int }
-
-Numbers is Source {
-  fn read(self, position: Size, limit: Size) -> Supply<Int> {
-    if position == @count { return :ended }
-    :events(List.filled_by(min(limit, @count - position), at => position + at))
-  }
-}
+import ./sources { Numbers }
 
 // Passes its events on, and gives their count as output. It keeps its thread while it works.
 type Counter { event_time: Duration, save_time: Duration, count: Int = 0 }

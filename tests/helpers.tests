@@ -23,10 +23,10 @@ fn crash_if_due() {
   fail Fault { reason: "planned fault" }
 }
 
-// The numbers from `first` up to `end`.
-pub data Numbers { first: Int, end: Int, delay: Duration = 0s }
+// The numbers from `first` up to `end`. Any read may be a planned crash.
+pub data Range { first: Int, end: Int, delay: Duration = 0s }
 
-pub Numbers is Source {
+pub Range is Source {
   fn read(self, position: Size, limit: Size) -> Supply<Int> {
     crash_if_due()
     next = @first + position
@@ -102,10 +102,10 @@ pub fn two_paths(
   count: Int,
   relay_delay: Duration,
   collect_delay: Duration,
-) -> Pipeline<Numbers, Probe> {
-  var pipeline = Pipeline<Numbers, Probe>.new()
-  low = pipeline.add_source("low", Numbers { first: 0, end: count })
-  high = pipeline.add_source("high", Numbers { first: 1000, end: 1000 + count, delay: 3ms })
+) -> Pipeline<Range, Probe> {
+  var pipeline = Pipeline<Range, Probe>.new()
+  low = pipeline.add_source("low", Range { first: 0, end: count })
+  high = pipeline.add_source("high", Range { first: 1000, end: 1000 + count, delay: 3ms })
   relay = pipeline.add_stage("relay", [low], Probe { delay: relay_delay }, copies: 2)
   collector = Probe { collects: true, delay: collect_delay }
   pipeline.add_stage("collect", [relay, high], collector, copies: 2, routing: :by_key(itself))

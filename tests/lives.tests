@@ -7,7 +7,7 @@ import tasks
 
 import barriers { Checkpoint, Options, Pipeline, Refusal, StopSwitch }
 
-import ./helpers { CrashPlan, Crashes, Numbers, Probe, numbers }
+import ./helpers { CrashPlan, Crashes, Probe, Range, numbers }
 
 locked port Stop = StopSwitch
 locked port Store = Stored { add, get }
@@ -67,11 +67,11 @@ const count = 30
 
 fn last_digit(event: Int) -> Int { event % 10 }
 
-fn Life.pipeline(self) -> Pipeline<Numbers, Probe> {
-  var pipeline = Pipeline<Numbers, Probe>.new()
+fn Life.pipeline(self) -> Pipeline<Range, Probe> {
+  var pipeline = Pipeline<Range, Probe>.new()
   firsts = if @are_sources_swapped { [1000, 0] } else { [0, 1000] }
   sources = Map.of(firsts, first => {
-    (first, pipeline.add_source("from {first}", Numbers { first, end: first + count }))
+    (first, pipeline.add_source("from {first}", Range { first, end: first + count }))
   })
 
   low = sources.get(0) else panic("it was added")

@@ -4,18 +4,11 @@
 import sim
 import tasks
 
-import barriers { Emitter, Options, Pipeline, Source, Stage, Stream, Supply }
+import barriers { Emitter, Options, Pipeline, Stage, Stream }
+
+import ./sources { Numbers }
 
 const event_time = 10ms
-
-type Numbers { count: Int }
-
-Numbers is Source {
-  fn read(self, position: Size, limit: Size) -> Supply<Int> {
-    if position == @count { return :ended }
-    :events(List.filled_by(min(limit, @count - position), at => position + at))
-  }
-}
 
 // Passes its events on. Each gives its number as an item of output, which takes `item_time` to hand
 // over.

@@ -5,6 +5,8 @@ import tasks
 
 import barriers { Checkpoint, Emitter, Options, Pipeline, Source, Stage, Supply }
 
+import ./sources { Numbers }
+
 // Has an event each millisecond.
 type Ticks { count: Int }
 
@@ -49,14 +51,13 @@ test "each stage pauses for its own save, and none waits for the one before it" 
   )
 }
 
-// Computes for `read_time` in each read.
-type Numbers { count: Int, read_time: Duration = 0s }
+// Computes for `read_time` in each read that gives events.
+type SlowNumbers { count: Int, read_time: Duration = 0s }
 
-Numbers is Source {
+SlowNumbers is Source {
   fn read(self, position: Size, limit: Size) -> Supply<Int> {
-    if position == @count { return :ended }
-    if @read_time > 0s { sim.block_core(@read_time) }
-    :events(List.filled_by(min(limit, @count - position), at => position + at))
+    if position < @count and @read_time > 0s { sim.block_core(@read_time) }
+    Numbers { count: @count }.read(position, limit)
   }
 }
 
@@ -84,15 +85,15 @@ fn expect_short_alignment(
   slow_sources: Int = 0,
 ) {
   sim.set_max_delay(0ms)
-  var pipeline = Pipeline<Numbers, Load>.new()
-  var stream = pipeline.add_source("numbers", Numbers { count: 40 * batch_size })
+  var pipeline = Pipeline<SlowNumbers, Load>.new()
+  var stream = pipeline.add_source("numbers", SlowNumbers { count: 40 * batch_size })
   for at, copies in layers {
     stream = pipeline.add_stage("busy {at}", [stream], :computes(1ms), copies)
   }
 
   // Nothing reads these, so they're always ready for another turn.
   for at in 0..slow_sources {
-    _ = pipeline.add_source("slow {at}", Numbers {
+    _ = pipeline.add_source("slow {at}", SlowNumbers {
       count: 40 * batch_size,
       read_time: batch_size * 1ms,
     })
@@ -118,11 +119,14 @@ test "sources that share a stage's thread give way to it too" {
 
 test "sources that a slow release has held give way to a late stage before they read" {
   sim.set_max_delay(0ms)
-  var pipeline = Pipeline<Numbers, Load>.new()
+  var pipeline = Pipeline<SlowNumbers, Load>.new()
 
   // The first source is never held, so its marker comes as soon as the release has returned.
   sources = List.filled_by(4, at => {
-    pipeline.add_source("slow {at}", Numbers { count: if at == 0 { 0 } else { 9 }, read_time: 3ms })
+    pipeline.add_source("slow {at}", SlowNumbers {
+      count: if at == 0 { 0 } else { 9 },
+      read_time: 3ms,
+    })
   })
 
   pipeline.add_stage("light", sources, :computes(0ms))

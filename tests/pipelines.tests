@@ -5,7 +5,7 @@ import sim
 import barriers { Options, Pipeline, Routing, Stream }
 
 import ./helpers {
-  CrashPlan, Crashes, Numbers, Probe, ReleaseLog, Releases, most_saved_in_a_channel, numbers,
+  CrashPlan, Crashes, Probe, Range, ReleaseLog, Releases, most_saved_in_a_channel, numbers,
 }
 
 with Releases = ReleaseLog {}, Crashes = CrashPlan {}
@@ -28,13 +28,13 @@ test "in any pipeline, each stage handles just its inputs' events, and checkpoin
   settings: Settings,
   gaps: Gaps,
 ) {
-  var pipeline = Pipeline<Numbers, Probe>.new()
+  var pipeline = Pipeline<Range, Probe>.new()
 
   // These have the events that each stream carries, and each stage's copies and their events.
   var streams = List<(Stream, List<Int>)>(), stages = List<(Int, List<Int>)>()
   for first in [0, 100, 200] {
     source =
-      pipeline.add_source("source {first}", Numbers { first, end: first + 6, delay: first * 10us })
+      pipeline.add_source("source {first}", Range { first, end: first + 6, delay: first * 10us })
     streams.push((source, numbers(first, first + 6)))
   }
 
@@ -86,9 +86,9 @@ test "one copy gets all of a key's events, from every sender and across crashes"
   batch_size: Few,
   gaps: Gaps,
 ) {
-  var pipeline = Pipeline<Numbers, Probe>.new()
-  low = pipeline.add_source("low", Numbers { first: 0, end: 30 })
-  high = pipeline.add_source("high", Numbers { first: 30, end: 60 })
+  var pipeline = Pipeline<Range, Probe>.new()
+  low = pipeline.add_source("low", Range { first: 0, end: 30 })
+  high = pipeline.add_source("high", Range { first: 30, end: 60 })
   relay = pipeline.add_stage("relay", [low], Probe {}, relay_copies)
   collector = Probe { collects: true, delay: 1ms }
   pipeline.add_stage("collect", [relay, high], collector, 3, :by_key(last_digit))

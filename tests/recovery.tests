@@ -4,7 +4,7 @@ import tasks
 import barriers { Crash, Options, Pipeline }
 
 import ./helpers {
-  CrashPlan, Crashes, Numbers, Probe, ReleaseLog, Releases, expect_exactly_once, numbers, released,
+  CrashPlan, Crashes, Probe, Range, ReleaseLog, Releases, expect_exactly_once, numbers, released,
   small, two_paths,
 }
 
@@ -12,7 +12,7 @@ with Releases = ReleaseLog {}, Crashes = CrashPlan {}
 
 // Runs a pipeline that crashes at these calls, and returns the crashes that it recovered from.
 fn run_with_crashes(
-  pipeline: Pipeline<Numbers, Probe>,
+  pipeline: Pipeline<Range, Probe>,
   options: Options,
   calls: [Int],
 ) -> List<Crash> {
@@ -85,8 +85,8 @@ test "each event counts once, with any options, speeds and crashes" (scenario: S
 
 test "overtaken events are restored, in their order" {
   sim.set_max_delay(0ms)
-  var pipeline = Pipeline<Numbers, Probe>.new()
-  source = pipeline.add_source("source", Numbers { first: 0, end: 30 })
+  var pipeline = Pipeline<Range, Probe>.new()
+  source = pipeline.add_source("source", Range { first: 0, end: 30 })
   pipeline.add_stage("slow", [source], Probe { collects: true, delay: 4ms })
 
   [crash] = run_with_crashes(pipeline, small, [25]) else panic("one call crashes")
@@ -96,9 +96,9 @@ test "overtaken events are restored, in their order" {
 
 test "overtaken events go back into the channels that they came from" {
   sim.set_max_delay(0ms)
-  var pipeline = Pipeline<Numbers, Probe>.new()
-  low = pipeline.add_source("low", Numbers { first: 0, end: 30 })
-  high = pipeline.add_source("high", Numbers { first: 30, end: 60 })
+  var pipeline = Pipeline<Range, Probe>.new()
+  low = pipeline.add_source("low", Range { first: 0, end: 30 })
+  high = pipeline.add_source("high", Range { first: 30, end: 60 })
   pipeline.add_stage("slow", [low, high], Probe { collects: true, delay: 4ms })
 
   _ = run_with_crashes(pipeline, small, [25, 51, 75])
@@ -113,8 +113,8 @@ test "overtaken events go back into the channels that they came from" {
 
 test "after a recovery, the next checkpoint starts a whole interval later" {
   sim.set_max_delay(0ms)
-  var pipeline = Pipeline<Numbers, Probe>.new()
-  source = pipeline.add_source("source", Numbers { first: 0, end: 100, delay: 3ms })
+  var pipeline = Pipeline<Range, Probe>.new()
+  source = pipeline.add_source("source", Range { first: 0, end: 100, delay: 3ms })
   pipeline.add_stage("collect", [source], Probe { collects: true })
 
   // The first read fails. Seven more, of two events each, begin within the 20 ms after the backoff.
@@ -130,8 +130,8 @@ test "after a recovery, the next checkpoint starts a whole interval later" {
 
 test "a crash doesn't interrupt a release" with Crashes = CrashPlan { calls: [41] } {
   sim.set_max_delay(0ms)
-  var pipeline = Pipeline<Numbers, Probe>.new()
-  source = pipeline.add_source("source", Numbers { first: 0, end: 40, delay: 3ms })
+  var pipeline = Pipeline<Range, Probe>.new()
+  source = pipeline.add_source("source", Range { first: 0, end: 40, delay: 3ms })
   pipeline.add_stage("collect", [source], Probe { collects: true })
 
   // The crash comes after about 40 ms, during the first release.
@@ -154,15 +154,15 @@ test "a crash doesn't interrupt a release" with Crashes = CrashPlan { calls: [41
 
 test "a streak starts again once the stage has got further" {
   sim.set_max_delay(0ms)
-  var pipeline = Pipeline<Numbers, Probe>.new()
-  _ = pipeline.add_source("source", Numbers { first: 0, end: 100, delay: 3ms })
+  var pipeline = Pipeline<Range, Probe>.new()
+  _ = pipeline.add_source("source", Range { first: 0, end: 100, delay: 3ms })
   expect run_with_crashes(pipeline, small, [1, 2, 3, 40]).map(crash => crash.streak) == [1, 2, 3, 1]
 }
 
 test "each source and stage has a streak of its own" {
   sim.set_max_delay(0ms)
-  var pipeline = Pipeline<Numbers, Probe>.new()
-  source = pipeline.add_source("source", Numbers { first: 0, end: 10, delay: 3ms })
+  var pipeline = Pipeline<Range, Probe>.new()
+  source = pipeline.add_source("source", Range { first: 0, end: 10, delay: 3ms })
   pipeline.add_stage("stage", [source], Probe { delay: 1ms })
 
   crashes = run_with_crashes(pipeline, small, [1, 4, 5, 8])
@@ -171,8 +171,8 @@ test "each source and stage has a streak of its own" {
 }
 
 test "a caller can give up on an event that always crashes its stage" {
-  var pipeline = Pipeline<Numbers, Probe>.new()
-  source = pipeline.add_source("source", Numbers { first: 0, end: 30 })
+  var pipeline = Pipeline<Range, Probe>.new()
+  source = pipeline.add_source("source", Range { first: 0, end: 30 })
   pipeline.add_stage("fussy", [source], Probe { collects: true, delay: 4ms, poison: 20 })
 
   // Checkpoints are so frequent that some complete between the crashes.
@@ -189,9 +189,9 @@ test "a caller can give up on an event that always crashes its stage" {
 
 test "a caller can give up on such an event in a stage's second input" {
   sim.set_max_delay(0ms)
-  var pipeline = Pipeline<Numbers, Probe>.new()
-  good = pipeline.add_source("good", Numbers { first: 1000, end: 2000 })
-  bad = pipeline.add_source("bad", Numbers { first: 0, end: 30 })
+  var pipeline = Pipeline<Range, Probe>.new()
+  good = pipeline.add_source("good", Range { first: 1000, end: 2000 })
+  bad = pipeline.add_source("bad", Range { first: 0, end: 30 })
 
   // A batch outlasts the interval, so a checkpoint completes between any two.
   pipeline.add_stage("fussy", [good, bad], Probe { delay: 15ms, poison: 1 })
@@ -214,9 +214,9 @@ test "wherever a poison event is, the job soon stops getting further, and the st
   position: Few,
   is_relayed: Bool,
 ) {
-  var pipeline = Pipeline<Numbers, Probe>.new()
+  var pipeline = Pipeline<Range, Probe>.new()
   var inputs = List.filled_by(source_count, at => {
-    pipeline.add_source("source {at}", Numbers { first: at * 100_000, end: (at + 1) * 100_000 })
+    pipeline.add_source("source {at}", Range { first: at * 100_000, end: (at + 1) * 100_000 })
   })
 
   if is_relayed {

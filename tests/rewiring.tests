@@ -4,7 +4,7 @@ import sim
 
 import barriers { Checkpoint, Options, Pipeline, Refusal, StopSwitch, Stream }
 
-import ./helpers { CrashPlan, Crashes, Numbers, Probe, ReleaseLog, Releases, small }
+import ./helpers { CrashPlan, Crashes, Probe, Range, ReleaseLog, Releases, small }
 
 locked port Stop = StopSwitch
 
@@ -19,10 +19,10 @@ type Back = (Few, Few)
 data Shape { back: Back, copies: Few, is_slow: Bool, moved_to: Back?, is_replaced: Bool }
 type Shapes = List<Shape> where 2 <= it.size <= 5
 
-fn pipeline_of(shapes: [Shape], is_changed: Bool) -> Pipeline<Numbers, Probe> {
-  var pipeline = Pipeline<Numbers, Probe>.new(), streams = List<Stream>()
+fn pipeline_of(shapes: [Shape], is_changed: Bool) -> Pipeline<Range, Probe> {
+  var pipeline = Pipeline<Range, Probe>.new(), streams = List<Stream>()
   for first in [0, 100] {
-    streams.push(pipeline.add_source("source {first}", Numbers { first, end: first + 30 }))
+    streams.push(pipeline.add_source("source {first}", Range { first, end: first + 30 }))
   }
 
   for at, shape in shapes {
@@ -41,7 +41,7 @@ fn pipeline_of(shapes: [Shape], is_changed: Bool) -> Pipeline<Numbers, Probe> {
 
 data Killed {}
 
-fn first_checkpoint(pipeline: Pipeline<Numbers, Probe>) -> Checkpoint<Probe> {
+fn first_checkpoint(pipeline: Pipeline<Range, Probe>) -> Checkpoint<Probe> {
   with Releases = ReleaseLog {} {
     expect barriers.run(
       pipeline,
@@ -59,7 +59,7 @@ fn first_checkpoint(pipeline: Pipeline<Numbers, Probe>) -> Checkpoint<Probe> {
 
 // Returns the last checkpoint of a run that reads nothing, and so handles only the saved events.
 fn drain(
-  pipeline: Pipeline<Numbers, Probe>,
+  pipeline: Pipeline<Range, Probe>,
   saved: Checkpoint<Probe>,
   retired: [Text] = [],
 ) -> Checkpoint<Probe> {

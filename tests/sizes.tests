@@ -6,7 +6,7 @@ import tasks
 import barriers { Crash, Emitter, Options, Pipeline, Source, Stage, Supply }
 
 import ./helpers {
-  CrashPlan, Crashes, Numbers, Probe, ReleaseLog, Releases, most_saved_in_a_channel, numbers,
+  CrashPlan, Crashes, Probe, Range, ReleaseLog, Releases, most_saved_in_a_channel, numbers,
   released, small,
 }
 
@@ -14,9 +14,9 @@ with Releases = ReleaseLog {}, Crashes = CrashPlan {}
 
 test "channels don't grow from one recovery to the next" {
   sim.set_max_delay(0ms)
-  var pipeline = Pipeline<Numbers, Probe>.new()
+  var pipeline = Pipeline<Range, Probe>.new()
   sources = [0, 100, 200].map(first => {
-    pipeline.add_source("source {first}", Numbers { first, end: first + 100 })
+    pipeline.add_source("source {first}", Range { first, end: first + 100 })
   })
 
   pipeline.add_stage("slow", sources, Probe { collects: true, delay: 4ms })
@@ -33,9 +33,9 @@ test "channels don't grow from one recovery to the next" {
 
 test "what arrives ahead of an overdue marker is limited by the channel's capacity" {
   sim.set_max_delay(0ms)
-  var pipeline = Pipeline<Numbers, Probe>.new()
-  empty = pipeline.add_source("empty", Numbers { first: 0, end: 0 })
-  source = pipeline.add_source("source", Numbers { first: 0, end: 200 })
+  var pipeline = Pipeline<Range, Probe>.new()
+  empty = pipeline.add_source("empty", Range { first: 0, end: 0 })
+  source = pipeline.add_source("source", Range { first: 0, end: 200 })
   relay = pipeline.add_stage("relay", [source], Probe {})
   repeat = pipeline.add_stage("repeat", [relay], Probe { delay: 1ms, repeats: 5 })
   pipeline.add_stage("collect", [empty, repeat], Probe { collects: true })
@@ -61,8 +61,8 @@ Tiring is Stage {
 
 test "by default, a stage that turns slow saves a bounded backlog, which is soon short again" {
   sim.set_max_delay(0ms)
-  var pipeline = Pipeline<Numbers, Tiring>.new()
-  source = pipeline.add_source("source", Numbers { first: 0, end: 700_000 })
+  var pipeline = Pipeline<Range, Tiring>.new()
+  source = pipeline.add_source("source", Range { first: 0, end: 700_000 })
   relay = pipeline.add_stage("relay", [source], :relay)
   pipeline.add_stage("tiring", [relay], :tiring(400_000))
 
