@@ -3,8 +3,9 @@
 import sim
 import tasks
 
-import barriers { Emitter, Options, Pipeline, Stage, Stream }
+import barriers { Emitter, Options, Stage }
 
+import ./drawn { Millis, Settings, Shape, Sketch, limit_of }
 import ./sources { Numbers }
 
 // Passes its events on, and gives their count as output. It keeps its thread while it works.
@@ -33,58 +34,32 @@ fn Total.get(self) -> Int { @count }
 
 with Tally = Total {}
 
-type Few = Int where 1 <= it <= 3
-type Millis = Int where 0 <= it <= 4
-
-// A stage reads the streams that are this far back, which may be the same one.
-data Shape { back: (Few, Few), copies: Few, event_time: Millis, save_time: Millis }
-type Shapes = List<Shape> where 2 <= it.size <= 4
-
-data Settings {
-  interval: Few?,
-  limit: Millis?,
-  capacity: Few?,
-  batch_size: Few,
-  max_threads: Few,
-  release_limit: Millis?,
-}
+data Step { shape: Shape, event_time: Millis<4>, save_time: Millis<4> }
+type Steps = List<Step> where 2 <= it.size <= 4
 
 test "any job in which nothing fails finishes, with any options and in any order" (
-  shapes: Shapes,
-  settings: Settings,
-  release_time: Millis,
+  steps: Steps,
+  settings: Settings<3, 4>,
+  release_limit: Millis<4>?,
+  release_time: Millis<4>,
 ) {
   sim.set_max_delay(1ms)
-  var pipeline = Pipeline<Numbers, Counter>.new()
 
-  // Each stream is kept with its number of events.
-  var streams = List<(Stream, Int)>(), expected = 0
-  for count in [0, 2, 20] {
-    streams.push((pipeline.add_source("source {count}", Numbers { count }), count))
+  // This has each stream's number of events.
+  var sizes: List<Int> = [0, 2, 20]
+  var sketch = Sketch<Numbers, Counter>.new(sizes.map(count => Numbers { count }))
+  for at, step in steps {
+    counter = Counter { event_time: step.event_time * 1ms, save_time: step.save_time * 1ms }
+    inputs = sketch.add_stage("stage {at}", step.shape, counter)
+    sizes.push(inputs.sum(input => sizes[input]))
   }
 
-  for at, shape in shapes {
-    inputs = Set.of([shape.back.0, shape.back.1]).map(back => streams[streams.size - back])
-    counter = Counter { event_time: shape.event_time * 1ms, save_time: shape.save_time * 1ms }
-    stream = pipeline.add_stage("stage {at}", inputs.map(input => input.0), counter, shape.copies)
-    count = inputs.sum(input => input.1)
-    streams.push((stream, count))
-    expected += count
-  }
-
-  options = Options {
-    interval: settings.interval.map(Duration.from_ms) else forever,
-    alignment_limit: settings.limit.map(Duration.from_ms) else forever,
-    channel_capacity: settings.capacity else 61_440,
-    batch_size: settings.batch_size,
-    max_threads: settings.max_threads,
-    release_limit: settings.release_limit.map(Duration.from_ms) else forever,
-  }
-
+  options =
+    settings.options(1ms, Options { interval: forever, release_limit: limit_of(release_limit) })
   simulate(
     only: [],
     () => barriers.run(
-      pipeline,
+      sketch.pipeline,
       options,
       (_, counts) => {
         _ = tasks.sleep(release_time * 3ms)
@@ -94,5 +69,5 @@ test "any job in which nothing fails finishes, with any options and in any order
     ),
   )
 
-  expect Tally.get() == expected
+  expect Tally.get() == sizes.last_items(steps.size).sum()
 }

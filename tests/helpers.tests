@@ -94,7 +94,12 @@ pub const small = Options {
   batch_size: 2,
 }
 
-fn itself(event: Int) -> Int { event }
+pub fn itself(event: Int) -> Int { event }
+
+pub fn last_digit(event: Int) -> Int { event % 10 }
+
+// What a release fails with, to stand for the death of its process.
+pub data Killed {}
 
 // Has two sources, of the numbers from 0 and from 1000. One reaches the collectors through relays,
 // and the other directly, so their markers come at different times.

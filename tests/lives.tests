@@ -7,7 +7,8 @@ import tasks
 
 import barriers { Checkpoint, Options, Pipeline, Refusal, StopSwitch }
 
-import ./helpers { CrashPlan, Crashes, Probe, Range, numbers }
+import ./drawn { Millis, Settings, UpTo, limit_of }
+import ./helpers { CrashPlan, Crashes, Killed, Probe, Range, last_digit, numbers, small }
 
 locked port Stop = StopSwitch
 locked port Store = Stored { add, get }
@@ -24,10 +25,8 @@ fn Stored.get(self) -> Stored { self }
 
 with Store = Stored {}
 
-type Few = Int where 1 <= it <= 4
-type Millis = Int where 0 <= it <= 6
-type Lifetime = Int where 0 <= it <= 50
-type Call = Int where 1 <= it <= 40
+type Few = UpTo<4>
+type Lifetime = Millis<50>
 
 // A run is stopped or killed after some time, or killed in one of its releases, just before or just
 // after that has stored its checkpoint.
@@ -39,33 +38,20 @@ data Life {
   fate: Fate,
   // The other one is listed as retired.
   relay: Relay,
-  crashing_call: Call?,
+  crashing_call: UpTo<40>?,
   are_sources_swapped: Bool,
   are_inputs_swapped: Bool,
-  interval: Few,
-  alignment_limit: Millis?,
-  channel_capacity: Few,
-  batch_size: Few,
-  max_threads: Few,
-  release_limit: Millis?,
+  settings: Settings<4, 6>,
+  release_limit: Millis<6>?,
 }
 
 type Lives = List<Life> where 1 <= it.size <= 6
 
 fn Life.options(self) -> Options {
-  Options {
-    interval: @interval * 4ms,
-    alignment_limit: @alignment_limit.map(Duration.from_ms) else forever,
-    channel_capacity: @channel_capacity,
-    batch_size: @batch_size,
-    max_threads: @max_threads,
-    release_limit: @release_limit.map(Duration.from_ms) else forever,
-  }
+  @settings.options(4ms, Options { ..small, release_limit: limit_of(@release_limit) })
 }
 
 const count = 30
-
-fn last_digit(event: Int) -> Int { event % 10 }
 
 fn Life.pipeline(self) -> Pipeline<Range, Probe> {
   var pipeline = Pipeline<Range, Probe>.new()
@@ -87,8 +73,6 @@ fn Life.pipeline(self) -> Pipeline<Range, Probe> {
   )
   pipeline
 }
-
-data Killed {}
 
 fn Life.retired(self) -> Relay {
   if @relay is :relay { :forwarder } else { :relay }
@@ -197,11 +181,13 @@ test "a relay that's killed with a backlog can be retired only after a stop, and
     crashing_call: none,
     are_sources_swapped: false,
     are_inputs_swapped: false,
-    interval: 1,
-    alignment_limit: 0,
-    channel_capacity: 4,
-    batch_size: 1,
-    max_threads: 4,
+    settings: Settings {
+      interval: 1,
+      alignment_limit: 0,
+      channel_capacity: 4,
+      batch_size: 1,
+      max_threads: 4,
+    },
     release_limit: none,
   }
 

@@ -6,6 +6,7 @@ import tasks
 
 import barriers { Emitter, Options, Pipeline, Stage, Stream }
 
+import ./drawn { Millis, UpTo, limit_of }
 import ./sources { Numbers }
 
 const event_time = 10ms
@@ -37,35 +38,34 @@ fn OutputLog.all(self) -> List<List<Int>> { @outputs }
 
 with Releases = OutputLog {}
 
-type Few = Int where 1 <= it <= 3
 type Cost = Int where 0 <= it <= 4
 
 // A stage reads the one before it, or else a source of its own.
-data Shape { is_chained: Bool, copies: Few, cost: Cost }
-type Shapes = List<Shape> where 1 <= it.size <= 3
+data Step { is_chained: Bool, copies: UpTo<3>, cost: Cost }
+type Steps = List<Step> where 1 <= it.size <= 3
 
 test "however long output takes to hand over and to release, releases level off, and none is lost" (
-  shapes: Shapes,
+  steps: Steps,
   release_cost: Cost,
-  alignment_limit: Cost?,
-  max_threads: Few?,
+  alignment_limit: Millis<4>?,
+  max_threads: UpTo<3>?,
 ) {
   sim.set_max_delay(0ms)
   count = 1200
   var pipeline = Pipeline<Numbers, Alerts>.new(), last: Stream? = none
-  for at, shape in shapes {
-    input = if shape.is_chained and last is some(stream) {
+  for at, step in steps {
+    input = if step.is_chained and last is some(stream) {
       stream
     } else {
       pipeline.add_source("numbers {at}", Numbers { count })
     }
 
-    alerts = Alerts { number: at, item_time: shape.cost * event_time }
-    last = pipeline.add_stage("alerts {at}", [input], alerts, shape.copies)
+    alerts = Alerts { number: at, item_time: step.cost * event_time }
+    last = pipeline.add_stage("alerts {at}", [input], alerts, step.copies)
   }
 
   options = Options {
-    alignment_limit: alignment_limit.map(Duration.from_ms) else forever,
+    alignment_limit: limit_of(alignment_limit),
     channel_capacity: 4,
     batch_size: 2,
     max_threads: max_threads else 255,
@@ -81,13 +81,13 @@ test "however long output takes to hand over and to release, releases level off,
     _ => false,
   )
 
-  for at, shape in shapes {
+  for at, step in steps {
     sizes = Releases.all().map(items => items.count(item => item == at))
     expect sizes.sum() == count
 
     // No copy makes output for much more than a second, unless it costs nothing.
-    if shape.cost > 0 {
-      expect sizes.all(size => size <= shape.copies * (1500ms / event_time))
+    if step.cost > 0 {
+      expect sizes.all(size => size <= step.copies * (1500ms / event_time))
     }
   }
 }

@@ -5,6 +5,7 @@ import tasks
 
 import barriers { Checkpoint, Emitter, Options, Pipeline, Source, Stage, Supply }
 
+import ./drawn { Millis, Settings, UpTo }
 import ./sources { Numbers }
 
 // Has an event each millisecond.
@@ -153,7 +154,7 @@ test "sources that a slow release has held give way to a late stage before they 
   )
 }
 
-type Few = Int where 1 <= it <= 5
+type Few = UpTo<5>
 type Layers = List<Few> where it.size <= 3
 
 test "any stages that share a thread align for at most their limit and one batch" (
@@ -213,24 +214,14 @@ test "a stage whose save outlasts the interval still gets on with its events" {
   expect time_hoarders([1], 100ms, options) < 600ms
 }
 
-type SaveMillis = Int where 0 <= it <= 300
-
 test "however slow they are, saves at most double a job's time, apart from its last rounds" (
   layers: Layers,
-  save_millis: SaveMillis,
-  interval: Few,
-  limit: Few?,
-  capacity: Few?,
-  max_threads: Few,
+  save_millis: Millis<300>,
+  settings: Settings<5, 5>,
 ) {
-  options = Options {
-    interval: interval * 10ms,
-    alignment_limit: limit.map(Duration.from_ms) else forever,
-    // With the larger capacity, the source ends at once, and the whole run is spent draining.
-    channel_capacity: capacity else 1000,
-    batch_size: 1,
-    max_threads,
-  }
+  // With the larger capacity, the source ends at once, and the whole run is spent draining.
+  usual = settings.options(10ms, Options { interval: 50ms, channel_capacity: 1000 })
+  options = Options { ..usual, batch_size: 1 }
 
   work = layers.size * 200ms
   round_of_saves = layers.sum(Int) * save_millis * 1ms

@@ -2,69 +2,55 @@
 
 import sim
 
-import barriers { Options, Pipeline, Routing, Stream }
+import barriers { Options, Pipeline, Routing }
 
+import ./drawn { Millis, Settings, Shape, Sketch, UpTo, calls_after }
 import ./helpers {
-  CrashPlan, Crashes, Probe, Range, ReleaseLog, Releases, most_saved_in_a_channel, numbers,
+  CrashPlan, Crashes, Probe, Range, ReleaseLog, Releases, itself, last_digit,
+  most_saved_in_a_channel, numbers, small,
 }
 
 with Releases = ReleaseLog {}, Crashes = CrashPlan {}
 
-type Few = Int where 1 <= it <= 3
-type Millis = Int where 0 <= it <= 4
-type Gap = Int where 1 <= it <= 40
-type Gaps = List<Gap> where it.size <= 5
+type Gaps = List<UpTo<40>> where it.size <= 5
 
-// A stage reads the streams that are this far back, which may be the same one.
-data Shape { back: (Few, Few), copies: Few, is_keyed: Bool, doubles: Bool, delay: Millis }
-type Shapes = List<Shape> where it.size <= 4
-
-data Settings { interval: Few, limit: Millis?, capacity: Few, batch_size: Few, max_threads: Few? }
-
-fn itself(event: Int) -> Int { event }
+data Step { shape: Shape, is_keyed: Bool, doubles: Bool, delay: Millis<4> }
+type Steps = List<Step> where it.size <= 4
 
 test "in any pipeline, each stage handles just its inputs' events, and checkpoints are bounded" (
-  shapes: Shapes,
-  settings: Settings,
+  steps: Steps,
+  settings: Settings<3, 4>,
   gaps: Gaps,
 ) {
-  var pipeline = Pipeline<Range, Probe>.new()
+  sources = [0, 100, 200].map(first => Range { first, end: first + 6, delay: first * 10us })
+  var sketch = Sketch<Range, Probe>.new(sources)
 
   // These have the events that each stream carries, and each stage's copies and their events.
-  var streams = List<(Stream, List<Int>)>(), stages = List<(Int, List<Int>)>()
-  for first in [0, 100, 200] {
-    source =
-      pipeline.add_source("source {first}", Range { first, end: first + 6, delay: first * 10us })
-    streams.push((source, numbers(first, first + 6)))
-  }
-
-  for at, shape in shapes {
-    inputs = Set.of([shape.back.0, shape.back.1]).map(back => streams[streams.size - back])
+  var carried = sources.map(source => numbers(source.first, source.end))
+  var stages = List<(Int, List<Int>)>()
+  for at, step in steps {
     probe = Probe {
       collects: true,
-      delay: shape.delay * 1ms,
-      repeats: if shape.doubles { 2 } else { 1 },
+      delay: step.delay * 1ms,
+      repeats: if step.doubles { 2 } else { 1 },
     }
 
-    routing: Routing<Int> = if shape.is_keyed { :by_key(itself) } else { :evenly }
-    stream =
-      pipeline.add_stage("stage {at}", inputs.map(input => input.0), probe, shape.copies, routing)
-    events = inputs.flat_map(input => input.1)
-    stages.push((shape.copies, events))
-    streams.push((stream, if shape.doubles { events + events } else { events }))
+    routing: Routing<Int> = if step.is_keyed { :by_key(itself) } else { :evenly }
+    inputs = sketch.add_stage("stage {at}", step.shape, probe, routing)
+    events = inputs.flat_map(input => carried[input])
+    stages.push((step.shape.copies, events))
+    carried.push(if step.doubles { events + events } else { events })
   }
 
-  options = Options {
-    interval: settings.interval * 4ms,
-    alignment_limit: settings.limit.map(Duration.from_ms) else forever,
-    channel_capacity: settings.capacity,
-    batch_size: settings.batch_size,
-    max_threads: settings.max_threads else 255,
-  }
-
+  options = settings.options(4ms, small)
   sim.allow_panics(gaps.size)
-  with Crashes = CrashPlan { calls: List.filled_by(gaps.size, at => gaps[..at + 1].sum(Int)) } {
-    barriers.run(pipeline, options, Releases.add, crash => crash.reason.starts_with("planned"))
+  with Crashes = CrashPlan { calls: calls_after(gaps) } {
+    barriers.run(
+      sketch.pipeline,
+      options,
+      Releases.add,
+      crash => crash.reason.starts_with("planned"),
+    )
   }
 
   releases = Releases.all()
@@ -79,11 +65,9 @@ test "in any pipeline, each stage handles just its inputs' events, and checkpoin
   expect most_saved_in_a_channel() < options.channel_capacity + 3 * options.batch_size
 }
 
-fn last_digit(event: Int) -> Int { event % 10 }
-
 test "one copy gets all of a key's events, from every sender and across crashes" (
-  relay_copies: Few,
-  batch_size: Few,
+  relay_copies: UpTo<3>,
+  batch_size: UpTo<3>,
   gaps: Gaps,
 ) {
   var pipeline = Pipeline<Range, Probe>.new()
@@ -94,7 +78,7 @@ test "one copy gets all of a key's events, from every sender and across crashes"
   pipeline.add_stage("collect", [relay, high], collector, 3, :by_key(last_digit))
 
   sim.allow_panics(gaps.size)
-  with Crashes = CrashPlan { calls: List.filled_by(gaps.size, at => gaps[..at + 1].sum(Int)) } {
+  with Crashes = CrashPlan { calls: calls_after(gaps) } {
     barriers.run(pipeline, Options { interval: 4ms, batch_size }, Releases.add, _ => true)
   }
 

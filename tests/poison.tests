@@ -6,6 +6,8 @@ import tasks
 
 import barriers { Crash, Emitter, Fault, Options, Pipeline, Source, Stage, Stream, Supply }
 
+import ./drawn { Millis, UpTo, limit_of }
+
 data Order { feed: Int, number: Int }
 
 // What a recovery doesn't undo.
@@ -111,14 +113,13 @@ test "crashes that each come just after a feed has given the same page count, if
   expect streaks_of(pipeline, 3) == streaks
 }
 
-type Few = Int where 1 <= it <= 3
-type Millis = Int where 0 <= it <= 3
+type Few = UpTo<3>
 
 // A feed may reach `count` through a relay of its own, with this many copies.
 data Branch { page: Few, gap: Few, is_slow: Bool, relay_copies: Few? }
 type Branches = List<Branch> where 2 <= it.size <= 3
 
-data Job { branches: Branches, is_merged: Bool, delay: Millis, alignment_limit: Millis? }
+data Job { branches: Branches, is_merged: Bool, delay: Millis<3>, alignment_limit: Millis<3>? }
 
 fn Job.pipeline(self, poison: Order) -> Pipeline<Feed, Step> {
   var pipeline = Pipeline<Feed, Step>.new(), inputs = List<Stream>()
@@ -140,7 +141,7 @@ fn Job.pipeline(self, poison: Order) -> Pipeline<Feed, Step> {
 fn Job.options(self) -> Options {
   Options {
     interval: 10ms,
-    alignment_limit: @alignment_limit.map(Duration.from_ms) else forever,
+    alignment_limit: limit_of(@alignment_limit),
     channel_capacity: 6,
     batch_size: 3,
   }

@@ -3,6 +3,7 @@ import tasks
 
 import barriers { Crash, Options, Pipeline }
 
+import ./drawn { Millis, Settings, UpTo, calls_after }
 import ./helpers {
   CrashPlan, Crashes, Probe, Range, ReleaseLog, Releases, expect_exactly_once, numbers, released,
   small, two_paths,
@@ -49,37 +50,17 @@ test "each event counts once after several crashes, in whatever order the thread
   expect_exactly_once(12, small)
 }
 
-type Few = Int where 1 <= it <= 6
-type Millis = Int where 0 <= it <= 9
-type Gap = Int where 1 <= it <= 60
-type Gaps = List<Gap> where it.size <= 8
+type Gaps = List<UpTo<60>> where it.size <= 8
 
-data Scenario {
-  interval: Few,
-  alignment_limit: Millis?,
-  channel_capacity: Few,
-  batch_size: Few,
-  max_threads: Few,
-  relay_delay: Millis,
-  collect_delay: Millis,
-  calls_between_crashes: Gaps,
-}
-
-fn Scenario.options(self) -> Options {
-  Options {
-    interval: @interval * 5ms,
-    alignment_limit: @alignment_limit.map(Duration.from_ms) else forever,
-    channel_capacity: @channel_capacity,
-    batch_size: @batch_size,
-    max_threads: @max_threads,
-  }
-}
-
-test "each event counts once, with any options, speeds and crashes" (scenario: Scenario) {
-  options = scenario.options()
-  gaps = scenario.calls_between_crashes
-  pipeline = two_paths(20, scenario.relay_delay * 1ms, scenario.collect_delay * 1ms)
-  _ = run_with_crashes(pipeline, options, List.filled_by(gaps.size, at => gaps[..at + 1].sum(Int)))
+test "each event counts once, with any options, speeds and crashes" (
+  settings: Settings<6, 9>,
+  relay_delay: Millis<9>,
+  collect_delay: Millis<9>,
+  gaps: Gaps,
+) {
+  options = settings.options(5ms, small)
+  pipeline = two_paths(20, relay_delay * 1ms, collect_delay * 1ms)
+  _ = run_with_crashes(pipeline, options, calls_after(gaps))
   expect_exactly_once(20, options)
 }
 
@@ -208,10 +189,12 @@ test "a caller can give up on such an event in a stage's second input" {
 // Every source goes on for far longer than the test, and the poison is among the first events of
 // one.
 test "wherever a poison event is, the job soon stops getting further, and the streak grows" (
-  scenario: Scenario,
-  source_count: Few,
-  bad_source: Few,
-  position: Few,
+  settings: Settings<6, 9>,
+  relay_delay: Millis<9>,
+  fussy_delay: Millis<9>,
+  source_count: UpTo<6>,
+  bad_source: UpTo<6>,
+  position: UpTo<6>,
   is_relayed: Bool,
 ) {
   var pipeline = Pipeline<Range, Probe>.new()
@@ -220,15 +203,15 @@ test "wherever a poison event is, the job soon stops getting further, and the st
   })
 
   if is_relayed {
-    inputs = [pipeline.add_stage("relay", inputs, Probe { delay: scenario.relay_delay * 3ms })]
+    inputs = [pipeline.add_stage("relay", inputs, Probe { delay: relay_delay * 3ms })]
   }
 
   poison = bad_source % source_count * 100_000 + position
-  pipeline.add_stage("fussy", inputs, Probe { delay: scenario.collect_delay * 3ms + 1ms, poison })
+  pipeline.add_stage("fussy", inputs, Probe { delay: fussy_delay * 3ms + 1ms, poison })
 
   // Fewer than 100 events can be ahead of the poison, and each can end only one streak.
   var crash_count = 0
-  expect barriers.run(pipeline, scenario.options(), Releases.add, crash => {
+  expect barriers.run(pipeline, settings.options(5ms, small), Releases.add, crash => {
     crash_count += 1
     crash.streak < 3 and crash_count < 200
   }) fails Crash { name: "fussy", streak: 3, .. }
