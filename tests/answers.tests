@@ -2,9 +2,10 @@
 
 import barriers { Checkpoint, Pipeline, Refusal, Source, StopSwitch, Supply }
 
-import ./example { History, Order, Orders, Record, Step, after_1000_orders, late_orders }
-
-locked port Stop = StopSwitch
+import ./example {
+  History, Order, Orders, Record, Step, Stop, after_1000_orders, history_of, late_orders,
+  refusal_of, resume,
+}
 
 with Record = History {}, Stop = StopSwitch.new()
 
@@ -30,37 +31,18 @@ test "a job that's stopped at a crash finishes once it's resumed" {
 
     expect ending is :stopped and crashes == ["count crashed: bad order"]
 
-    saved = Record.get().last_checkpoint()
-    expect barriers.run_from(
-      pipeline,
-      saved,
-      Stop,
-      release: Record.note_release,
-      should_recover: _ => false,
-    ) is :finished
-    expect Record.get().last_totals() == [200]
+    expect history_of(pipeline, Record.get().last_checkpoint()).last_totals() == [200]
   }
 }
 
-fn refusal_of(pipeline: Pipeline<Orders, Step>, retired: [Text] = []) -> Text {
-  _ = barriers.run_from(
-    pipeline,
-    after_1000_orders(),
-    Stop,
-    release: Record.note_release,
-    should_recover: _ => false,
-    retired: retired,
-  ) catch Refusal(refusal) {
-    return "{refusal}"
-  }
-
-  "nothing was refused"
+fn refusal_text(pipeline: Pipeline<Orders, Step>) -> Text? {
+  refusal_of(pipeline, after_1000_orders()).map(refusal => "{refusal}")
 }
 
 test "a refusal says what has changed" {
-  expect refusal_of(late_orders(orders, has_count: false))
+  expect refusal_text(late_orders(orders, has_count: false))
     == "can't resume count: the pipeline no longer has it"
-  expect refusal_of(late_orders(orders, copies: 3))
+  expect refusal_text(late_orders(orders, copies: 3))
     == "can't resume keep_late: its number of copies has changed"
 }
 
@@ -75,8 +57,8 @@ test "a retired stage that's still there is refused before a source that's missi
   partner = pipeline.add_source("partner", orders)
   late = pipeline.add_stage("keep_late", [partner], :keep_late, copies: 2)
   pipeline.add_stage("count", [late], :count(0))
-  expect refusal_of(pipeline, ["count"])
-    == "can't resume count: it's retired, but the pipeline still has it"
+  expect refusal_of(pipeline, after_1000_orders(), ["count"])
+    == Refusal { name: "count", reason: :retired_but_present }
 }
 
 // `hesitant` gives three empty lists before each page of ten orders.
@@ -104,14 +86,7 @@ fn late_orders_of(feeds: [(Text, Feed)]) -> Pipeline<Feed, Step> {
 }
 
 test "a source may give empty lists of events" {
-  pipeline = late_orders_of([("orders", :hesitant)])
-  expect barriers.run_from(
-    pipeline,
-    none,
-    Stop,
-    release: Record.note_release,
-    should_recover: _ => false,
-  ) is :finished
+  expect resume(late_orders_of([("orders", :hesitant)]), none).is_empty()
   expect Record.get().last_totals() == [200] and Record.get().read_count == 4 * 101
 }
 

@@ -3,7 +3,12 @@
 import bytes { Bytes }
 import tasks
 
-import barriers { Checkpoint, Emitter, Fault, Pipeline, Routing, Source, Stage, Supply }
+import barriers {
+  Checkpoint, Crash, Emitter, Fault, Options, Pipeline, Refusal, Routing, Source, Stage, StopSwitch,
+  Supply,
+}
+
+pub locked port Stop = StopSwitch
 
 pub data History {
   read_count: Int = 0,
@@ -41,7 +46,9 @@ pub fn History.last_checkpoint(self) -> Checkpoint<Step> { @releases[@releases.s
 
 pub fn History.last_totals(self) -> List<Int> { @releases[@releases.size - 1].1 }
 
-pub data Order is Bytes { minutes: Int }
+pub data Order is Bytes { number: Int }
+
+pub fn Order.minutes(self) -> Int { @number % 50 }
 
 pub data Orders { total: Int, read_time: Duration = 0s }
 
@@ -51,18 +58,23 @@ pub Orders is Source {
     if position == @total { return :ended }
     if @read_time > 0s { _ = tasks.sleep(@read_time) }
     count = min(limit, @total - position)
-    :events(List.filled_by(count, at => Order { minutes: (position + at) % 50 }))
+    :events(List.filled_by(count, at => Order { number: position + at }))
   }
 }
 
-pub type Step is Bytes = keep_late | very_late | count(Int)
+// `enrich` passes every order on, slowly enough to have a backlog.
+pub type Step is Bytes = enrich | keep_late | very_late | count(Int)
 
 pub Step is Stage {
   fn process(edit self, order: Order, edit downstream: Emitter<Order>) {
     if Record.should_crash(self) { fail Fault { reason: "bad order" } }
     match edit self {
-      :keep_late => if order.minutes >= 40 { downstream.emit(order) }
-      :very_late => if order.minutes >= 45 { downstream.emit(order) }
+      :enrich => {
+        if order.number % 16 == 0 { _ = tasks.sleep(1ms) }
+        downstream.emit(order)
+      }
+      :keep_late => if order.minutes() >= 40 { downstream.emit(order) }
+      :very_late => if order.minutes() >= 45 { downstream.emit(order) }
       :count(total) => total += 1
     }
   }
@@ -83,6 +95,51 @@ pub fn late_orders(
   late = pipeline.add_stage("keep_late", [orders], :keep_late, copies, routing)
   if has_count { pipeline.add_stage("count", [late], :count(0)) }
   pipeline
+}
+
+// Runs a job until it finishes, and returns the crashes that it recovered from.
+pub fn resume<In: Source of Order>(
+  pipeline: Pipeline<In, Step>,
+  saved: Checkpoint<Step>?,
+  retired: [Text] = [],
+  options: Options = Options {},
+) -> List<Crash> {
+  var crashes = List<Crash>()
+  ending = barriers.run_from(pipeline, saved, Stop, options, Record.note_release, crash => {
+    crashes.push(crash)
+    true
+  }, retired)
+
+  expect ending is :finished
+  crashes
+}
+
+// Returns all that a run in which nothing crashes did. It leaves no mark on the caller's Record.
+pub fn history_of(
+  pipeline: Pipeline<Orders, Step>,
+  saved: Checkpoint<Step>?,
+  retired: [Text] = [],
+) -> History {
+  with Record = History {}, Stop = StopSwitch.new() {
+    expect resume(pipeline, saved, retired).is_empty()
+    Record.get()
+  }
+}
+
+// Returns why a run is refused, which has to be before it does anything. If it isn't, it has to
+// finish with no crash, and the caller's Record has what it did.
+pub fn refusal_of(
+  pipeline: Pipeline<Orders, Step>,
+  saved: Checkpoint<Step>?,
+  retired: [Text] = [],
+) -> Refusal? {
+  crashes = resume(pipeline, saved, retired) catch Refusal(refusal) {
+    expect Record.get() == History {}
+    return refusal
+  }
+
+  expect crashes.is_empty()
+  none
 }
 
 // Returns the last checkpoint of a job of 1,000 orders, which leaves no mark on the caller's

@@ -1,49 +1,13 @@
 // Resumes a job whose stages have been moved to other inputs, after a kill or a stop.
 
 import sim
-import tasks
 
-import barriers {
-  Checkpoint, Emitter, Options, Pipeline, Refusal, Source, Stage, StopSwitch, Stream, Supply,
-}
+import barriers { Checkpoint, Options, Pipeline, Refusal, StopSwitch, Stream }
 
-locked port Stop = StopSwitch
-locked port Record = History { note_read, note_release, get }
+import ./example { History, Orders, Record, Step, Stop, refusal_of }
+import ./helpers { Killed }
 
-data History { read_count: Int = 0, last: Checkpoint<Step>? = none }
-
-fn History.note_read(edit self) { @read_count += 1 }
-
-fn History.note_release(edit self, checkpoint: Checkpoint<Step>) { @last = checkpoint }
-
-fn History.get(self) -> History { self }
-
-type Orders { total: Int }
-
-Orders is Source {
-  fn read(self, position: Size, limit: Size) -> Supply<Int> {
-    Record.note_read()
-    if position == @total { return :ended }
-    :events(List.filled_by(min(limit, @total - position), at => position + at))
-  }
-}
-
-type Step = enrich | keep_late | count(Int)
-
-Step is Stage {
-  fn process(edit self, order: Int, edit downstream: Emitter<Int>) {
-    match edit self {
-      :enrich => {
-        if order % 16 == 0 { _ = tasks.sleep(1ms) }
-        downstream.emit(order)
-      }
-      :keep_late => if order % 50 >= 40 { downstream.emit(order) }
-      :count(total) => total += 1
-    }
-  }
-
-  fn take_output(edit self) -> List<Int> { [] }
-}
+with Record = History {}, Stop = StopSwitch.new()
 
 data Filter { name: Str, inputs: List<Str>, copies: Int = 2, is_counted: Bool = true }
 
@@ -73,7 +37,6 @@ fn pipeline_of(filters: [Filter]) -> Pipeline<Orders, Step> {
 }
 
 type Fate = killed | stopped
-data Killed {}
 
 // Returns the last checkpoint of a job that's killed, or asked to stop, at its third.
 fn checkpoint_of(filters: [Filter], fate: Fate) -> Checkpoint<Step> {
@@ -84,8 +47,8 @@ fn checkpoint_of(filters: [Filter], fate: Fate) -> Checkpoint<Step> {
       none,
       Stop,
       Options {},
-      (checkpoint, _) => {
-        Record.note_release(checkpoint)
+      (checkpoint, totals) => {
+        Record.note_release(checkpoint, totals)
         if checkpoint.id < 3 { return }
         if fate is :killed { fail Killed {} }
         Stop.ask()
@@ -95,7 +58,7 @@ fn checkpoint_of(filters: [Filter], fate: Fate) -> Checkpoint<Step> {
       :stopped
     }
 
-    saved = Record.get().last else panic("three were released")
+    saved = Record.get().last_checkpoint()
     expect (saved.snapshots[1].overtaken_count() > 0) == (fate is :killed)
     saved
   }
@@ -109,22 +72,14 @@ fn outcome_of(before: [Filter], fate: Fate, after: [Filter]) -> Outcome {
   saved = checkpoint_of(before, fate)
   gone = before.filter(filter => not after.any(kept => kept.name == filter.name))
 
-  with Record = History {}, Stop = StopSwitch.new() {
-    _ = barriers.run_from(
-      pipeline_of(after),
-      saved,
-      Stop,
-      release: (checkpoint, _) => Record.note_release(checkpoint),
-      should_recover: _ => false,
-      retired: gone.map(filter => Text(filter.name)),
-    ) catch Refusal(refusal) {
-      expect refusal.reason is :rerouted_events and Record.get() == History {}
+  with Record = History {} {
+    if refusal_of(pipeline_of(after), saved, gone.map(filter => Text(filter.name)))
+        is some(refusal) {
+      expect refusal.reason is :rerouted_events
       return :refused(refusal.name)
     }
 
-    state = Record.get().last?.snapshots.last()?.state else panic("the run has finished")
-    :count(total) = state.value else panic("the last stage counts")
-    :counted(total)
+    :counted(Record.get().last_totals().sum())
   }
 }
 
@@ -155,14 +110,5 @@ test "two routes in place of one are refused" {
 test "any other refusal comes first, even of a later stage" {
   saved = checkpoint_of([keep_late, better], :killed)
   pipeline = pipeline_of([Filter { ..keep_late, inputs: ["orders"] }])
-  with Record = History {}, Stop = StopSwitch.new() {
-    expect barriers.run_from(
-      pipeline,
-      saved,
-      Stop,
-      Options {},
-      (_, _) => {},
-      _ => false,
-    ) fails Refusal { name: "better", reason: :missing }
-  }
+  expect refusal_of(pipeline, saved) == Refusal { name: "better", reason: :missing }
 }

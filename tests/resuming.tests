@@ -2,29 +2,13 @@
 
 import sim
 
-import barriers { Checkpoint, Crash, Mismatch, Options, Pipeline, Refusal, StopSwitch }
+import barriers { Mismatch, Options, Pipeline, Refusal, StopSwitch }
 
-import ./example { History, Order, Orders, Record, Step, after_1000_orders, late_orders }
-
-locked port Stop = StopSwitch
+import ./example {
+  History, Order, Orders, Record, Step, Stop, after_1000_orders, late_orders, refusal_of, resume,
+}
 
 with Record = History {}, Stop = StopSwitch.new()
-
-// Runs a job until it finishes, and returns the crashes that it recovered from.
-fn resume(
-  pipeline: Pipeline<Orders, Step>,
-  saved: Checkpoint<Step>?,
-  options: Options = Options {},
-) -> List<Crash> {
-  var crashes = List<Crash>()
-  ending = barriers.run_from(pipeline, saved, Stop, options, Record.note_release, crash => {
-    crashes.push(crash)
-    true
-  })
-
-  expect ending is :finished
-  crashes
-}
 
 test "with no checkpoint, a run starts from the beginning" {
   _ = resume(late_orders(Orders { total: 1000 }), none)
@@ -65,12 +49,12 @@ test "a crash before any release goes back to the checkpoint that the run resume
   pipeline = late_orders(Orders { total: 1000, read_time: 10ms })
   options = Options { interval: 20ms, batch_size: 16 }
   seventh = with Record = History {} {
-    _ = resume(pipeline, none, options)
+    _ = resume(pipeline, none, options: options)
     Record.get().releases[6].0
   }
 
   with Record = History { crash_at: 5 } {
-    crashes = resume(pipeline, seventh, options)
+    crashes = resume(pipeline, seventh, options: options)
     expect crashes.map(crash => (crash.checkpoint_id, crash.streak)) == [(7, 1)]
 
     history = Record.get()
@@ -104,21 +88,14 @@ test "an old stage with a new input gets only what that emits from then on" {
   expect Record.get().last_totals() == [300 + 500]
 }
 
-fn minutes_of(order: Order) -> Int { order.minutes }
-
 test "a pipeline that doesn't fit is refused before anything runs" {
   orders = Orders { total: 1500 }
   (pipeline, name, reason) = each(
     (late_orders(orders, has_count: false), "count", Mismatch.missing),
     (late_orders(orders, copies: 3), "keep_late", Mismatch.changed_copies),
-    (late_orders(orders, routing: :by_key(minutes_of)), "keep_late", Mismatch.changed_routing),
+    (late_orders(orders, routing: :by_key(Order.minutes)), "keep_late", Mismatch.changed_routing),
     (Pipeline<Orders, Step>.new(), "orders", Mismatch.missing),
   )
 
-  expect resume(pipeline, after_1000_orders()) fails Refusal { name: named, reason: given }
-    and named == name
-    and given == reason
-
-  history = Record.get()
-  expect history.read_count == 0 and history.processed_count == 0 and history.releases.is_empty()
+  expect refusal_of(pipeline, after_1000_orders()) == Refusal { name, reason }
 }

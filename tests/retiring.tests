@@ -1,10 +1,10 @@
 // Retires parts of README.md's first job, which here also has `all`, a count of every order.
 
-import barriers { Checkpoint, Crash, Mismatch, Pipeline, Refusal, StopSwitch }
+import barriers { Checkpoint, Pipeline, Refusal, StopSwitch }
 
-import ./example { History, Orders, Record, Step, late_orders }
-
-locked port Stop = StopSwitch
+import ./example {
+  History, Orders, Record, Step, Stop, history_of, late_orders, refusal_of, resume,
+}
 
 with Record = History {}, Stop = StopSwitch.new()
 
@@ -19,41 +19,6 @@ fn with_all(total: Int, source: Str = "orders") -> Pipeline<Orders, Step> {
 
 fn without_all(total: Int) -> Pipeline<Orders, Step> { late_orders(Orders { total }) }
 
-// Runs a job until it finishes, and returns the crashes that it recovered from.
-fn resume(
-  pipeline: Pipeline<Orders, Step>,
-  saved: Checkpoint<Step>?,
-  retired: [Text],
-) -> List<Crash> {
-  var crashes = List<Crash>()
-  ending = barriers.run_from(
-    pipeline,
-    saved,
-    Stop,
-    release: Record.note_release,
-    should_recover: crash => {
-      crashes.push(crash)
-      true
-    },
-    retired: retired,
-  )
-
-  expect ending is :finished
-  crashes
-}
-
-// Returns all that a run in which nothing crashes did.
-fn history_of(
-  pipeline: Pipeline<Orders, Step>,
-  saved: Checkpoint<Step>?,
-  retired: [Text],
-) -> History {
-  with Record = History {} {
-    expect resume(pipeline, saved, retired).is_empty()
-    Record.get()
-  }
-}
-
 fn after_1000_orders() -> Checkpoint<Step> {
   history = history_of(with_all(1000), none, [])
   expect history.last_totals() == [200, 1000]
@@ -62,20 +27,6 @@ fn after_1000_orders() -> Checkpoint<Step> {
 
 fn after_retiring_all() -> Checkpoint<Step> {
   history_of(without_all(1500), after_1000_orders(), ["all"]).last_checkpoint()
-}
-
-// Returns why a run is refused, which has to be before it does anything.
-fn refusal_of(
-  pipeline: Pipeline<Orders, Step>,
-  saved: Checkpoint<Step>?,
-  retired: [Text],
-) -> (Text, Mismatch)? {
-  _ = resume(pipeline, saved, retired) catch Refusal(refusal) {
-    expect Record.get() == History {}
-    return (refusal.name, refusal.reason)
-  }
-
-  none
 }
 
 fn expect_parts(history: History, names: [Text]) {
@@ -92,7 +43,7 @@ test "a stage that's gone is retired if it's listed, and otherwise missing" {
   expect history.ids()[0] == saved.id + 1 and history.last_totals() == [300]
   expect_parts(history, parts_without_all)
 
-  expect refusal_of(without_all(1500), saved, []) == ("all", :missing)
+  expect refusal_of(without_all(1500), saved, []) == Refusal { name: "all", reason: :missing }
 }
 
 test "a filter is swapped by the name that it was added under, and not by those of its copies" {
@@ -104,7 +55,8 @@ test "a filter is swapped by the name that it was added under, and not by those 
 
   saved = after_1000_orders()
   expect history_of(pipeline, saved, ["keep_late"]).last_totals() == [250, 1500]
-  expect refusal_of(pipeline, saved, ["keep_late[0]", "keep_late[1]"]) == ("keep_late", :missing)
+  expect refusal_of(pipeline, saved, ["keep_late[0]", "keep_late[1]"])
+    == Refusal { name: "keep_late", reason: :missing }
 }
 
 test "a source is swapped for another, which starts at 0" {
@@ -131,7 +83,7 @@ test "a listed name is ignored if the checkpoint doesn't have it, or if there's 
 test "a listed name that's still in the pipeline is refused, with or without a checkpoint" {
   saved: Checkpoint<Step>? = each(after_1000_orders(), none)
   name: Text = each("all", "keep_late", "orders")
-  expect refusal_of(with_all(1500), saved, [name]) == (name, :retired_but_present)
+  expect refusal_of(with_all(1500), saved, [name]) == Refusal { name, reason: :retired_but_present }
 }
 
 test "a retired name can be used again, for something that starts as new" {
@@ -140,5 +92,6 @@ test "a retired name can be used again, for something that starts as new" {
 
 test "listing a name twice doesn't excuse another that's missing" {
   pipeline = late_orders(Orders { total: 1500 }, has_count: false)
-  expect refusal_of(pipeline, after_1000_orders(), ["all", "all"]) == ("count", :missing)
+  expect refusal_of(pipeline, after_1000_orders(), ["all", "all"])
+    == Refusal { name: "count", reason: :missing }
 }
