@@ -1,9 +1,10 @@
 // A pipeline whose events are all different, so that one that's lost or repeated can be seen.
 
 import bytes { Bytes }
+import sim
 import tasks
 
-import barriers { Checkpoint, Emitter, Fault, Options, Pipeline, Source, Stage, Supply }
+import barriers { Checkpoint, Crash, Emitter, Fault, Options, Pipeline, Source, Stage, Supply }
 
 // Counts the calls of all sources and stages, and says which of them crash.
 pub locked port Crashes = CrashPlan { next_crash, calls_so_far }
@@ -151,4 +152,23 @@ pub fn expect_consistent(options: Options) {
 pub fn expect_exactly_once(count: Int, options: Options) {
   expect_consistent(options)
   expect released().sorted() == numbers(0, count) + numbers(1000, 1000 + count)
+}
+
+// Runs a pipeline that crashes at these calls, and returns the crashes that it recovered from.
+pub fn run_with_crashes(
+  pipeline: Pipeline<Range, Probe>,
+  options: Options,
+  calls: [Int],
+) -> List<Crash> {
+  sim.allow_panics(calls.count(call => call % 2 == 0))
+  var crashes = List<Crash>()
+  with Crashes = CrashPlan { calls } {
+    barriers.run(pipeline, options, Releases.add, crash => {
+      expect crash.checkpoint_id == Releases.all().size
+      crashes.push(crash)
+      true
+    })
+  }
+
+  crashes
 }

@@ -1,34 +1,15 @@
 import sim
 import tasks
 
-import barriers { Crash, Options, Pipeline }
+import barriers { Options, Pipeline }
 
 import ./drawn { Millis, Settings, UpTo, calls_after }
 import ./helpers {
   CrashPlan, Crashes, Probe, Range, ReleaseLog, Releases, expect_exactly_once, numbers, released,
-  small, two_paths,
+  run_with_crashes, small, two_paths,
 }
 
 with Releases = ReleaseLog {}, Crashes = CrashPlan {}
-
-// Runs a pipeline that crashes at these calls, and returns the crashes that it recovered from.
-fn run_with_crashes(
-  pipeline: Pipeline<Range, Probe>,
-  options: Options,
-  calls: [Int],
-) -> List<Crash> {
-  sim.allow_panics(calls.count(call => call % 2 == 0))
-  var crashes = List<Crash>()
-  with Crashes = CrashPlan { calls } {
-    barriers.run(pipeline, options, Releases.add, crash => {
-      expect crash.checkpoint_id == Releases.all().size
-      crashes.push(crash)
-      true
-    })
-  }
-
-  crashes
-}
 
 test "each event counts once, whichever call crashes" {
   sim.set_max_delay(0ms)
@@ -131,88 +112,4 @@ test "a crash doesn't interrupt a release" with Crashes = CrashPlan { calls: [41
   )
   expect restored_ids == [1]
   expect released() == numbers(0, 40)
-}
-
-test "a streak starts again once the stage has got further" {
-  sim.set_max_delay(0ms)
-  var pipeline = Pipeline<Range, Probe>.new()
-  _ = pipeline.add_source("source", Range { first: 0, end: 100, delay: 3ms })
-  expect run_with_crashes(pipeline, small, [1, 2, 3, 40]).map(crash => crash.streak) == [1, 2, 3, 1]
-}
-
-test "each source and stage has a streak of its own" {
-  sim.set_max_delay(0ms)
-  var pipeline = Pipeline<Range, Probe>.new()
-  source = pipeline.add_source("source", Range { first: 0, end: 10, delay: 3ms })
-  pipeline.add_stage("stage", [source], Probe { delay: 1ms })
-
-  crashes = run_with_crashes(pipeline, small, [1, 4, 5, 8])
-  expect crashes.map(crash => crash.name) == ["source", "stage", "source", "stage"]
-  expect crashes.map(crash => crash.streak) == [1, 1, 2, 2]
-}
-
-test "a caller can give up on an event that always crashes its stage" {
-  var pipeline = Pipeline<Range, Probe>.new()
-  source = pipeline.add_source("source", Range { first: 0, end: 30 })
-  pipeline.add_stage("fussy", [source], Probe { collects: true, delay: 4ms, poison: 20 })
-
-  // Checkpoints are so frequent that some complete between the crashes.
-  options = Options { ..small, interval: 1us, alignment_limit: 0s }
-  expect barriers.run(pipeline, options, Releases.add, crash => crash.streak < 3) fails Crash {
-    name: "fussy",
-    reason: "poison",
-    streak: 3,
-    ..,
-  }
-
-  expect released().size <= 20 and released() == numbers(0, released().size)
-}
-
-test "a caller can give up on such an event in a stage's second input" {
-  sim.set_max_delay(0ms)
-  var pipeline = Pipeline<Range, Probe>.new()
-  good = pipeline.add_source("good", Range { first: 1000, end: 2000 })
-  bad = pipeline.add_source("bad", Range { first: 0, end: 30 })
-
-  // A batch outlasts the interval, so a checkpoint completes between any two.
-  pipeline.add_stage("fussy", [good, bad], Probe { delay: 15ms, poison: 1 })
-
-  var streaks = List<Int>()
-  expect barriers.run(pipeline, small, Releases.add, crash => {
-    streaks.push(crash.streak)
-    streaks.size < 5
-  }) fails Crash { reason: "poison", .. }
-
-  expect streaks == [1, 2, 3, 4, 5]
-}
-
-// Every source goes on for far longer than the test, and the poison is among the first events of
-// one.
-test "wherever a poison event is, the job soon stops getting further, and the streak grows" (
-  settings: Settings<6, 9>,
-  relay_delay: Millis<9>,
-  fussy_delay: Millis<9>,
-  source_count: UpTo<6>,
-  bad_source: UpTo<6>,
-  position: UpTo<6>,
-  is_relayed: Bool,
-) {
-  var pipeline = Pipeline<Range, Probe>.new()
-  var inputs = List.filled_by(source_count, at => {
-    pipeline.add_source("source {at}", Range { first: at * 100_000, end: (at + 1) * 100_000 })
-  })
-
-  if is_relayed {
-    inputs = [pipeline.add_stage("relay", inputs, Probe { delay: relay_delay * 3ms })]
-  }
-
-  poison = bad_source % source_count * 100_000 + position
-  pipeline.add_stage("fussy", inputs, Probe { delay: fussy_delay * 3ms + 1ms, poison })
-
-  // Fewer than 100 events can be ahead of the poison, and each can end only one streak.
-  var crash_count = 0
-  expect barriers.run(pipeline, settings.options(5ms, small), Releases.add, crash => {
-    crash_count += 1
-    crash.streak < 3 and crash_count < 200
-  }) fails Crash { name: "fussy", streak: 3, .. }
 }
