@@ -1,4 +1,4 @@
-fn batch(event: Int) -> Batch<Int> { Frozen.of([event]) }
+import ./helpers { batch }
 
 fn events(batches: [Batch<Int>]) -> List<Int> { batches.flat_map(each => copy each.value) }
 

@@ -1,14 +1,5 @@
-import ./emitter { Emitter }
+import ./helpers { Nothing, at }
 import ./inbox { Alignment }
-
-type Nothing {}
-
-Nothing is Stage {
-  fn process(edit self, _event: Int, edit _downstream: Emitter<Int>) {}
-  fn take_output(edit self) -> List<Int> { [] }
-}
-
-fn at(time: Duration) -> MonotonicTime { MonotonicTime.distant_past() + time }
 
 fn two_sources() -> Coordinator<Nothing> {
   var coordinator = Coordinator<Nothing>.new(2, 2, 1s, at(0s))

@@ -1,3 +1,5 @@
+import ./helpers { at }
+
 test "a sender stops at a full channel, and is woken once, when half of it has drained" {
   var flow = Flow.new(2, 8, 10ms)
   _ = flow.note_sent(0, 7)
@@ -31,8 +33,6 @@ test "a short alignment limit shortens the doze, or rules it out" {
   _ = flow.note_taken(0, 0)
   expect flow.note_starved() == wait
 }
-
-fn at(time: Duration) -> MonotonicTime { MonotonicTime.distant_past() + time }
 
 // Has the node take `count` events in each millisecond from `first` up to `end`.
 fn Flow.take_steadily(edit self, count: Size, first: Int, end: Int) {

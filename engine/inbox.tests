@@ -1,6 +1,4 @@
-fn batch(event: Int) -> Batch<Int> { Frozen.of([event]) }
-
-fn at(time: Duration) -> MonotonicTime { MonotonicTime.distant_past() + time }
+import ./helpers { at, batch }
 
 fn two_inputs() -> Inbox<Int> { Inbox.new([[], []], [1, 1], 10ms) }
 

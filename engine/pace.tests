@@ -2,7 +2,7 @@ import cores
 import sim
 import tasks
 
-fn at(time: Duration) -> MonotonicTime { MonotonicTime.distant_past() + time }
+import ./helpers { at }
 
 // Returns how long a stage that's never idle works after this handover, up to a minute.
 fn work_after(worked: Duration, handover: Handover, copies: Int = 1) -> Duration {

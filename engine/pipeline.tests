@@ -1,16 +1,7 @@
 import sim
 import tasks
 
-type Nothing {}
-
-Nothing is Source {
-  fn read(self, _position: Size, _limit: Size) -> Supply<Int> { :ended }
-}
-
-Nothing is Stage {
-  fn process(edit self, _event: Int, edit _downstream: Emitter<Int>) {}
-  fn take_output(edit self) -> List<Int> { [] }
-}
+import ./helpers { Nothing }
 
 test "every copy of a stage has a channel from every copy of its inputs" {
   var pipeline = Pipeline<Nothing, Nothing>.new()
