@@ -61,6 +61,7 @@ pub fn run<S: Stage, In: Source of S.Event, E: Copy>(
         Control<S>.last_checkpoint(),
         Control<S>.calm_time(),
       )
+
       if not should_recover(crash) { fail crash }
       Control<S>.restart()
     }
@@ -78,9 +79,11 @@ fn run_until_crash<S: Stage, In: Source of S.Event, E: Copy>(
   release: concurrent fn(Checkpoint<S>, [S.Output]) fails E,
 ) -> NodeCrash? {
   assignments = threads.assign(job.nodes.size, job.options.max_threads)
-  with Exchange = List.filled_by(job.nodes.size, index => {
+  inboxes = List.filled_by(job.nodes.size, index => {
     inputs.new_inbox(index, control.last_snapshot<S>(index), job.nodes, job.wakers, job.options)
-  }),
+  })
+
+  with Exchange = take inboxes,
       Starts = StartCount.new(),
       Reads = ReadPositions.new(job.nodes.size),
       Brake = ReleaseTimer.new(job.options.release_limit) {

@@ -58,8 +58,10 @@ pub fn start_from<S: Stage, In: Source of S.Event>(
   pipeline: Pipeline<In, S>,
   retired: [Text],
 ) -> Checkpoint<S>? fails Refusal {
-  claim before fit(_, _, _) {
-    check_retired returned _ and check_parts returned _ and check_routes returned _
+  claim before fit(_, _, names) {
+    check_retired(retired: names) returned _
+      and check_parts(retired: names) returned _
+      and check_routes(retired: names) returned _
   }
 
   check_retired(pipeline, retired)
