@@ -14,6 +14,8 @@ data History {
   late_reads: List<Feed> = [],
   // How many more times the stage crashes after that.
   crashes_left: Int = 0,
+  // Whether it may do so in a save, as well as in an event.
+  crashes_in_saves: Bool = false,
   releases: List<Checkpoint<Counter>> = [],
 }
 
@@ -21,8 +23,8 @@ locked port Record = History { note_late_read, should_crash, note_release, get }
 
 fn History.note_late_read(edit self, feed: Feed) { @late_reads.push(feed) }
 
-fn History.should_crash(edit self) -> Bool {
-  if @crashes_left == 0 { return false }
+fn History.should_crash(edit self, is_saving: Bool) -> Bool {
+  if @crashes_left == 0 or (is_saving and not @crashes_in_saves) { return false }
   @crashes_left -= 1
   true
 }
@@ -49,16 +51,23 @@ Feed is Source {
 
 const event_time = 1ms
 
+fn crash_if_due(is_saving: Bool) {
+  if Stop.is_asked() and Record.should_crash(is_saving) { fail Fault { reason: "planned" } }
+}
+
 type Counter { count: Int = 0 }
 
 Counter is Stage {
   fn process(edit self, _event: Int, edit _downstream: Emitter<Int>) {
     _ = tasks.sleep(event_time)
-    if Stop.is_asked() and Record.should_crash() { fail Fault { reason: "planned" } }
+    crash_if_due(is_saving: false)
     @count += 1
   }
 
-  fn take_output(edit self) -> List<Int> { [] }
+  fn take_output(edit self) -> List<Int> {
+    crash_if_due(is_saving: true)
+    []
+  }
 }
 
 const small = Options { channel_capacity: 200, batch_size: 8 }
@@ -122,7 +131,9 @@ test "a run that's asked to stop in a release returns once its backlog is done, 
 test "other tasks can ask too, together and in any order" {
   sim.set_max_delay(1ms)
   options = Options { channel_capacity: 8, batch_size: 2, interval: 10ms, alignment_limit: 2ms }
-  with Record = History { crashes_left: each(0, 1) } {
+
+  // The stop may come when the stage has no events left, but a save always follows it.
+  with Record = History { crashes_left: each(0, 1), crashes_in_saves: true } {
     (ending, _) = simulate(
       only: [],
       () => tasks.all(
